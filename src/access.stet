@@ -1,0 +1,23 @@
+// Who may do what. Handlers look inside rows only through these functions, and don't test the
+// caller themselves.
+
+import error
+import server/private_rows { Reader }
+import ./state { Site, State }
+
+// Someone who may see one site. The reader is private, so that handlers can't read a row
+// themselves.
+pub check Viewer { reader: Reader, pub readonly site: Site }
+
+// Someone else's site gets 404, as if it didn't exist.
+pub fn viewer_for(state: State, member: Str, site_id: Str) -> Viewer {
+  claim if succeeds {
+    result.reader.owner == site_id and result.site.owner == member
+  }
+
+  reader = private_rows.read_as(site_id)
+  stored = error.found(state.sites.get(site_id))
+  site: Site = stored.read(reader) else panic("a row belongs to the site in its key")
+  if site.owner != member { fail error.not_found() }
+  Viewer { reader, site }
+}
