@@ -1,0 +1,83 @@
+// Redirect rules, and which of them applies to an address.
+import ./address { Address }
+
+pub type Kind = exact | prefix
+
+// What a rule matches. A set has at most one rule for each.
+pub data Source { kind: Kind, from: Address }
+
+// A prefix rule moves a folder, so both of its addresses end in a slash. It keeps the rest of the
+// address, so /blog/ to /news/ sends /blog/a to /news/a.
+pub data Rule { kind: Kind, from: Address, to: Address }
+
+pub fn Rule.source(self) -> Source { Source { kind: @kind, from: @from } }
+
+// Returns where the rule sends an address that it matches, or none if that would be too long.
+pub fn Rule.apply(self, address: Str) -> Address? {
+  rest = address.strip_prefix(@from) else panic("the rule matches the address")
+  Address.of("{@to}{rest}")
+}
+
+// Each Map goes from a rule's `from` to its `to`.
+pub data RuleSet { exact: Map<Address, Address> = Map(), prefix: Map<Address, Address> = Map() }
+
+pub fn RuleSet.size(self) -> Int { @exact.size + @prefix.size }
+
+pub fn RuleSet.has(self, source: Source) -> Bool {
+  match source.kind {
+    :exact => @exact.has(source.from)
+    :prefix => @prefix.has(source.from)
+  }
+}
+
+// Adds the rule, in place of any that has the same source.
+pub fn RuleSet.put(edit self, rule: Rule) {
+  match rule.kind {
+    :exact => @exact[rule.from] = rule.to
+    :prefix => @prefix[rule.from] = rule.to
+  }
+}
+
+pub fn RuleSet.remove(edit self, source: Source) {
+  match source.kind {
+    :exact => @exact.swap_remove(source.from)
+    :prefix => @prefix.swap_remove(source.from)
+  }
+}
+
+// Returns the exact rules and then the prefix rules, each in order of their sources.
+pub fn RuleSet.list(self) -> List<Rule> {
+  exact = @exact.map((from, to) => Rule { kind: :exact, from, to })
+  prefix = @prefix.map((from, to) => Rule { kind: :prefix, from, to })
+  exact.sorted_by(rule => rule.from[..]) + prefix.sorted_by(rule => rule.from[..])
+}
+
+spec fn is_under(address: Str, folder: Str) -> Bool {
+  folder.ends_with("/") and address.starts_with(folder)
+}
+
+// Returns the rule that applies to the address, or none if no rule matches it.
+pub fn RuleSet.best_for(self, address: Address) -> Rule? {
+  // An exact rule beats a prefix.
+  claim if @exact.get(address) is some(to) { result == Rule { kind: :exact, from: address, to } }
+
+  // Otherwise it's one of the prefix rules that match, and none that matches is longer.
+  claim if not @exact.has(address) and result is some(rule) {
+    rule.kind is :prefix and @prefix.get(rule.from) == rule.to and is_under(address, rule.from)
+  }
+
+  claim if not @exact.has(address) {
+    every folder, _ in @prefix {
+      if is_under(address, folder) { result is some(rule) and folder.size <= rule.from.size }
+    }
+  }
+
+  if @exact.get(address) is some(to) { return Rule { kind: :exact, from: address, to } }
+  for slash in reverse 0..address.size {
+    if address[slash] != '/' { continue }
+    folder = address[..slash + 1]
+    if @prefix.get(folder) is some(to) { return Rule { kind: :prefix, from: folder, to } }
+  }
+
+  none
+}

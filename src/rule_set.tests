@@ -1,0 +1,33 @@
+import ./examples { exact, prefix, set_of }
+
+test "an exact rule beats a prefix, and a longer prefix a shorter one, in either order" {
+  rules: List<Rule> = [
+    prefix("/", "/r/"),
+    prefix("/a/", "/s/"),
+    prefix("/a/b/", "/l/"),
+    exact("/a/b/c", "/e"),
+  ]
+  set = set_of(if each(true, false) { rules } else { rules.reversed() })
+  expect set.best_for("/a/b/c") == rules[3]
+  expect set.best_for("/a/b/cd") == rules[2] and set.best_for("/a/b/") == rules[2]
+  expect set.best_for("/a/b") == rules[1]
+  expect set.best_for("/ab/c") == rules[0]
+}
+
+test "an exact rule for a folder doesn't match what's in it" {
+  expect set_of([exact("/a/", "/b/")]).best_for("/a/c") is none
+}
+
+test "a prefix rule keeps the rest of the address" {
+  expect exact("/a", "/b").apply("/a") == "/b"
+  expect prefix("/blog/", "/news/").apply("/blog/2020/a") == "/news/2020/a"
+  expect prefix("/", "/en/").apply("/" + "a".repeat(1_999)) is none
+}
+
+test "a rule replaces the one with the same kind and source" {
+  var set = set_of([prefix("/a/", "/b/"), exact("/a/", "/c"), exact("/a/", "/d")])
+  expect set.list() == [exact("/a/", "/d"), prefix("/a/", "/b/")]
+
+  set.remove(Source { kind: :exact, from: "/a/" })
+  expect set.list() == [prefix("/a/", "/b/")]
+}
