@@ -1,0 +1,37 @@
+// The owner's decision to put a batch live.
+import ./address { Address }
+import ./live { Live }
+import ./review { Batch, Review }
+
+// `not_broken` has a position in the list of addresses to retire.
+pub type Refusal = not_retired | not_broken(Size)
+
+// Returns the batch's review, whose `next` may go live. `retire` has to name just the addresses
+// that the batch breaks. One that it doesn't break is refused, since the owner would think that
+// it's gone.
+pub fn accept(live: Live, batch: Batch, retire: [Address]) -> Review {
+  // A working address still works, unless it's retired.
+  claim if succeeds {
+    every address: Address {
+      if live.serves(address) { result.next.serves(address) or retire.has(address) }
+    }
+  }
+
+  // A retired address no longer works.
+  claim if succeeds {
+    every address in retire { not result.next.serves(address) }
+  }
+
+  checked = review.review(live, batch)
+  if refusal_for(checked.broken, retire) is some(refusal) { fail refusal }
+  checked
+}
+
+fn refusal_for(broken: [Address], retire: [Address]) -> Refusal? {
+  claim (result is none)
+    == (broken.all(address => retire.has(address)) and retire.all(address => broken.has(address)))
+
+  (is_broken, is_retired) = (Set.of(broken), Set.of(retire))
+  if retire.find_where(address => not is_broken.has(address)) is some(at) { return :not_broken(at) }
+  if broken.all(address => is_retired.has(address)) { none } else { :not_retired }
+}
