@@ -7,7 +7,7 @@ pub const max_size = 2_000
 
 pub type Address = Text where 1 <= it.size <= max_size
 
-pub table AddressError | message: Str {
+pub table AddressError | message: Literal {
   not_a_path           | "must be a path that begins with /"
   query_or_fragment    | "can't have a query or a fragment"
   blank_or_control     | "can't have a space or a control character, so write a space as %20"

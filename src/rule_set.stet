@@ -1,7 +1,9 @@
 // Redirect rules, and which of them applies to an address.
+import json { Json }
 import ./address { Address }
 
 pub type Kind = exact | prefix
+pub Kind is Json
 
 // What a rule matches. A set has at most one rule for each.
 pub data Source { kind: Kind, from: Address }
