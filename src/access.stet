@@ -2,8 +2,8 @@
 // caller themselves.
 
 import error
-import server/private_rows { Reader }
-import ./state { Site, State }
+import server/private_rows { Private, Reader }
+import ./state { Site, State, StoredBatch }
 
 // Someone who may see one site. The reader is private, so that handlers can't read a row
 // themselves.
@@ -20,4 +20,16 @@ pub fn viewer_for(state: State, member: Str, site_id: Str) -> Viewer {
   site: Site = stored.read(reader) else panic("a row belongs to the site in its key")
   if site.owner != member { fail error.not_found() }
   Viewer { reader, site }
+}
+
+pub fn Viewer.site_id(self) -> Str { @reader.owner }
+
+pub fn Viewer.key(self, batch_id: Str) -> (Text, Text) { (@site_id(), batch_id) }
+
+pub fn Viewer.read_batch(self, stored: Private<StoredBatch>) -> StoredBatch {
+  stored.read(@reader) else panic("a row belongs to the site in its key")
+}
+
+pub fn Viewer.batch(self, state: State, id: Str) -> StoredBatch {
+  @read_batch(error.found(state.batches.get(@key(id))))
 }

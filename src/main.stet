@@ -15,6 +15,7 @@ import server/private_rows
 import server/saved_state
 import ./access
 import ./accounts
+import ./batches
 import ./sites
 import ./state { database, State }
 
@@ -24,6 +25,7 @@ claim never uses private_rows.read_as except [access.viewer_for, State.rules]
 fn add_routes(edit router: http.Router<Text>) {
   accounts.add_routes(edit router)
   sites.add_routes(edit router)
+  batches.add_routes(edit router)
   router.health("/healthz", () => true)
 }
 
@@ -37,10 +39,7 @@ fn main() {
   host = settings.host("HOST") else "127.0.0.1"
   port = settings.port("PORT") else 8080
 
-  http_config = http.Config {
-    max_body: 65_536,
-    logged_params: ["id"],  // The log shows each write's :id, so it mustn't be a secret.
-  }
+  http_config = http.Config { max_body: 65_536, logged_params: ["site", "batch"] }
 
   // Check the settings first, since opening the data may upgrade it, and that can't be undone.
   http_config.validate(host)

@@ -1,7 +1,7 @@
 // These tests run the real server on a simulated network, disk and clock.
 import server/access_test { Customer }
 import server/request_search
-import server/scenarios { TestClient, anonymous, as_user, day, kill, start, wait }
+import server/scenarios { Reply, TestClient, anonymous, as_user, day, kill, start, wait }
 import server/two_worlds
 
 fn with_server(scenario: fn()) { scenarios.run(main, scenario) }
@@ -20,6 +20,13 @@ fn add_site(owner: TestClient, name: Str = "example.com") -> Text {
   "/sites/{owner.post("/sites", "\{\"name\":\"{name}\"}").text_at("id")}"
 }
 
+// Returns the new batch's path.
+fn upload(client: TestClient, site: Str, body: Str) -> Text {
+  "{site}/batches/{client.post("{site}/batches", body).text_at("id")}"
+}
+
+const first_batch = `{"rules":[{"kind":"exact","from":"/about.html","to":"/about"}],"pages":["/about","/blog/a","/blog/b"]}`
+
 test "a site is saved once for each idempotency key, and survives a crash" with scenarios {
   with_server(() => {
     ann = sign_up("ann")
@@ -28,6 +35,49 @@ test "a site is saved once for each idempotency key, and survives a crash" with 
     kill()
     start([])
     expect ann.get("/sites").int_at("sites.size") == 1
+  })
+}
+
+test "a report shows loops, dead ends and hidden rules" with scenarios {
+  with_server(() => {
+    ann = sign_up("ann")
+    rules = [
+      `{"kind":"exact","from":"/good","to":"/page"}`,
+      `{"kind":"exact","from":"/self","to":"/self"}`,
+      `{"kind":"exact","from":"/dead","to":"/gone"}`,
+      `{"kind":"prefix","from":"/old/","to":"/new/"}`,
+    ]
+    report =
+      ann.get(upload(ann, add_site(ann), "\{\"rules\":[{rules.join(",")}],\"pages\":[\"/page\"]}"))
+    expect report.int_at("sound_rules") == 1 and report.int_at("redirects") == 1
+    expect report.json_at("flawed_rules.0")
+      == "\{\"index\":1,\"rule\":{rules[1]},\"flaw\":\"loop\"}"
+    expect report.text_at("flawed_rules.1.flaw") == "missing_destination"
+    expect report.text_at("flawed_rules.2.flaw") == "unused"
+    expect report.text_at("problems.0.destination") == "/gone"
+    expect report.text_at("problems.1.fault") == "loop"
+  })
+}
+
+test "a bad upload says what's wrong, and saves nothing" with scenarios {
+  with_server(() => {
+    ann = sign_up("ann")
+    site = add_site(ann)
+    reply = ann.post("{site}/batches", `{"rules":[],"pages":["/a","/b?c"]}`)
+    expect reply.status() == 400 and reply.text_at("field") == "pages[1]"
+    expect reply.text_at("message").contains("can't have a query")
+    expect ann.get("{site}/batches").int_at("batches.size") == 0
+  })
+}
+
+test "a batch is listed until it's deleted" with scenarios {
+  with_server(() => {
+    ann = sign_up("ann")
+    site = add_site(ann)
+    batch = upload(ann, site, first_batch)
+    expect ann.get("{site}/batches").text_at("batches.0.uploaded_by") == "ann"
+    expect ann.delete(batch).status() == 204
+    expect ann.get(batch).status() == 404 and ann.get("{site}/batches").int_at("batches.size") == 0
   })
 }
 
@@ -44,7 +94,8 @@ test "an old session needs the password to delete the account" with scenarios {
 // send that route one here.
 fn set_up_customer(name: Str) -> Customer {
   (owner, spare) = (sign_up(name), log_in(name))
-  _ = add_site(owner, name)
+  site = add_site(owner, name)
+  _ = upload(owner, site, first_batch.replace("about", name))
   Customer { people: [owner], leavers: [(spare, spare.new_request("POST", "/logout", ""))] }
 }
 

@@ -1,4 +1,5 @@
 // Checks a batch against what's live, and works out what accepting it would do.
+import json { Json }
 import ./address { Address }
 import ./live { Live }
 import ./rule_set { Rule, RuleSet, Source }
@@ -24,8 +25,10 @@ pub type Flaw =
   | shadowed        // Each known address under the prefix is a page, or has a better rule.
   | unused          // No known address is under the prefix.
 
+pub Flaw is Json { loops as "loop" }
+
 // `index` is the rule's place in the batch, or none for a rule that's already live.
-pub data Finding { index: Size?, rule: Rule, flaw: Flaw }
+pub data Finding is Json { index: Size?, rule: Rule, flaw: Flaw }
 
 // `findings` and `problems` describe the whole batch on top of the live rules. `next` and `broken`
 // describe accepting it, which leaves out its unsound rules.

@@ -6,11 +6,11 @@ pub type Kind = exact | prefix
 pub Kind is Json
 
 // What a rule matches. A set has at most one rule for each.
-pub data Source { kind: Kind, from: Address }
+pub data Source is Json { kind: Kind, from: Address }
 
 // A prefix rule moves a folder, so both of its addresses end in a slash. It keeps the rest of the
 // address, so /blog/ to /news/ sends /blog/a to /news/a.
-pub data Rule { kind: Kind, from: Address, to: Address }
+pub data Rule is Json { kind: Kind, from: Address, to: Address }
 
 pub fn Rule.source(self) -> Source { Source { kind: @kind, from: @from } }
 

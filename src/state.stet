@@ -3,8 +3,10 @@
 import server/private_rows { Private }
 import server/saved_state { Tx }
 import server/store
+import ./review { Batch }
 
 const max_sites_per_owner = 20
+const max_batches_per_site = 100
 
 pub type SiteName = Text where 1 <= it.size <= 255
 
@@ -19,10 +21,14 @@ pub SiteIndexes is store.Indexes<Text, Private<Site>> {
   }
 }
 
-// Each row is private to its site, whose id is its key. Handlers look inside one through
+// A report isn't stored. It's worked out when it's asked for, against what's live then.
+pub data StoredBatch { uploaded_by: Text, uploaded_at: Moment, contents: Frozen<Batch> }
+
+// Each row is private to its site, whose id begins its key. Handlers look inside one through
 // access.stet.
 pub type State {
   pub sites: store.Table<Text, Private<Site>, store.InMemory, SiteIndexes> = store.Table(),
+  pub batches: store.Table<(Text, Text), Private<StoredBatch>> = store.Table(),
 }
 
 pub State is store.Tables
@@ -35,8 +41,9 @@ pub fn State.remove_member(edit self, edit tx: Tx, _member_id: Str) {
 }
 
 pub fn State.remove_site(edit self, id: Str) {
-  State { sites: _ } = self  // A new table won't compile until it's listed here.
+  State { sites: _, batches: _ } = self  // A new table won't compile until it's listed here.
   @sites.remove(id)
+  _ = @batches.remove_range(:under(id))
 }
 
 pub State is saved_state.Stored {
@@ -44,7 +51,7 @@ pub State is saved_state.Stored {
 
   // This runs after every change. If a rule is broken, nothing is saved.
   fn rules(before: State, after: State, edit tx: Tx) {
-    State { sites } = after  // A new table won't compile until it's listed here.
+    State { sites, batches } = after  // A new table won't compile until it's listed here.
 
     by_owner = sites.all_changes(before.sites, (id, old_row, new_row) => {
       (old_row is none or before.site(id)?.owner == tx.user_id)
@@ -57,6 +64,22 @@ pub State is saved_state.Stored {
       "a member owns a limited number of sites",
       sites.count_by(it => it.owner, tx.user_id) <= max_sites_per_owner,
       message: "You have too many sites.",
+    )
+
+    by_its_people = batches.all_changes(before.batches, ((site_id, _), _, _) => {
+      before.site(site_id)?.owner == tx.user_id
+    })
+
+    tx.guard_rule("only a site's people can change its batches", by_its_people)
+
+    within_limit = batches.all_changes(before.batches, ((site_id, _), _, _) => {
+      batches.count_under(site_id) <= max_batches_per_site
+    })
+
+    tx.guard_rule(
+      "a site has a limited number of batches",
+      within_limit,
+      message: "This site has too many batches. Delete some.",
     )
   }
 }

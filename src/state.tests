@@ -30,7 +30,27 @@ test "a member owns at most 20 sites" {
 
 test "a removed member's sites are deleted, and nobody else's are" {
   var state = State {}, tx = saved_state.fake_tx("ann", Moment.epoch())
-  for owner in ["ann", "bo"] { put_site(edit state, owner, owner) }
+  for owner in ["ann", "bo"] {
+    put_site(edit state, owner, owner)
+    put_batch(edit state, owner, "1")
+  }
+
   state.remove_member(edit tx, "ann")
-  expect state.sites.all().keys() == ["bo"]
+  expect state.sites.all().keys() == ["bo"] and state.batches.all().keys() == [("bo", "1")]
+}
+
+fn put_batch(edit state: State, site_id: Str, id: Str) {
+  contents = Frozen.of(Batch { rules: [], pages: [] })
+  batch = StoredBatch { uploaded_by: "ann", uploaded_at: Moment.epoch(), contents }
+  state.batches.put((site_id, id), Private(site_id, batch))
+}
+
+test "only a site's people can change its batches" {
+  expect is_allowed("ann", state => put_batch(edit state, "s", "1"))
+  expect not is_allowed("bo", state => put_batch(edit state, "s", "1"))
+}
+
+test "a site has at most 100 batches" {
+  expect is_allowed("ann", state => for i in 0..100 { put_batch(edit state, "s", "{i}") })
+  expect not is_allowed("ann", state => for i in 0..101 { put_batch(edit state, "s", "{i}") })
 }

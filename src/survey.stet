@@ -1,4 +1,5 @@
 // Follows addresses through a set of rules, to a page or to whatever stops them.
+import json { Json }
 import ./address { Address }
 import ./rule_set { RuleSet, Source }
 
@@ -13,10 +14,11 @@ pub data TooLarge {}
 
 // `runaway` means too many prefix rules in a row, or an address that grew too long.
 pub type Fault = no_rule | missing_destination | loops | runaway
+pub Fault is Json { loops as "loop" }
 
 // An address that doesn't reach a page. `rule` is the first that it meets, and `destination` is the
 // missing page that it ends at.
-pub data Problem { address: Address, fault: Fault, rule: Source?, destination: Address? }
+pub data Problem is Json { address: Address, fault: Fault, rule: Source?, destination: Address? }
 
 // What a rule did for the addresses that met it. One that arrives is enough for `:arrived`.
 pub type Use = arrived | failed(Fault)
