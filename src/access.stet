@@ -3,7 +3,7 @@
 
 import error
 import server/private_rows { Private, Reader }
-import ./state { Site, State, StoredBatch }
+import ./state { Release, Site, State, StoredBatch }
 
 // Someone who may see one site. The reader is private, so that handlers can't read a row
 // themselves.
@@ -32,4 +32,9 @@ pub fn Viewer.read_batch(self, stored: Private<StoredBatch>) -> StoredBatch {
 
 pub fn Viewer.batch(self, state: State, id: Str) -> StoredBatch {
   @read_batch(error.found(state.batches.get(@key(id))))
+}
+
+pub fn Viewer.release(self, state: State) -> Release {
+  stored = state.releases.get(@site_id()) else return Release.empty()
+  stored.read(@reader) else panic("a row belongs to the site in its key")
 }

@@ -6,10 +6,9 @@ import server/private_rows { Private }
 import server/verbs { Verbs }
 import ./access
 import ./address { Address }
-import ./live { Live }
 import ./review { Batch, Finding, Review }
 import ./rule_set { Source }
-import ./state { database, StoredBatch }
+import ./state { database, Receipt, Release, StoredBatch }
 import ./survey { Problem, TooLarge }
 import ./upload { Upload }
 
@@ -19,7 +18,7 @@ pub const large = http.Options { time_limit: 60s, cpu: 2s, memory: 1 << 30 }
 pub fn add_routes(edit router: http.Router<Text>) {
   router.read("GET /sites/:site/batches", list)
   router.write("DELETE /sites/:site/batches/:batch", delete)
-  router.with(large, group => group.read("GET /sites/:site/batches/:batch", report))
+  router.with(large, group => group.read("GET /sites/:site/batches/:batch", show))
   router.with(http.Options { ..large, max_body: upload.max_bytes }, group => {
     group.write("POST /sites/:site/batches", stage)
   })
@@ -32,14 +31,16 @@ fn stage(caller: SignedIn<Text>, request: Request, site: Str, sent: Upload) -> R
   database.write(request, caller, (state, tx) => {
     viewer = access.viewer_for(state, tx.user_id, site)
     id = tx.new_id()
-    stored = StoredBatch { uploaded_by: tx.user_id, uploaded_at: tx.now, contents }
+    stored = StoredBatch { uploaded_by: tx.user_id, uploaded_at: tx.now, stage: :staged(contents) }
     state.batches.insert(viewer.key(id), Private(site, stored))
     Created(Staged { id }).respond()
   })
 }
 
+type Status = staged | accepted
+
 // `uploaded_by` is a name, and is left out once that account is deleted.
-data BatchSummary is Json { id: Text, uploaded_by: Text?, uploaded_at: Moment }
+data BatchSummary is Json { id: Text, status: Status, uploaded_by: Text?, uploaded_at: Moment }
 data BatchList is Json { batches: List<BatchSummary> }
 
 fn list(caller: SignedIn<Text>, request: Request, site: Str) -> BatchList {
@@ -50,7 +51,13 @@ fn list(caller: SignedIn<Text>, request: Request, site: Str) -> BatchList {
     for row in state.batches.all().under(viewer.site_id()) {
       stored = viewer.read_batch(row.value())
       uploaded_by = members.get(stored.uploaded_by)?.name
-      batches.push(BatchSummary { id: row.key().1, uploaded_by, uploaded_at: stored.uploaded_at })
+      status: Status = if stored.stage is :staged(_) { :staged } else { :accepted }
+      batches.push(BatchSummary {
+        id: row.key().1,
+        status,
+        uploaded_by,
+        uploaded_at: stored.uploaded_at,
+      })
     }
 
     BatchList { batches }
@@ -66,7 +73,10 @@ fn delete(caller: SignedIn<Text>, request: Request, site: Str, batch: Str) -> Re
   })
 }
 
-data Report is Json {
+// `version` is the live one that the batch was checked against.
+data Report {
+  version: Size,
+  outdated: Bool,
   sound_rules: Size,
   redirects: Size,
   flawed_rules: List<Finding>,
@@ -75,22 +85,42 @@ data Report is Json {
   broken: List<Address>,
 }
 
-fn report(caller: SignedIn<Text>, request: Request, site: Str, batch: Str) -> Response {
+data Record { version: Size, accepted_at: Moment, left_out: List<Finding>, retired: List<Address> }
+
+type BatchView = staged(Report) | accepted(Record)
+BatchView is Json { tag = :member("status") }
+
+fn show(caller: SignedIn<Text>, request: Request, site: Str, batch: Str) -> Response {
   database.read(request, state => {
-    stored = access.viewer_for(state, caller.id, site).batch(state, batch)
-    checked = review.review(Live.empty(), stored.contents.value) catch TooLarge(_) {
-      fail too_large()
+    viewer = access.viewer_for(state, caller.id, site)
+    view: BatchView = match viewer.batch(state, batch).stage {
+      :staged(contents) => :staged(report_on(viewer.release(state), batch, contents.value))
+      :accepted(accepted_at, receipt) => {
+        Receipt { version, left_out, retired } = receipt.value
+        :accepted(Record { version, accepted_at, left_out, retired })
+      }
     }
 
-    http.json_of(200, Report {
-      sound_rules: checked.sound.size,
-      redirects: checked.next.redirects.size,
-      flawed_rules: checked.findings,
-      problems: checked.problems,
-      unknown_removals: checked.unknown_removals,
-      broken: checked.broken,
-    })
+    http.json_of(200, view)
   })
+}
+
+fn report_on(release: Release, id: Str, batch: Batch) -> Report {
+  checked = review.review(release.live.value, batch) catch TooLarge(_) { fail too_large() }
+  Report {
+    version: release.version,
+    outdated: release.outdates(id, batch),
+    sound_rules: checked.sound.size,
+    redirects: checked.next.redirects.size,
+    flawed_rules: checked.findings,
+    problems: checked.problems,
+    unknown_removals: checked.unknown_removals,
+    broken: checked.broken,
+  }
+}
+
+pub fn already_accepted() -> error.Error {
+  error.conflict("this batch has been accepted", "already_accepted")
 }
 
 pub fn too_large() -> error.Error {

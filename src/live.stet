@@ -1,4 +1,5 @@
 // What a site serves: its pages, its accepted rules, and the flat table that they make.
+import server/store
 import ./address { Address }
 import ./rule_set { RuleSet, Source }
 import ./survey { is_one_hop, TooLarge }
@@ -16,6 +17,8 @@ pub type Live {
 }
   // Every address in the table reaches an existing page in one hop.
   claim is_one_hop(@redirects, @pages)
+
+pub Live is store.Row
 
 pub fn Live.empty() -> Live { Live {} }
 

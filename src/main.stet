@@ -16,6 +16,7 @@ import server/saved_state
 import ./access
 import ./accounts
 import ./batches
+import ./releases
 import ./sites
 import ./state { database, State }
 
@@ -26,6 +27,7 @@ fn add_routes(edit router: http.Router<Text>) {
   accounts.add_routes(edit router)
   sites.add_routes(edit router)
   batches.add_routes(edit router)
+  releases.add_routes(edit router)
   router.health("/healthz", () => true)
 }
 

@@ -1,4 +1,5 @@
 // These tests run the real server on a simulated network, disk and clock.
+import json
 import server/access_test { Customer }
 import server/request_search
 import server/scenarios { Reply, TestClient, anonymous, as_user, day, kill, start, wait }
@@ -26,6 +27,26 @@ fn upload(client: TestClient, site: Str, body: Str) -> Text {
 }
 
 const first_batch = `{"rules":[{"kind":"exact","from":"/about.html","to":"/about"}],"pages":["/about","/blog/a","/blog/b"]}`
+
+// This moves /blog/a, and deletes /blog/b.
+const second_batch = `{"rules":[{"kind":"prefix","from":"/blog/","to":"/news/"},{"kind":"exact","from":"/x","to":"/x"}],"pages":["/about","/news/a"]}`
+
+const first_table = "/about.html /about\n"
+const second_table = "/about.html /about\n/blog/a /news/a\n"
+
+fn accept(client: TestClient, batch: Str, version: Int, retire: [Text] = []) -> Reply {
+  client.post(
+    "{batch}/accept",
+    json.object().put("version", version).put("retire", retire).finish(),
+  )
+}
+
+// Returns the path of a new site on which the first batch is live.
+fn add_live_site(owner: TestClient) -> Text {
+  site = add_site(owner)
+  expect accept(owner, upload(owner, site, first_batch), 0).status() == 200
+  site
+}
 
 test "a site is saved once for each idempotency key, and survives a crash" with scenarios {
   with_server(() => {
@@ -81,6 +102,57 @@ test "a batch is listed until it's deleted" with scenarios {
   })
 }
 
+test "the sound rules go live once the owner retires what breaks" with scenarios {
+  with_server(() => {
+    ann = sign_up("ann")
+    site = add_live_site(ann)
+    batch = upload(ann, site, second_batch)
+    expect ann.get(batch).json_at("broken") == `["/blog/b"]`
+      and ann.get(batch).int_at("version") == 1
+
+    expect accept(ann, batch, 1).text_at("error") == "not_retired"
+    expect accept(ann, batch, 1, ["/blog/b", "/about"]).text_at("field") == "retire[1]"
+    expect ann.get("{site}/table").body == first_table
+
+    expect accept(ann, batch, 1, ["/blog/%62"]).body
+      == `{"version":2,"redirects":2,"left_out":1,"retired":1}`
+    expect accept(ann, batch, 2).text_at("error") == "already_accepted"
+
+    kill()
+    start([])
+    download = ann.get("{site}/table")
+    expect download.body == second_table and download.header("site-version") == "2"
+    record = ann.get(batch)
+    expect record.text_at("status") == "accepted" and record.json_at("retired") == `["/blog/b"]`
+    expect record.text_at("left_out.0.rule.from") == "/x"
+  })
+}
+
+test "a report has to be read again after another batch goes live" with scenarios {
+  with_server(() => {
+    ann = sign_up("ann")
+    site = add_site(ann)
+    (first, second) = (upload(ann, site, first_batch), upload(ann, site, second_batch))
+    expect ann.get(second).int_at("broken.size") == 0
+    expect accept(ann, first, 0).status() == 200
+    expect accept(ann, second, 0).text_at("error") == "wrong_version"
+    expect ann.get(second).json_at("broken") == `["/blog/b"]`
+  })
+}
+
+test "an older batch can't bring back an older page list" with scenarios {
+  with_server(() => {
+    ann = sign_up("ann")
+    site = add_site(ann)
+    same_pages = upload(ann, site, `{"rules":[],"pages":["/news/a","/about"]}`)
+    older = upload(ann, site, first_batch)
+    expect accept(ann, upload(ann, site, second_batch), 0).status() == 200
+    expect accept(ann, same_pages, 1).status() == 200
+    expect ann.get(older).json_at("outdated") == "true"
+    expect accept(ann, older, 2, ["/news/a"]).text_at("error") == "outdated"
+  })
+}
+
 test "an old session needs the password to delete the account" with scenarios {
   with_server(() => {
     ann = sign_up("ann")
@@ -95,7 +167,9 @@ test "an old session needs the password to delete the account" with scenarios {
 fn set_up_customer(name: Str) -> Customer {
   (owner, spare) = (sign_up(name), log_in(name))
   site = add_site(owner, name)
-  _ = upload(owner, site, first_batch.replace("about", name))
+  _ = accept(owner, upload(owner, site, first_batch.replace("about", name)), 0)
+  _ = accept(owner, upload(owner, site, second_batch.replace("about", name)), 1, ["/blog/b"])
+  _ = upload(owner, site, second_batch.replace("about", name))
   Customer { people: [owner], leavers: [(spare, spare.new_request("POST", "/logout", ""))] }
 }
 

@@ -3,7 +3,9 @@
 import server/private_rows { Private }
 import server/saved_state { Tx }
 import server/store
-import ./review { Batch }
+import ./address { Address }
+import ./live { Live }
+import ./review { Batch, Finding }
 
 const max_sites_per_owner = 20
 const max_batches_per_site = 100
@@ -21,14 +23,35 @@ pub SiteIndexes is store.Indexes<Text, Private<Site>> {
   }
 }
 
+pub data StoredBatch { uploaded_by: Text, uploaded_at: Moment, stage: Stage }
+
 // A report isn't stored. It's worked out when it's asked for, against what's live then.
-pub data StoredBatch { uploaded_by: Text, uploaded_at: Moment, contents: Frozen<Batch> }
+pub type Stage = staged(Frozen<Batch>) | accepted(Moment, Frozen<Receipt>)
+
+// What accepting a batch did. `version` is the one that it made.
+pub data Receipt { version: Size, left_out: List<Finding>, retired: List<Address> }
+
+// What's live on a site. `batch` made this version, and `newest_batch` is the last to be uploaded
+// of all that have been accepted.
+pub data Release { version: Size, batch: Text, newest_batch: Text, live: Frozen<Live> }
+
+// A site has this until its first batch is accepted.
+pub fn Release.empty() -> Release {
+  Release { version: 0, batch: "", newest_batch: "", live: Frozen.of(Live.empty()) }
+}
+
+// Whether a newer batch has put a different page list live. The older list may have pages that are
+// gone, and the table would send visitors to them. Ids sort in the order that they were made.
+pub fn Release.outdates(self, id: Str, batch: Batch) -> Bool {
+  id < @newest_batch and Set.of(batch.pages) != @live.pages
+}
 
 // Each row is private to its site, whose id begins its key. Handlers look inside one through
 // access.stet.
 pub type State {
   pub sites: store.Table<Text, Private<Site>, store.InMemory, SiteIndexes> = store.Table(),
   pub batches: store.Table<(Text, Text), Private<StoredBatch>> = store.Table(),
+  pub releases: store.Table<Text, Private<Release>> = store.Table(),
 }
 
 pub State is store.Tables
@@ -41,8 +64,10 @@ pub fn State.remove_member(edit self, edit tx: Tx, _member_id: Str) {
 }
 
 pub fn State.remove_site(edit self, id: Str) {
-  State { sites: _, batches: _ } = self  // A new table won't compile until it's listed here.
+  // A new table won't compile until it's listed here.
+  State { sites: _, batches: _, releases: _ } = self
   @sites.remove(id)
+  @releases.remove(id)
   _ = @batches.remove_range(:under(id))
 }
 
@@ -51,7 +76,7 @@ pub State is saved_state.Stored {
 
   // This runs after every change. If a rule is broken, nothing is saved.
   fn rules(before: State, after: State, edit tx: Tx) {
-    State { sites, batches } = after  // A new table won't compile until it's listed here.
+    State { sites, batches, releases } = after  // A new table won't compile until it's listed here.
 
     by_owner = sites.all_changes(before.sites, (id, old_row, new_row) => {
       (old_row is none or before.site(id)?.owner == tx.user_id)
@@ -81,10 +106,39 @@ pub State is saved_state.Stored {
       within_limit,
       message: "This site has too many batches. Delete some.",
     )
+
+    owner_releases =
+      releases.all_changes(before.releases, (id, _, _) => before.site(id)?.owner == tx.user_id)
+    tx.guard_rule("only a site's owner can change what's live", owner_releases)
+
+    nothing_lost = releases.all_changes(before.releases, (id, _, _) => {
+      not sites.has(id) or is_next_release(before, after, id)
+    })
+
+    tx.guard_rule("a release follows the last, and only breaks what it retires", nothing_lost)
   }
 }
 
-// This reads any site's row, so it's only for the rules.
+// These read any site's rows, so they're only for the rules.
+
+fn is_next_release(before: State, after: State, site_id: Str) -> Bool {
+  (previous, next) = (before.release(site_id), after.release(site_id))
+  stored = after.batches.get((site_id, next.batch)) else return false
+  batch = stored.read(private_rows.read_as(site_id)) else return false
+  :accepted(_, receipt) = batch.stage else return false
+
+  retired = Set.of(receipt.retired)
+  next.version == previous.version + 1
+    and receipt.version == next.version
+    and previous.live.pages.all(page => next.live.serves(page) or retired.has(page))
+    and previous.live.redirects.all((from, _) => next.live.serves(from) or retired.has(from))
+}
+
+fn State.release(self, site_id: Str) -> Release {
+  stored = @releases.get(site_id) else return Release.empty()
+  stored.read(private_rows.read_as(site_id)) else panic("a row belongs to the site in its key")
+}
+
 fn State.site(self, id: Str) -> Site? {
   stored = try @sites.get(id)
   try stored.read(private_rows.read_as(id))

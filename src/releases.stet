@@ -1,0 +1,114 @@
+// The routes that put a batch live, and show what's live.
+import error
+import json { Json }
+import server/http { Request, Response, SignedIn }
+import server/private_rows { Private }
+import server/verbs { Verbs }
+import ./acceptance { Refusal }
+import ./access { Viewer }
+import ./address { Address }
+import ./batches
+import ./review { Batch }
+import ./state { database, Receipt, Release, State }
+import ./survey { TooLarge }
+import ./upload
+
+// This has room to retire every address of the largest site.
+const max_decision_bytes = 30_000_000
+
+pub fn add_routes(edit router: http.Router<Text>) {
+  router.with(batches.large, group => group.read("GET /sites/:site/table", download))
+  router.with(http.Options { ..batches.large, max_body: max_decision_bytes }, group => {
+    group.write("POST /sites/:site/batches/:batch/accept", accept)
+  })
+}
+
+// `version` is the one in the report that the owner read.
+data Decision is Json { version: Size, retire: List<Text> = [] }
+
+data Outcome is Json { version: Size, redirects: Size, left_out: Size, retired: Size }
+
+// The batch is reviewed before the change, because other writers would have to wait for that. The
+// change then tests that the site still has the version that was reviewed.
+fn accept(
+  caller: SignedIn<Text>,
+  request: Request,
+  site: Str,
+  batch: Str,
+  decision: Decision,
+) -> Response {
+  plan = database.read(request, state => {
+    viewer = access.viewer_for(state, caller.id, site)
+    contents = acceptable_batch(state, viewer, batch, decision.version)
+    retire = upload.read_addresses(decision.retire, "retire")
+    Frozen.of(plan_for(viewer.release(state), batch, contents.value, retire))
+  }) catch error.Error(e) {
+    if e.status != 409 { fail e }
+
+    // A retry finds its batch accepted. If it has an idempotency key, `write` repeats the first
+    // reply.
+    return database.write(request, caller, (_, _) => fail e)
+  }
+
+  database.write(request, caller, (state, tx) => {
+    viewer = access.viewer_for(state, tx.user_id, site)
+    _ = acceptable_batch(state, viewer, batch, decision.version)
+
+    var stored = viewer.batch(state, batch)
+    stored.stage = :accepted(tx.now, plan.receipt)
+    state.batches.put(viewer.key(batch), Private(site, stored))
+    state.releases.put(site, Private(site, plan.release))
+    http.json_of(200, Outcome {
+      version: plan.release.version,
+      redirects: plan.release.live.redirects.size,
+      left_out: plan.receipt.left_out.size,
+      retired: plan.receipt.retired.size,
+    })
+  })
+}
+
+fn acceptable_batch(state: State, viewer: Viewer, id: Str, version: Size) -> Frozen<Batch> {
+  :staged(contents) = viewer.batch(state, id).stage else fail batches.already_accepted()
+  if viewer.release(state).version != version {
+    fail error.conflict("the site isn't at that version, so read the report again", "wrong_version")
+  }
+
+  contents
+}
+
+data Plan { release: Release, receipt: Frozen<Receipt> }
+
+fn plan_for(current: Release, id: Str, batch: Batch, retire: [Address]) -> Plan {
+  if current.outdates(id, batch) {
+    fail error.conflict("a newer page list is live, so upload the batch again", "outdated")
+  }
+
+  checked = acceptance.accept(current.live.value, batch, retire) catch e {
+    fail match e {
+      TooLarge(_) => batches.too_large()
+      Refusal(:not_retired) => error.conflict(
+        "redirect or retire each address that the report calls broken",
+        "not_retired",
+      )
+      Refusal(:not_broken(index)) => error.with_field(
+        error.conflict("isn't broken by this batch", "not_broken"),
+        "retire[{index}]",
+      )
+    }
+  }
+
+  version = current.version + 1
+  left_out = checked.findings.filter(found => found.index is not none)
+  newest_batch: Text = if id > current.newest_batch { id } else { current.newest_batch }
+  Plan {
+    release: Release { version, batch: id, newest_batch, live: Frozen.of(checked.next) },
+    receipt: Frozen.of(Receipt { version, left_out, retired: checked.broken }),
+  }
+}
+
+fn download(caller: SignedIn<Text>, request: Request, site: Str) -> Response {
+  database.read(request, state => {
+    release = access.viewer_for(state, caller.id, site).release(state)
+    http.text(200, release.live.table_text()).header("site-version", "{release.version}")
+  })
+}
