@@ -1,5 +1,6 @@
 // These tests run the real server on a simulated network, disk and clock.
 import json
+import tasks
 import server/access_test { Customer }
 import server/request_search
 import server/scenarios { Reply, TestClient, anonymous, as_user, day, kill, start, wait }
@@ -150,6 +151,70 @@ test "an older batch can't bring back an older page list" with scenarios {
     expect accept(ann, same_pages, 1).status() == 200
     expect ann.get(older).json_at("outdated") == "true"
     expect accept(ann, older, 2, ["/news/a"]).text_at("error") == "outdated"
+  })
+}
+
+// Each batch is safe alone, but either would break the other's pages.
+test "of two batches accepted at once, only one goes live" with scenarios {
+  with_server(() => {
+    ann = sign_up("ann")
+    site = add_site(ann)
+    batches = [
+      upload(ann, site, first_batch),
+      upload(ann, site, `{"rules":[{"kind":"exact","from":"/old","to":"/new"}],"pages":["/new"]}`),
+    ]
+    statuses =
+      simulate(only: [], () => tasks.map_index(2, i => accept(ann, batches[i], 0).status()))
+    expect statuses.sorted() == [200, 409]
+    expect ann.get("{site}/table").body
+      == if statuses[0] == 200 { first_table } else { "/old /new\n" }
+  })
+}
+
+test "a batch that's deleted while it's accepted goes live whole or not at all" with scenarios {
+  with_server(() => {
+    ann = sign_up("ann")
+    site = add_site(ann)
+    batch = upload(ann, site, first_batch)
+    statuses = simulate(only: [], () => tasks.map_index(2, i => {
+      if i == 0 { accept(ann, batch, 0).status() } else { ann.delete(batch).status() }
+    }))
+
+    table_text = ann.get("{site}/table").body
+    expect [([200, 204], first_table), ([404, 204], "")].any(
+      ((expected, text)) => statuses == expected and table_text == text
+    )
+  })
+}
+
+test "whatever fails, a batch goes live whole or not at all, and a retry is safe" with scenarios {
+  with_server(() => {
+    ann = sign_up("ann")
+    site = add_live_site(ann)
+    batch = upload(ann, site, second_batch)
+    keyed = ann.with_header("idempotency-key", "k")
+    reply = simulate(() => accept(keyed, batch, 1, ["/blog/b"]))
+
+    is_accepted = ann.get(batch).text_at("status") == "accepted"
+    if reply.end is :status(200) { expect is_accepted }
+    expect ann.get("{site}/table").body == if is_accepted { second_table } else { first_table }
+
+    expect accept(keyed, batch, 1, ["/blog/b"]).int_at("version") == 2
+    expect ann.get("{site}/table").body == second_table
+  })
+}
+
+test "whatever fails, an acknowledged upload is kept, and a retry doesn't save it twice"
+    with scenarios {
+  with_server(() => {
+    ann = sign_up("ann")
+    path = "{add_site(ann)}/batches"
+    keyed = ann.with_header("idempotency-key", "k")
+    reply = simulate(() => keyed.post(path, first_batch))
+    if reply.end is :status(201) { expect ann.get(path).contains(reply.text_at("id")) }
+
+    expect keyed.post(path, first_batch).status() == 201
+    expect ann.get(path).int_at("batches.size") == 1
   })
 }
 
