@@ -5,21 +5,39 @@ import error
 import server/private_rows { Private, Reader }
 import ./state { Release, Site, State, StoredBatch }
 
-// Someone who may see one site. The reader is private, so that handlers can't read a row
+// A site's owner, or one of its editors. The reader is private, so that handlers can't read a row
 // themselves.
-pub check Viewer { reader: Reader, pub readonly site: Site }
+pub check Viewer { reader: Reader, member: Text, pub readonly site: Site }
 
 // Someone else's site gets 404, as if it didn't exist.
 pub fn viewer_for(state: State, member: Str, site_id: Str) -> Viewer {
   claim if succeeds {
-    result.reader.owner == site_id and result.site.owner == member
+    result.reader.owner == site_id and result.site.has_person(member)
   }
 
   reader = private_rows.read_as(site_id)
   stored = error.found(state.sites.get(site_id))
   site: Site = stored.read(reader) else panic("a row belongs to the site in its key")
-  if site.owner != member { fail error.not_found() }
-  Viewer { reader, site }
+  if not site.has_person(member) { fail error.not_found() }
+  Viewer { reader, member, site }
+}
+
+pub fn Viewer.is_owner(self) -> Bool { @site.owner == @member }
+
+pub fn Viewer.require_owner(self) {
+  if not @is_owner() {
+    fail error.forbidden("only the site's owner can do that", "not_owner")
+  }
+}
+
+// An editor may leave, but can't remove anyone else.
+pub fn Viewer.permit_removing(self, editor: Str) {
+  if editor != @member { @require_owner() }
+}
+
+// An editor may withdraw their own batch until it's accepted.
+pub fn Viewer.permit_deleting(self, batch: StoredBatch) {
+  if batch.uploaded_by != @member or batch.stage is not :staged(_) { @require_owner() }
 }
 
 pub fn Viewer.site_id(self) -> Str { @reader.owner }

@@ -67,7 +67,7 @@ fn list(caller: SignedIn<Text>, request: Request, site: Str) -> BatchList {
 fn delete(caller: SignedIn<Text>, request: Request, site: Str, batch: Str) -> Response {
   database.write(request, caller, (state, tx) => {
     viewer = access.viewer_for(state, tx.user_id, site)
-    _ = viewer.batch(state, batch)
+    viewer.permit_deleting(viewer.batch(state, batch))
     state.batches.remove(viewer.key(batch))
     http.empty(204)
   })

@@ -218,6 +218,44 @@ test "whatever fails, an acknowledged upload is kept, and a retry doesn't save i
   })
 }
 
+test "an editor stages batches, and only the owner puts them live" with scenarios {
+  with_server(() => {
+    (ann, ed) = (sign_up("ann"), sign_up("ed"))
+    site = add_site(ann)
+    expect ed.post("{site}/batches", first_batch).status() == 404
+    expect ann.put("{site}/editors/ed", "").status() == 204
+    expect ed.get("/sites").int_at("sites.size") == 1
+      and ed.get(site).json_at("editors") == `["ed"]`
+
+    (kept, withdrawn) = (upload(ed, site, first_batch), upload(ed, site, first_batch))
+    expect ed.delete(withdrawn).status() == 204
+    expect ed.delete(upload(ann, site, first_batch)).status() == 403
+    expect accept(ed, kept, 0).status() == 403 and accept(ann, kept, 0).status() == 200
+    expect ed.delete(kept).status() == 403 and ed.delete(site).status() == 403
+    expect ed.get("{site}/table").body == first_table
+
+    expect each(ann, ed).delete("{site}/editors/ed").status() == 204
+    expect ed.get("{site}/table").status() == 404 and ed.get("/sites").int_at("sites.size") == 0
+  })
+}
+
+test "a site outlives its editor's account, but not its owner's" with scenarios {
+  with_server(() => {
+    (ann, ed, flo) = (sign_up("ann"), sign_up("ed"), sign_up("flo"))
+    site = add_live_site(ann)
+    for name in ["ed", "flo"] { _ = ann.put("{site}/editors/{name}", "") }
+    expect ed.delete("{site}/editors/flo").status() == 403
+
+    expect ed.delete("/me").status() == 204
+    wait(1h)
+    expect flo.get(site).json_at("editors") == `["flo"]`
+
+    expect ann.call("DELETE", "/me", `{"password":"ann password"}`).status() == 204
+    wait(1h)
+    expect flo.get(site).status() == 404
+  })
+}
+
 test "an old session needs the password to delete the account" with scenarios {
   with_server(() => {
     ann = sign_up("ann")
@@ -230,17 +268,31 @@ test "an old session needs the password to delete the account" with scenarios {
 // The next three tests find each route by themselves. If one of them can't make a request work,
 // send that route one here.
 fn set_up_customer(name: Str) -> Customer {
-  (owner, spare) = (sign_up(name), log_in(name))
+  (owner, editor, spare) = (sign_up(name), sign_up("{name}-editor"), sign_up("{name}-spare"))
   site = add_site(owner, name)
+  for role in ["editor", "spare"] { _ = owner.put("{site}/editors/{name}-{role}", "") }
+  _ = upload(editor, site, second_batch.replace("about", name))
   _ = accept(owner, upload(owner, site, first_batch.replace("about", name)), 0)
   _ = accept(owner, upload(owner, site, second_batch.replace("about", name)), 1, ["/blog/b"])
   _ = upload(owner, site, second_batch.replace("about", name))
-  Customer { people: [owner], leavers: [(spare, spare.new_request("POST", "/logout", ""))] }
+  other_session = log_in(name)
+  Customer {
+    people: [owner, editor],
+    refused: [(editor, "POST /sites/:site/batches/:batch/accept"), (editor, "DELETE /sites/:site")],
+    leavers: [
+      (spare, owner.new_request("DELETE", "{site}/editors/{name}-spare", "")),
+      (other_session, other_session.new_request("POST", "/logout", "")),
+    ],
+  }
 }
 
 test "each route keeps customers apart" with scenarios {
   set_time_limit(5m)
-  access_test.run(with_server, set_up_customer)
+
+  // An owner may name any member as an editor.
+  access_test.run(with_server, set_up_customer, [
+    :shared_input("PUT /sites/:site/editors/:name", "name"),
+  ])
 }
 
 test "no sequence of requests breaks a rule" (seed: request_search.Seed) with scenarios {

@@ -68,6 +68,7 @@ fn accept(
 }
 
 fn acceptable_batch(state: State, viewer: Viewer, id: Str, version: Size) -> Frozen<Batch> {
+  viewer.require_owner()
   :staged(contents) = viewer.batch(state, id).stage else fail batches.already_accepted()
   if viewer.release(state).version != version {
     fail error.conflict("the site isn't at that version, so read the report again", "wrong_version")

@@ -9,17 +9,30 @@ import ./review { Batch, Finding }
 
 const max_sites_per_owner = 20
 const max_batches_per_site = 100
+const max_editors_per_site = 100
 
 pub type SiteName = Text where 1 <= it.size <= 255
 
-// `owner` is a member's id.
-pub data Site { name: SiteName, owner: Text }
+// `owner` and `editors` are members' ids.
+pub data Site { name: SiteName, owner: Text, editors: Set<Text> = Set() }
 
-pub data SiteIndexes { owner: store.Index<Text> }
+pub fn Site.has_person(self, member: Str) -> Bool { @owner == member or @editors.has(member) }
+
+pub fn Site.without_editor(self, member: Str) -> Site {
+  var site = copy self
+  site.editors.retain(editor => editor != member)
+  site
+}
+
+// `person` finds a site by its owner or by any of its editors.
+pub data SiteIndexes { owner: store.Index<Text>, person: store.Index<Text> }
 
 pub SiteIndexes is store.Indexes<Text, Private<Site>> {
   fn add_keys(edit self, _id: Text, stored: Private<Site>) {
-    @owner.add(stored.read_for_index(@owner).owner)
+    site = stored.read_for_index(@owner)
+    @owner.add(site.owner)
+    @person.add(site.owner)
+    for editor in site.editors { @person.add(editor) }
   }
 }
 
@@ -58,11 +71,6 @@ pub State is store.Tables
 
 pub const database = saved_state.Database<State>.new()
 
-// Deletes a removed member's sites. The library calls it as that member.
-pub fn State.remove_member(edit self, edit tx: Tx, _member_id: Str) {
-  for id in @sites.all_with_key(it => it.owner, tx.user_id).keys() { @remove_site(id) }
-}
-
 pub fn State.remove_site(edit self, id: Str) {
   // A new table won't compile until it's listed here.
   State { sites: _, batches: _, releases: _ } = self
@@ -79,11 +87,24 @@ pub State is saved_state.Stored {
     State { sites, batches, releases } = after  // A new table won't compile until it's listed here.
 
     by_owner = sites.all_changes(before.sites, (id, old_row, new_row) => {
-      (old_row is none or before.site(id)?.owner == tx.user_id)
+      is_owner = (old_row is none or before.site(id)?.owner == tx.user_id)
         and (new_row is none or after.site(id)?.owner == tx.user_id)
+      is_leaving =
+        before.site(id) is some(site) and after.site(id) == site.without_editor(tx.user_id)
+      is_owner or is_leaving
     })
 
-    tx.guard_rule("only its owner can change a site", by_owner)
+    tx.guard_rule("only its owner can change a site, though an editor may leave", by_owner)
+
+    few_editors = sites.all_changes(before.sites, (id, _, _) => {
+      (after.site(id)?.editors.size else 0) <= max_editors_per_site
+    })
+
+    tx.guard_rule(
+      "a site has a limited number of editors",
+      few_editors,
+      message: "This site has too many editors.",
+    )
 
     tx.guard_rule(
       "a member owns a limited number of sites",
@@ -92,7 +113,7 @@ pub State is saved_state.Stored {
     )
 
     by_its_people = batches.all_changes(before.batches, ((site_id, _), _, _) => {
-      before.site(site_id)?.owner == tx.user_id
+      before.site(site_id) is some(site) and site.has_person(tx.user_id)
     })
 
     tx.guard_rule("only a site's people can change its batches", by_its_people)
