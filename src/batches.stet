@@ -18,7 +18,11 @@ pub const large = http.Options { time_limit: 60s, cpu: 2s, memory: 1 << 30 }
 pub fn add_routes(edit router: http.Router<Text>) {
   router.read("GET /sites/:site/batches", list)
   router.write("DELETE /sites/:site/batches/:batch", delete)
-  router.with(large, group => group.read("GET /sites/:site/batches/:batch", show))
+  router.with(large, group => {
+    group.read("GET /sites/:site/batches/:batch", show)
+    group.read("GET /sites/:site/batches/:batch/preview", preview)
+  })
+
   router.with(http.Options { ..large, max_body: upload.max_bytes }, group => {
     group.write("POST /sites/:site/batches", stage)
   })
@@ -106,7 +110,7 @@ fn show(caller: SignedIn<Text>, request: Request, site: Str, batch: Str) -> Resp
 }
 
 fn report_on(release: Release, id: Str, batch: Batch) -> Report {
-  checked = review.review(release.live.value, batch) catch TooLarge(_) { fail too_large() }
+  checked = review_against(release, batch)
   Report {
     version: release.version,
     outdated: release.outdates(id, batch),
@@ -117,6 +121,19 @@ fn report_on(release: Release, id: Str, batch: Batch) -> Report {
     unknown_removals: checked.unknown_removals,
     broken: checked.broken,
   }
+}
+
+// Shows the table that accepting the batch would make.
+fn preview(caller: SignedIn<Text>, request: Request, site: Str, batch: Str) -> Response {
+  database.read(request, state => {
+    viewer = access.viewer_for(state, caller.id, site)
+    :staged(contents) = viewer.batch(state, batch).stage else fail already_accepted()
+    http.text(200, review_against(viewer.release(state), contents.value).next.table_text())
+  })
+}
+
+fn review_against(release: Release, batch: Batch) -> Review {
+  review.review(release.live.value, batch) catch TooLarge(_) { fail too_large() }
 }
 
 pub fn already_accepted() -> error.Error {

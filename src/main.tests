@@ -129,6 +129,22 @@ test "the sound rules go live once the owner retires what breaks" with scenarios
   })
 }
 
+test "a preview shows the next table, and only sound rules are listed as live" with scenarios {
+  with_server(() => {
+    ann = sign_up("ann")
+    site = add_live_site(ann)
+    batch = upload(ann, site, second_batch)
+    expect ann.get("{batch}/preview").body == second_table
+    expect ann.get("{site}/table").body == first_table
+
+    expect accept(ann, batch, 1, ["/blog/b"]).status() == 200
+    expect ann.get("{batch}/preview").status() == 409
+    listed = ann.get("{site}/rules")
+    expect listed.int_at("version") == 2 and listed.int_at("rules.size") == 2
+    expect listed.json_at("rules.1") == `{"kind":"prefix","from":"/blog/","to":"/news/"}`
+  })
+}
+
 test "a report has to be read again after another batch goes live" with scenarios {
   with_server(() => {
     ann = sign_up("ann")

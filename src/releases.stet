@@ -9,6 +9,7 @@ import ./access { Viewer }
 import ./address { Address }
 import ./batches
 import ./review { Batch }
+import ./rule_set { Rule }
 import ./state { database, Receipt, Release, State }
 import ./survey { TooLarge }
 import ./upload
@@ -17,7 +18,11 @@ import ./upload
 const max_decision_bytes = 30_000_000
 
 pub fn add_routes(edit router: http.Router<Text>) {
-  router.with(batches.large, group => group.read("GET /sites/:site/table", download))
+  router.with(batches.large, group => {
+    group.read("GET /sites/:site/table", download)
+    group.read("GET /sites/:site/rules", list_rules)
+  })
+
   router.with(http.Options { ..batches.large, max_body: max_decision_bytes }, group => {
     group.write("POST /sites/:site/batches/:batch/accept", accept)
   })
@@ -111,5 +116,14 @@ fn download(caller: SignedIn<Text>, request: Request, site: Str) -> Response {
   database.read(request, state => {
     release = access.viewer_for(state, caller.id, site).release(state)
     http.text(200, release.live.table_text()).header("site-version", "{release.version}")
+  })
+}
+
+data LiveRules is Json { version: Size, rules: List<Rule> }
+
+fn list_rules(caller: SignedIn<Text>, request: Request, site: Str) -> Response {
+  database.read(request, state => {
+    release = access.viewer_for(state, caller.id, site).release(state)
+    http.json_of(200, LiveRules { version: release.version, rules: release.live.rules.list() })
   })
 }
