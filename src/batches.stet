@@ -13,7 +13,7 @@ import ./survey { Problem, TooLarge }
 import ./upload { Upload }
 
 // For a route that works through a whole site.
-pub const large = http.Options { time_limit: 60s, cpu: 2s, memory: 1 << 30 }
+pub const large = http.Options { time_limit: 2m, cpu: 2s, memory: 1 << 30 }
 
 pub fn add_routes(edit router: http.Router<Text>) {
   router.read("GET /sites/:site/batches", list)

@@ -1,0 +1,89 @@
+#!/usr/bin/env python3
+"""Takes a site of the largest size through the built server, and kills the server on the way."""
+import json
+import os
+import subprocess
+import time
+import urllib.error
+import urllib.request
+
+PAGES, RULES = 100_000, 50_000
+token = None
+
+
+def start():
+    server = subprocess.Popen([os.environ["PROGRAM"]], stdout=subprocess.PIPE)
+    assert server.stdout.readline(), "the server didn't start"
+    return server
+
+
+def call(path, body=None, status=200):
+    headers = {"content-type": "application/json"}
+    if token:
+        headers["authorization"] = f"Bearer {token}"
+    data = None if body is None else json.dumps(body, separators=(",", ":")).encode()
+    began = time.monotonic()
+    try:
+        reply = urllib.request.urlopen(urllib.request.Request(os.environ["URL"] + path, data, headers))
+    except urllib.error.HTTPError as refusal:
+        reply = refusal
+    text = reply.read().decode()
+    print(f"{time.monotonic() - began:5.2f} s, {len(data or '')} bytes up, {len(text)} down: {path}")
+    assert reply.status == status, (path, reply.status, text[:300])
+    return json.loads(text) if reply.headers.get_content_type() == "application/json" else text
+
+
+def upload(site, **batch):
+    return f"{site}/batches/" + call(f"{site}/batches", batch, 201)["id"]
+
+
+def rule(kind, source, destination):
+    return {"kind": kind, "from": source, "to": destination}
+
+
+def pages_in(folder):
+    return [f"{folder}an-article-with-a-title-{n}" for n in range(PAGES)]
+
+
+server = start()
+try:
+    token = call("/join", {"name": "ann", "password": "a long password"})["token"]
+    site = "/sites/" + call("/sites", {"name": "example.com"}, 201)["id"]
+    blog, news = pages_in("/blog/"), pages_in("/news/")
+
+    # The first batch's rules are one chain.
+    chain = [f"/archive/chain/{n}" for n in range(RULES)]
+    links = [rule("exact", *pair) for pair in zip(chain, chain[1:] + blog[:1])]
+    batch = upload(site, rules=links, pages=blog)
+    assert call(f"{batch}/accept", {"version": 0})["redirects"] == RULES
+
+    # The second moves every page, and fills the table.
+    short = [f"/p/{n}" for n in range(RULES)]
+    moves = [rule("exact", *pair) for pair in zip(short[1:], blog[1:])]
+    batch = upload(site, rules=moves + [rule("prefix", "/blog/", "/news/")], pages=news)
+    assert call(batch)["broken"] == []
+    expected = dict(zip(blog, news)) | dict(zip(short[1:], news[1:])) | dict.fromkeys(chain, news[0])
+    table = "".join(f"{source} {expected[source]}\n" for source in sorted(expected))
+    assert call(f"{batch}/preview") == table
+    call(f"{batch}/accept", {"version": 1})
+
+    server.kill()
+    server.wait()
+    server = start()
+    assert call(f"{site}/table") == table
+    assert len(call(f"{site}/rules")["rules"]) == 2 * RULES
+
+    # Two more redirects are one too many.
+    more = [rule("prefix", "/blog/", "/news/"), rule("exact", "/a", news[0]), rule("exact", "/b", news[0])]
+    assert call(upload(site, rules=more, pages=news), status=422)["error"] == "site_too_large"
+
+    # The last has no pages and a rule that feeds itself, so every address runs away and is retired.
+    batch = upload(site, rules=[rule("prefix", "/", "/en/")], pages=[], addresses=pages_in("/log/"))
+    report = call(batch)
+    assert report["broken"] == sorted([*expected, *news])
+    assert {problem["fault"] for problem in report["problems"]} == {"runaway"}
+    call(f"{batch}/accept", {"version": 2, "retire": report["broken"]})
+    assert call(f"{site}/table") == ""
+finally:
+    server.kill()
+    server.wait()
