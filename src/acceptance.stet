@@ -17,6 +17,20 @@ pub fn accept(live: Live, batch: Batch, retire: [Address]) -> Review {
     }
   }
 
+  // The harm, put without `serves`: a visitor to an address that worked lands on an uploaded page.
+  claim if succeeds {
+    every address: Address {
+      if (live.pages.has(address) or live.redirects.has(address)) and not retire.has(address) {
+        batch.pages.has(result.next.redirects.get(address) else address)
+      }
+    }
+  }
+
+  // The table sends nobody to a page that wasn't uploaded, or away from one that was.
+  claim if succeeds {
+    every from, to in result.next.redirects { batch.pages.has(to) and not batch.pages.has(from) }
+  }
+
   // A retired address no longer works.
   claim if succeeds {
     every address in retire { not result.next.serves(address) }

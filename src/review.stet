@@ -45,6 +45,9 @@ pub data Review {
 // unsound rule, so leaving those out can't make a sound one fail.
 pub fn review(live: Live, batch: Batch) -> Review {
   claim if succeeds { lists_what_breaks(result.broken, live, result.next) }
+  claim if succeeds {
+    every page: Address { result.next.pages.has(page) == batch.pages.has(page) }
+  }
 
   var kept = copy live.rules
   for source in batch.remove { kept.remove(source) }
