@@ -8,6 +8,7 @@
 - **Should the table have prefixes?** Here it has exact addresses only, because nobody can promise
   that every address under a prefix reaches a page. So a prefix rule serves only known addresses.
 - **Can an address have a query, or be on another site?** Here it can't. It's a path on one site.
+- **Which web server is the table for?** None is named, so it's plain `from to` lines.
 
 ## Rules that must always hold
 1. Every address in my table reaches an existing page in one hop.
@@ -17,3 +18,25 @@
 5. Only my editors and I can see my site, and only I can change what's live.
 6. What the service said it saved is still there after a crash, and a batch goes live whole or not
    at all.
+
+## Other rules
+- Case and a final slash matter in an address. Escapes don't: /%61 is /a, and /café is /caf%C3%A9,
+  which is how the table spells it.
+- An address can't have a raw space, a control character, `//`, or a part that is `.` or `..`. One
+  bad address refuses the whole upload.
+- Of a batch's rules with the same kind and `from`, the first counts, even if it's unsound.
+- A sound rule replaces the live one with its kind and `from`. An unsound one leaves that in place.
+- An address whose own rule is left out may still be served by another, as the preview shows.
+- A live rule stays until it's replaced or removed, even if it's flawed. But an exact rule goes when
+  its address is retired.
+- A retired address is forgotten. It can come back in a later batch as a page, a rule or an address.
+- Only an address that the batch breaks can be retired. To end a working redirect, `remove` its rule.
+- A batch can't be accepted after one that was uploaded later, unless it has the live page list.
+- An address runs away if over 50 prefix rules fire in a row, or it grows past 2,000 bytes. A chain
+  of exact rules can be any length.
+- A removed editor's batches stay. Deleting an accepted batch deletes only its record.
+- An address may have 2,000 bytes. A batch may have 10 MB, 50,000 rules, 50,000 removals, 100,000
+  pages and 100,000 other addresses.
+- A site may have 100,000 rules, 200,000 redirects and 25 MB of addresses. A batch that would pass
+  that, or whose addresses end at 25 MB of destinations, gets 422 for its report and can't be accepted.
+- A member may own 20 sites. A site may have 100 editors, and 100 batches, counting accepted ones.

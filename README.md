@@ -1,3 +1,103 @@
 # Redirect Table Staging
 
-An HTTP service that checks bulk website redirects against those already live. SPEC.md describes it.
+An HTTP service that checks bulk website redirects against those already live. Editors upload exact
+and prefix rules with the list of pages that now exist. The service follows every known address, and
+reports loops, dead ends and rules that can never fire. The owner accepts the sound rules, and
+downloads a flat table for the web server.
+
+## Running it
+
+    stet build
+    tmp/main
+
+It listens on `HOST` (127.0.0.1) and `PORT` (8080), and keeps its data in the folder `DATA` (data).
+`HOSTS` lists the names that it answers to. Anyone who can reach it may sign up.
+
+    URL=http://127.0.0.1:8080
+    field() { sed "s/.*\"$1\":\"\([^\"]*\)\".*/\1/"; }
+    TOKEN=$(curl -s $URL/join --json '{"name": "ann", "password": "a long password"}' | field token)
+    api() { curl -s -H "Authorization: Bearer $TOKEN" "$@"; }
+
+    SITE=$URL/sites/$(api $URL/sites --json '{"name": "example.com"}' | field id)
+    BATCH=$SITE/batches/$(api $SITE/batches --json '{
+      "rules": [
+        {"kind": "exact", "from": "/hello.html", "to": "/blog/hello"},
+        {"kind": "prefix", "from": "/blog/", "to": "/news/"},
+        {"kind": "exact", "from": "/team", "to": "/typo"}
+      ],
+      "pages": ["/", "/news/hello"],
+      "addresses": ["/blog/hello"]
+    }' | field id)
+
+    api $BATCH                                   # The report says that /typo is missing.
+    api $BATCH/accept --json '{"version": 0}'    # The other two rules go live.
+    api $SITE/table
+
+The table has a line for each address, in order. Match them exactly, including their case.
+
+    /blog/hello /news/hello
+    /hello.html /news/hello
+
+## Routes
+
+| Route | Who | What it does |
+|-|-|-|
+| `POST /join`, `POST /login` | Anyone | Takes `name` and `password`, and returns a `token` |
+| `POST /logout`, `DELETE /me` | Members | Ends the session, or deletes the account and its sites |
+| `POST /sites`, `GET /sites` | Members | Creates a site, or lists theirs. Pass `next` as `?from=` for more |
+| `GET /sites/:site` | Owner, editors | Shows its people and its version |
+| `DELETE /sites/:site` | Owner | Deletes it |
+| `PUT`, `DELETE /sites/:site/editors/:name` | Owner | Adds or removes an editor. An editor may also leave |
+| `POST`, `GET /sites/:site/batches` | Owner, editors | Stages a batch, or lists them |
+| `GET /sites/:site/batches/:batch` | Owner, editors | Shows its report, or what accepting it did |
+| `GET /sites/:site/batches/:batch/preview` | Owner, editors | Shows the table that accepting it would make |
+| `POST /sites/:site/batches/:batch/accept` | Owner | Puts its sound rules and its pages live |
+| `DELETE /sites/:site/batches/:batch` | Owner | Deletes it. An editor may delete their own staged one |
+| `GET /sites/:site/table` | Owner, editors | The flat table, with a `site-version` header |
+| `GET /sites/:site/rules` | Owner, editors | The live rules, as they were written |
+| `GET /healthz` | Anyone | Says that the server is up |
+
+A refusal has an `error` code, a `message`, and the `field` if one is at fault. A write can be retried
+safely with an `idempotency-key` header.
+
+**A batch** has `rules` and `pages`, which is the whole list and replaces the last one. It may have
+`addresses`, which are more old ones to follow, as from an access log, and `remove`, which names live
+rules by `kind` and `from`. A prefix rule's `from` and `to` end in `/`, and it keeps the rest of the
+address. The known addresses are the live pages and table, each exact rule's `from`, and `addresses`.
+
+**A report** is made when you ask for it, against the live `version` that it names.
+- `flawed_rules` has each rule that helps no known address to a page, with its `index` in the batch
+  if it's new. Its `flaw` is `loop`, `missing_destination`, `runaway` (prefix rules keep firing), or
+  a way of being hidden: `duplicate`, `hidden_by_page`, `shadowed` (by pages or better rules) or
+  `unused` (no known address is under it). The batch's other rules are sound.
+- `problems` has each known address that fails with all of the batch's rules in place. Its `fault`
+  is `loop`, `missing_destination`, `runaway` or `no_rule`.
+- `broken` has the addresses that work now, and wouldn't once the batch is accepted.
+- `unknown_removals` has the items of `remove` that aren't live, and `outdated` says that a newer
+  batch has changed the page list.
+
+**To accept it,** send the report's `version`, and its `broken` list as `retire`. Otherwise you get
+409 with `wrong_version`, `not_retired`, `not_broken`, `outdated` or `already_accepted`.
+
+## How sure it is
+
+Proved, for every input:
+- Every address in the table leads to a page on the accepted batch's list, and none of those pages is
+  redirected. So each takes one hop. Writing the table out as text is only tested.
+- When a rule is chosen for an address, an exact rule beats a prefix, and a longer prefix beats a
+  shorter one. Following those choices along a chain is only tested.
+- If a batch is allowed, each address that worked still reaches a page or is on the owner's list to
+  retire, and nothing on that list still works. `broken` is worked out as just the addresses that
+  stop working. That a good batch is allowed is only tested.
+- A site's stored rows are opened to a handler only for a member who is its owner or an editor. That
+  each route names the real caller is only tested.
+
+Checked on every write, whichever route makes it: only the owner changes what's live, a new version
+follows the last and breaks only what it retires, and only a site's people change its batches.
+
+Only tested: which rules are sound, which addresses fail and which page each reaches (against a plain
+model), the reasons in a report, how addresses are spelled, the roles, and races, crashes and
+retries. The table hasn't been loaded into a real web server.
+
+At the largest size (100,000 pages and 200,000 redirects), a report or an acceptance takes about half
+a second. If every address runs away, it takes about 10 s, and the server peaks at 360 MB.

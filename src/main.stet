@@ -1,8 +1,15 @@
 // A service that checks bulk redirects against those already live, and exports a flat table.
 //
 // What must never happen, and what stops it:
+// - The table has an address that takes more than one hop, or fails. `Live`'s claim rules that out.
+// - The wrong rule wins. `RuleSet.best_for` claims the spec's order.
+// - A working address fails without being retired. `acceptance.accept` claims that it doesn't, and
+//   `State.rules` checks it again, whichever route saves a release.
+// - The owner accepts something other than the report showed. Accepting names the report's version,
+//   which is tested in the change that saves it.
 // - Someone sees a site that isn't theirs. `access.viewer_for` is the only way to its rows.
-// - Someone changes a site that isn't theirs. `State.rules` refuses that, whichever route tries.
+// - Someone but the owner changes what's live. `State.rules` refuses that, whichever route tries.
+// - A crash leaves half of a batch live. A release and its receipt are saved in one change.
 
 import cores
 import settings
