@@ -15,6 +15,12 @@ pub fn viewer_for(state: State, member: Str, site_id: Str) -> Viewer {
     result.reader.owner == site_id and result.site.has_person(member)
   }
 
+  claim if succeeds {
+    state.sites.row(site_id) is some(row)
+      and row.read(result.reader) is some(saved)
+      and (saved.owner == member or saved.editors.has(member))
+  }
+
   reader = private_rows.read_as(site_id)
   stored = error.found(state.sites.get(site_id))
   site: Site = stored.read(reader) else panic("a row belongs to the site in its key")
