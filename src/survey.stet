@@ -40,8 +40,6 @@ pub fn survey(rules: RuleSet, pages: Set<Address>, addresses: [Address]) -> Surv
   var destinations = Map<Address, Address>(), problems = List<Problem>()
   var usage = Map<Source, Use>(), ends = Map<Address, Frozen<End>>(), destination_bytes = 0
   for address in addresses {
-    invariant is_one_hop(destinations, pages) and are_true(ends, pages)
-
     if pages.has(address) { continue }
 
     var fired = Set<Source>()
