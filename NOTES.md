@@ -25,6 +25,7 @@
 - An address can't have a raw space, a control character, `//`, or a part that is `.` or `..`. One
   bad address refuses the whole upload.
 - Of a batch's rules with the same kind and `from`, the first counts, even if it's unsound.
+- A rule whose addresses fail in different ways is given the fault of the first, in order.
 - A sound rule replaces the live one with its kind and `from`. An unsound one leaves that in place.
 - An address whose own rule is left out may still be served by another, as the preview shows.
 - A live rule stays until it's replaced or removed, even if it's flawed. But an exact rule goes when

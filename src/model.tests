@@ -1,0 +1,175 @@
+// A plain model of a site, written from the spec's words, and small batches to draw for it. It
+// scans lists, remembers nothing between addresses, and calls none of the code that it checks.
+import ./address { Address }
+import ./examples { exact, prefix }
+import ./review { Batch, Finding, Flaw }
+import ./rule_set { Rule, Source }
+import ./survey { Fault, Problem }
+
+// `working` has the pages and the redirected addresses, in order.
+pub data Site { rules: List<Rule> = [], working: List<Address> = [], table_text: Text = "" }
+
+// What a batch's report should say, and what the site should be once it's accepted.
+pub data Expected {
+  sound: List<Rule>,
+  findings: List<Finding>,
+  problems: List<Problem>,
+  unknown_removals: List<Source>,
+  broken: List<Address>,
+  next: Site,
+}
+
+pub fn Site.expected_for(self, batch: Batch) -> Expected {
+  kept = @rules.filter(rule => not batch.remove.has(source_of(rule)))
+  sources = (batch.rules + @rules).filter(rule => rule.kind is :exact).map(rule => rule.from)
+  known = Set.of(@working + sources + batch.pages + batch.addresses).keys().sorted()
+  trips = known.map(address => trip_from(address, batch.rules + kept, batch.pages))
+
+  var sound = List<Rule>(), findings = List<Finding>()
+  for index, rule in batch.rules {
+    flaw: Flaw? = if has_source(batch.rules[..index], rule) {
+      :duplicate
+    } else {
+      flaw_of(rule, trips)
+    }
+
+    if flaw is some(why) {
+      findings.push(Finding { index, rule, flaw: why })
+    } else {
+      sound.push(rule)
+    }
+  }
+
+  for rule in kept {
+    if not has_source(batch.rules, rule) and flaw_of(rule, trips) is some(flaw) {
+      findings.push(Finding { index: none, rule, flaw })
+    }
+  }
+
+  next = site_with(sound + kept.filter(rule => not has_source(sound, rule)), batch.pages, known)
+  Expected {
+    sound,
+    findings,
+    problems: trips.filter_map(trip => trip.problem()),
+    unknown_removals: batch.remove.filter(source => not @rules.map(source_of).has(source)),
+    broken: @working.filter(address => not next.working.has(address)),
+    next,
+  }
+}
+
+fn site_with(rules: [Rule], pages: [Address], known: [Address]) -> Site {
+  var working = List<Address>(), table_text = ""
+  for address in known {
+    trip = trip_from(address, rules, pages)
+    if trip.fault is not none { continue }
+    working.push(address)
+    if trip.end != address { table_text.add("{address} {trip.end}\n") }
+  }
+
+  staying = rules.filter(rule => rule.kind is :prefix or working.has(rule.from))
+  in_order = staying.sorted_by(rule => (rule.kind is :prefix, rule.from[..]))
+  Site { rules: in_order, working, table_text }
+}
+
+fn source_of(rule: Rule) -> Source { Source { kind: rule.kind, from: rule.from } }
+
+fn has_source(rules: [Rule], rule: Rule) -> Bool { rules.map(source_of).has(source_of(rule)) }
+
+// Of several rules with one source, the first counts.
+fn rule_for(address: Str, rules: [Rule]) -> Rule? {
+  var best: Rule? = none
+  for rule in rules {
+    if rule.kind is :exact and rule.from == address { return rule }
+    is_longer = rule.from.size > (best?.from.size else 0)
+    if rule.kind is :prefix and address.starts_with(rule.from) and is_longer { best = rule }
+  }
+
+  best
+}
+
+// `fault` is none if `end` is a page.
+data Trip { start: Address, end: Address, used: List<Rule>, fault: Fault? }
+
+// The drawn addresses are too short to outgrow the limit on their size.
+fn trip_from(start: Address, rules: [Rule], pages: [Address]) -> Trip {
+  var at = start, seen = List<Address>(), used = List<Rule>()
+  while not pages.has(at) {
+    if seen.has(at) { return Trip { start, end: at, used, fault: :loops } }
+    rule = rule_for(at, rules) else {
+      fault: Fault = if used.is_empty() { :no_rule } else { :missing_destination }
+      return Trip { start, end: at, used, fault }
+    }
+
+    seen.push(at)
+    used.push(rule)
+    if used.size > 50 and used.last_items(51).all(last => last.kind is :prefix) {
+      return Trip { start, end: at, used, fault: :runaway }
+    }
+
+    at = rule.to + at[rule.from.size..]
+  }
+
+  Trip { start, end: at, used, fault: none }
+}
+
+fn Trip.problem(self) -> Problem? {
+  fault = try @fault
+  destination: Address? = if fault is :missing_destination { @end } else { none }
+  Problem { address: @start, fault, rule: @used.map(source_of).first(), destination }
+}
+
+// `trips` has one for each known address, in order.
+fn flaw_of(rule: Rule, trips: [Trip]) -> Flaw? {
+  through = trips.filter(trip => trip.used.has(rule))
+  if through.any(trip => trip.fault is none) { return none }
+  match through.first()?.fault {
+    some(:loops) => :loops
+    some(:runaway) => :runaway
+    some(_) => :missing_destination
+    none if rule.kind is :exact => :hidden_by_page
+    none if trips.any(trip => trip.start.starts_with(rule.from)) => :shadowed
+    none => :unused
+  }
+}
+
+// There are few folders and names, so that rules meet, overlap and loop.
+table Folder | path: Str {
+  root       | "/"
+  a          | "/a/"
+  b          | "/b/"
+  a_b        | "/a/b/"
+}
+
+table Name | text: Str {
+  index    | ""
+  x        | "x"
+  y        | "y"
+}
+
+data Place { folder: Folder, name: Name }
+type Move = page(Place, Place) | folder(Folder, Folder)
+
+pub type Upload {
+  moves: List<Move>,
+  pages: List<Place>,
+  addresses: List<Place>,
+  remove: List<Move>,
+}
+
+fn Place.address(self) -> Address { "{@folder.path}{@name.text}" }
+
+fn Move.rule(self) -> Rule {
+  match self {
+    :page(from, to) => exact(from.address(), to.address())
+    :folder(from, to) => prefix(from.path, to.path)
+  }
+}
+
+pub fn Upload.batch(self) -> Batch {
+  Batch {
+    rules: @moves.map(move => move.rule()),
+    pages: @pages.map(place => place.address()),
+    addresses: @addresses.map(place => place.address()),
+    remove: @remove.map(move => source_of(move.rule())),
+  }
+}
