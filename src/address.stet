@@ -16,11 +16,19 @@ pub table AddressError | message: Literal {
   too_long             | "is longer than 2,000 bytes"
 }
 
+// The table's text has spaces and newlines between its addresses, so each must be only visible
+// ASCII.
+pub spec fn is_one_word(address: [u8]) -> Bool {
+  every c in address { '!' <= c <= '~' }
+}
+
 // What RFC 3986 allows in a path's segment without an escape.
 const unescaped = ascii_set_where(c => c.is_letter() or c.is_digit() or "-._~!$&'()*+,;=:@".has(c))
 
 // Returns the address with just the escapes that it needs, in uppercase.
 pub fn parse(text: Str) -> Address {
+  claim if succeeds { is_one_word(result) }
+
   path = text.strip_prefix("/") else fail AddressError.not_a_path
   if text.has('?') or text.has('#') { fail AddressError.query_or_fragment }
   if text.bytes.any(c => c == ' ' or is_control(c)) { fail AddressError.blank_or_control }
@@ -30,6 +38,8 @@ pub fn parse(text: Str) -> Address {
 
   var spelled = ""
   for segment in path.split('/') {
+    invariant is_one_word(spelled)
+
     decoded = segment.bytes.percent_decode() else fail AddressError.bad_escape
     if decoded.any(c => is_control(c)) { fail AddressError.blank_or_control }
     encoded = decoded.percent_encode(unescaped)

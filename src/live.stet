@@ -1,6 +1,6 @@
 // What a site serves: its pages, its accepted rules, and the flat table that they make.
 import server/store
-import ./address { Address }
+import ./address { Address, is_one_word }
 import ./rule_set { RuleSet, Source }
 import ./survey { is_one_hop, TooLarge }
 
@@ -54,9 +54,53 @@ pub fn Live.serves(self, address: Address) -> Bool {
   @pages.has(address) or @redirects.has(address)
 }
 
+pub spec fn Live.has_only_words(self) -> Bool {
+  every address: Address {
+    if @serves(address) { is_one_word(address) }
+  }
+}
+
 // Returns the table for the web server, as a line of "from to" for each address, in order.
 pub fn Live.table_text(self) -> Text {
+  // Split at its newlines and spaces, the text gives back each pair once, and nothing else.
+  claim if @has_only_words() { reads_back(result, @redirects.keys().sorted(), @redirects) }
+
   var text = ""
-  for from in @redirects.keys().sorted() { text.add("{from} {@redirects[from]}\n") }
+  sources = @redirects.keys().sorted()
+  for done, from in sources {
+    invariant if @has_only_words() { reads_back(text, sources[..done], @redirects) }
+
+    spec before = text
+    text.add("{from} {@redirects[from]}\n")
+    proof if @has_only_words() { one_more_line(before, from, @redirects[from]) }
+  }
+
   text
+}
+
+// The text has a line for each of `sources`, whose two words are that address and its destination.
+pub spec fn reads_back(text: [u8], sources: [Address], redirects: Map<Address, Address>) -> Bool {
+  lines = text.parts('\n')
+  lines.size == sources.size + 1 and lines[sources.size].is_empty() and every i, from in sources {
+    redirects.get(from) is some(to) and lines[i].parts(' ') == [from.bytes, to.bytes]
+  }
+}
+
+proof fn one_more_line(text: [u8], from: Address, to: Address) {
+  spec lines = text.parts('\n')
+  spec line = from.bytes + [' '] + to.bytes
+
+  require lines[lines.size - 1].is_empty(), is_one_word(from), is_one_word(to)
+
+  claim (text + line + ['\n']).parts('\n') == lines[..lines.size - 1] + [line, []]
+  claim line.parts(' ') == [from.bytes, to.bytes]
+
+  parts_join(from.bytes, ' ', to.bytes)
+  parts_join(text + line, '\n', [])
+  if text.size > 0 {
+    parts_rejoin(text, lines, ['\n'])
+    prove text[text.size - 1] == '\n'
+    parts_join(text[..text.size - 1], '\n', [])
+    parts_join(text[..text.size - 1], '\n', line)
+  }
 }

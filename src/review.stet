@@ -1,6 +1,6 @@
 // Checks a batch against what's live, and works out what accepting it would do.
 import json { Json }
-import ./address { Address }
+import ./address { Address, is_one_word }
 import ./live { Live }
 import ./rule_set { Rule, RuleSet, Source }
 import ./survey { Problem, Survey }
@@ -13,6 +13,19 @@ pub data Batch {
   pages: List<Address>,
   addresses: List<Address> = [],
   remove: List<Source> = [],
+}
+
+// The addresses that the batch makes known.
+pub spec fn Batch.names(self, address: Address) -> Bool {
+  @pages.has(address)
+    or @addresses.has(address)
+    or any rule in @rules { rule.kind is :exact and rule.from == address }
+}
+
+pub spec fn Batch.has_only_words(self) -> Bool {
+  every address: Address {
+    if @names(address) { is_one_word(address) }
+  }
 }
 
 // Why a rule isn't sound. With the last four, it's hidden, and never fires.

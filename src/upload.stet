@@ -2,7 +2,7 @@
 // was skipped would look as if it had been deleted.
 import error
 import json { Json }
-import ./address { Address }
+import ./address { Address, is_one_word }
 import ./review { Batch }
 import ./rule_set { Kind, Rule, Source }
 
@@ -23,6 +23,8 @@ pub data Upload is Json {
 
 // Fails with a 400 that names the first bad field.
 pub fn Upload.to_batch(self) -> Batch {
+  claim if succeeds { result.has_only_words() }
+
   var rules = List<Rule>(), remove = List<Source>()
   for index, sent in @rules {
     from = read_for_rule(sent.kind, sent.from, "rules[{index}].from")
@@ -45,6 +47,10 @@ pub fn Upload.to_batch(self) -> Batch {
 }
 
 pub fn read_addresses(texts: [Text], field: Str) -> List<Address> {
+  claim if succeeds {
+    every address in result { is_one_word(address) }
+  }
+
   var addresses = List<Address>()
   for index, text in texts { addresses.push(read_address(text, "{field}[{index}]")) }
   addresses

@@ -1,4 +1,6 @@
 import ./examples { exact, prefix }
+import ./live { Live }
+import ./review
 
 fn read_batch(text: Str) -> Batch { json.decode<Upload>(text).to_batch() }
 
@@ -37,5 +39,63 @@ test "a batch's size counts its escapes" {
   expect Upload { rules: [], pages: List.filled(5_001, page) }.to_batch() fails error.Error {
     status: 413,
     ..,
+  }
+}
+
+// A piece of an address as an editor might write it. Random text seldom has an escape.
+type Piece =
+  | slash
+  | dot
+  | percent
+  | raw(Char)
+  | escaped(u8)
+  | escaped_twice(u8)
+  | separator(Separator)
+
+// What some reader might take for the end of a word or a line.
+table Separator  | text: Str {
+  space          | " "
+  tab            | "\t"
+  newline        | "\n"
+  next_line      | "\u{85}"
+  no_break_space | "\u{a0}"
+  line_separator | "\u{2028}"
+}
+
+fn path_of(pieces: [Piece]) -> Text {
+  texts = pieces.map(piece => match piece {
+    :slash => "/"
+    :dot => "."
+    :percent => "%"
+    :raw(c) => "{c}"
+    :escaped(byte) => "%{byte.hex(2)}"
+    :escaped_twice(byte) => "%25{byte.hex(2)}"
+    :separator(separator) => "{separator.text}"
+  })
+
+  "/" + texts.join("")
+}
+
+test "however addresses are written, each line of the table reads back as one pair" (
+  moves: List<(List<Piece>, List<Piece>)>,
+) {
+  var sent = Upload { rules: [], pages: [] }, pairs = Map<Address, Address>()
+  for (old_pieces, new_pieces) in moves {
+    (from, to) = ("/old" + path_of(old_pieces), "/new" + path_of(new_pieces))
+    pair = (address.parse(from), address.parse(to)) catch _ { continue }
+    sent.rules.push(SentRule { kind: :exact, from, to })
+    sent.pages.push(to)
+    if not pairs.has(pair.0) { pairs[pair.0] = pair.1 }
+
+    // Its one spelling still names the same page.
+    expect pair.0.bytes.percent_decode() == from.bytes.percent_decode()
+  }
+
+  text = review.review(Live.empty(), sent.to_batch()).next.table_text()
+  expect text.bytes.all(c => c is ' '..='~' | '\n') and text.lines().size == pairs.size
+  for line in text.lines() {
+    words = line.split(' ').list()
+    expect words.size == 2 and words.all(word => address.parse(word) == word)
+    expect pairs.swap_remove(words[0]) == words[1]
   }
 }
