@@ -2,7 +2,8 @@
 import server/store
 import ./address { Address, is_one_word }
 import ./rule_set { RuleSet, Source }
-import ./survey { is_one_hop, TooLarge }
+import ./survey { is_one_hop, is_table_for, TooLarge }
+import ./trip { Routing }
 
 const max_rules = 100_000
 const max_redirects = 200_000
@@ -25,6 +26,9 @@ pub fn Live.empty() -> Live { Live {} }
 // Returns the site whose table has each of the addresses that the rules lead to a page.
 pub fn Live.flatten(take rules: RuleSet, take pages: Set<Address>, addresses: [Address]) -> Live {
   claim if succeeds { result.pages == old pages }
+  claim if succeeds {
+    is_table_for(result.redirects, old Routing { rules, pages }, addresses)
+  }
 
   found = survey.survey(rules, pages, addresses)
 

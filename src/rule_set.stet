@@ -16,8 +16,13 @@ pub fn Rule.source(self) -> Source { Source { kind: @kind, from: @from } }
 
 // Returns where the rule sends an address that it matches, or none if that would be too long.
 pub fn Rule.apply(self, address: Str) -> Address? {
-  rest = address.strip_prefix(@from) else panic("the rule matches the address")
-  Address.of("{@to}{rest}")
+  require address.starts_with(@from)
+  claim match result {
+    some(moved) => moved == @to + address[@from.size..]
+    none => @to.size + address.size - @from.size > 2_000
+  }
+
+  Address.of("{@to}{address[@from.size..]}")
 }
 
 // Each Map goes from a rule's `from` to its `to`.

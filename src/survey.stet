@@ -2,6 +2,7 @@
 import json { Json }
 import ./address { Address }
 import ./rule_set { RuleSet, Source }
+import ./trip { Routing, Visitor }
 
 // A rule from /a/ to /a/b/ makes new addresses forever, so prefix rules need a limit on how many
 // may fire in a row. A chain of exact rules can be any length.
@@ -33,13 +34,44 @@ pub spec fn is_one_hop(destinations: Map<Address, Address>, pages: Set<Address>)
   every from, to in destinations { pages.has(to) and not pages.has(from) }
 }
 
+// The table has just the addresses that the rules lead to a page, each with the page it's led to.
+pub spec fn is_table_for(
+  pairs: Map<Address, Address>,
+  routing: Routing,
+  addresses: [Address],
+) -> Bool {
+  every from: Address {
+    every to: Address {
+      (pairs.get(from) == to)
+        == (addresses.has(from) and not routing.pages.has(from) and routing.leads(from, to))
+    }
+  }
+}
+
+// The problems are just the addresses that the rules lead to no page.
+pub spec fn lists_what_fails(problems: [Problem], routing: Routing, addresses: [Address]) -> Bool {
+  every address: Address {
+    problems.any(problem => problem.address == address)
+      == (addresses.has(address) and not routing.arrives(address))
+  }
+}
+
 // Follows each of the addresses. A page is never redirected, even if a rule matches it.
 pub fn survey(rules: RuleSet, pages: Set<Address>, addresses: [Address]) -> Survey {
+  spec routing = Routing { rules, pages }
   claim if succeeds { is_one_hop(result.destinations, pages) }
+  claim if succeeds { is_table_for(result.destinations, routing, addresses) }
+  claim if succeeds { lists_what_fails(result.problems, routing, addresses) }
 
   var destinations = Map<Address, Address>(), problems = List<Problem>()
   var usage = Map<Source, Use>(), ends = Map<Address, Frozen<End>>(), destination_bytes = 0
-  for address in addresses {
+  for done, address in addresses {
+    invariant are_true(ends, routing) and is_one_hop(destinations, pages)
+    invariant is_table_for(destinations, routing, addresses[..done])
+    invariant lists_what_fails(problems, routing, addresses[..done])
+
+    proof routing.arrives_by_hop(Visitor { address })
+    prove if pages.has(address) { routing.leads(address, address) }
     if pages.has(address) { continue }
 
     var fired = Set<Source>()
@@ -66,12 +98,22 @@ pub fn survey(rules: RuleSet, pages: Set<Address>, addresses: [Address]) -> Surv
 // Where following an address ends.
 type End = page(Address) | missing(Address) | loops | runaway
 
-spec fn is_true(end: End, pages: Set<Address>) -> Bool {
-  if end is :page(page) { pages.has(page) }
+// The end is a page if the rules lead the address to one, and then it's that page.
+spec fn is_true(end: End, address: Address, routing: Routing) -> Bool {
+  (if end is :page(page) { routing.pages.has(page) and routing.leads(address, page) })
+    and every page: Address {
+      if routing.leads(address, page) { end == :page(page) }
+    }
 }
 
-spec fn are_true(ends: Map<Address, Frozen<End>>, pages: Set<Address>) -> Bool {
-  every _, end in ends { is_true(end.value, pages) }
+spec fn are_true(ends: Map<Address, Frozen<End>>, routing: Routing) -> Bool {
+  every address, end in ends {
+    routing.rules.exact.has(address) and is_true(end.value, address, routing)
+  }
+}
+
+spec fn ends_alike(address: Address, visitor: Visitor, routing: Routing) -> Bool {
+  every page: Address { routing.leads(address, page) == routing.takes(visitor, page) }
 }
 
 // `ends` has the end of each exact rule that has been followed, so that a long chain is only walked
@@ -83,12 +125,26 @@ fn follow(
   edit ends: Map<Address, Frozen<End>>,
   edit fired: Set<Source>,
 ) -> End {
-  proved require are_true(ends, pages)
-  claim are_true(ends, pages) and is_true(result, pages)
+  spec routing = Routing { rules, pages }
+  proved require are_true(ends, routing)
+  claim are_true(ends, routing) and is_true(result, start, routing)
 
   var at = start, end = End.runaway
   var exact_hops = Set<Address>(), prefix_hops = List<Address>()
   loop {
+    spec visitor = Visitor { address: at, run: prefix_hops.size }
+
+    invariant end is :runaway and prefix_hops.size <= max_prefix_hops
+    invariant ends_alike(start, visitor, routing)
+    invariant every hop in prefix_hops { routing.is_behind(hop, at) }
+    invariant every hop in exact_hops {
+      rules.exact.has(hop) and routing.is_behind(hop, at) and ends_alike(hop, visitor, routing)
+    }
+
+    proof routing.arrives_by_hop(visitor)
+    proof routing.arrives_by_hop(Visitor { address: at })
+    proof if routing.hop(visitor) is some(next) { routing.hop_leaves_behind(visitor, next) }
+
     if pages.has(at) {
       end = :page(at)
       break
@@ -100,6 +156,7 @@ fn follow(
     }
 
     if exact_hops.has(at) or prefix_hops.has(at) {
+      proof routing.loop_never_arrives(visitor)
       end = :loops
       break
     }
