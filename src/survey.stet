@@ -56,12 +56,24 @@ pub spec fn lists_what_fails(problems: [Problem], routing: Routing, addresses: [
   }
 }
 
+// A rule is marked `:arrived` just if it helps one of the addresses to a page.
+pub spec fn marks_what_helps(
+  usage: Map<Source, Use>,
+  routing: Routing,
+  addresses: [Address],
+) -> Bool {
+  every source: Source {
+    (usage.get(source) == :arrived) == any address in addresses { routing.helps(source, address) }
+  }
+}
+
 // Follows each of the addresses. A page is never redirected, even if a rule matches it.
 pub fn survey(rules: RuleSet, pages: Set<Address>, addresses: [Address]) -> Survey {
   spec routing = Routing { rules, pages }
   claim if succeeds { is_one_hop(result.destinations, pages) }
   claim if succeeds { is_table_for(result.destinations, routing, addresses) }
   claim if succeeds { lists_what_fails(result.problems, routing, addresses) }
+  claim if succeeds { marks_what_helps(result.usage, routing, addresses) }
 
   var destinations = Map<Address, Address>(), problems = List<Problem>()
   var usage = Map<Source, Use>(), ends = Map<Address, Frozen<End>>(), destination_bytes = 0
@@ -69,14 +81,25 @@ pub fn survey(rules: RuleSet, pages: Set<Address>, addresses: [Address]) -> Surv
     invariant are_true(ends, routing) and is_one_hop(destinations, pages)
     invariant is_table_for(destinations, routing, addresses[..done])
     invariant lists_what_fails(problems, routing, addresses[..done])
+    invariant marks_what_helps(usage, routing, addresses[..done])
+    invariant every source: Source {
+      if is_cached(source, ends, routing) { usage.get(source) == :arrived }
+    }
 
     proof routing.arrives_by_hop(Visitor { address })
+    proof routing.meets_by_hop(Visitor { address })
     prove if pages.has(address) { routing.leads(address, address) }
     if pages.has(address) { continue }
 
+    spec used_before = usage
     var fired = Set<Source>()
     end = follow(rules, pages, address, edit ends, edit fired)
-    for source in fired { note_use(edit usage, source, end) }
+    note_uses(edit usage, fired, end)
+    prove every source: Source {
+      (usage.get(source) == :arrived)
+        == (used_before.get(source) == :arrived or routing.helps(source, address))
+    }
+
     if end is :page(last) | :missing(last) { destination_bytes += last.size }
     if destination_bytes > max_destination_bytes { fail TooLarge {} }
 
@@ -112,6 +135,11 @@ spec fn are_true(ends: Map<Address, Frozen<End>>, routing: Routing) -> Bool {
   }
 }
 
+// The rule helps an address whose end is remembered, so `follow` may not walk through it again.
+spec fn is_cached(source: Source, ends: Map<Address, Frozen<End>>, routing: Routing) -> Bool {
+  any address, _ in ends { routing.helps(source, address) }
+}
+
 spec fn ends_alike(address: Address, visitor: Visitor, routing: Routing) -> Bool {
   every page: Address { routing.leads(address, page) == routing.takes(visitor, page) }
 }
@@ -127,7 +155,21 @@ fn follow(
 ) -> End {
   spec routing = Routing { rules, pages }
   proved require are_true(ends, routing)
+  proved require fired.is_empty()
   claim are_true(ends, routing) and is_true(result, start, routing)
+  claim if result is :page(_) {
+    every source in fired { routing.helps(source, start) }
+  }
+
+  claim every source: Source {
+    if routing.helps(source, start) { fired.has(source) or is_cached(source, old ends, routing) }
+  }
+
+  claim every source: Source {
+    if is_cached(source, ends, routing) {
+      is_cached(source, old ends, routing) or routing.helps(source, start)
+    }
+  }
 
   var at = start, end = End.runaway
   var exact_hops = Set<Address>(), prefix_hops = List<Address>()
@@ -141,6 +183,21 @@ fn follow(
       rules.exact.has(hop) and routing.is_behind(hop, at) and ends_alike(hop, visitor, routing)
     }
 
+    invariant every source: Source {
+      routing.meets(Visitor { address: start }, source)
+        == (fired.has(source) or routing.meets(visitor, source))
+    }
+
+    invariant every hop in exact_hops {
+      every source: Source {
+        if routing.meets(Visitor { address: hop }, source) {
+          routing.meets(Visitor { address: start }, source)
+        }
+      }
+    }
+
+    proof routing.meets_by_hop(visitor)
+    proof routing.meets_by_hop(Visitor { address: at })
     proof routing.arrives_by_hop(visitor)
     proof routing.arrives_by_hop(Visitor { address: at })
     proof if routing.hop(visitor) is some(next) { routing.hop_leaves_behind(visitor, next) }
@@ -184,7 +241,12 @@ fn follow(
   end
 }
 
-fn note_use(edit usage: Map<Source, Use>, source: Source, end: End) {
+fn note_uses(edit usage: Map<Source, Use>, fired: Set<Source>, end: End) {
+  claim every source: Source {
+    (usage.get(source) == :arrived)
+      == ((old usage).get(source) == :arrived or (end is :page(_) and fired.has(source)))
+  }
+
   use: Use = match end {
     :page(_) => :arrived
     :missing(_) => :failed(:missing_destination)
@@ -192,5 +254,7 @@ fn note_use(edit usage: Map<Source, Use>, source: Source, end: End) {
     :runaway => :failed(:runaway)
   }
 
-  if use is :arrived or not usage.has(source) { usage[source] = use }
+  for source in fired {
+    if use is :arrived or not usage.has(source) { usage[source] = use }
+  }
 }

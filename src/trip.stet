@@ -1,9 +1,9 @@
 // What it means for rules to lead an address to a page, for claims to use. A visitor takes one hop
 // at a time, and unlike survey.stet, remembers nothing.
-part lemmas/arriving
+part lemmas/arriving, lemmas/meeting
 
 import ./address { Address }
-import ./rule_set { RuleSet }
+import ./rule_set { RuleSet, Source }
 
 pub spec data Routing { rules: RuleSet, pages: Set<Address> }
 
@@ -43,4 +43,23 @@ pub spec fn Routing.leads(self, address: Address, page: Address) -> Bool {
 
 pub spec fn Routing.arrives(self, address: Address) -> Bool {
   any page: Address { @leads(address, page) }
+}
+
+// One of the visitor's first `hops` is by the rule with this source.
+pub spec fn Routing.meets_within(self, visitor: Visitor, source: Source, hops: Int) -> Bool {
+  decreases hops
+
+  if hops <= 0 { return false }
+  next = @hop(visitor) else return false
+  @rules.best_for(visitor.address)?.source() == source or @meets_within(next, source, hops - 1)
+}
+
+pub spec fn Routing.meets(self, visitor: Visitor, source: Source) -> Bool {
+  opaque
+  any hops: Hops { @meets_within(visitor, source, hops.count) }
+}
+
+// The address reaches a page, and the rule with this source is on its way.
+pub spec fn Routing.helps(self, source: Source, address: Address) -> Bool {
+  @arrives(address) and @meets(Visitor { address }, source)
 }
