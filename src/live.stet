@@ -3,7 +3,7 @@ import server/store
 import ./address { Address, is_one_word }
 import ./rule_set { RuleSet, Source }
 import ./survey { is_one_hop, is_table_for, TooLarge }
-import ./trip { Routing }
+import ./trip { Routing, Visitor }
 
 const max_rules = 100_000
 const max_redirects = 200_000
@@ -25,20 +25,68 @@ pub fn Live.empty() -> Live { Live {} }
 
 // Returns the site whose table has each of the addresses that the rules lead to a page.
 pub fn Live.flatten(take rules: RuleSet, take pages: Set<Address>, addresses: [Address]) -> Live {
-  claim if succeeds { result.pages == old pages }
-  claim if succeeds {
-    is_table_for(result.redirects, old Routing { rules, pages }, addresses)
-  }
+  spec routing = Routing { rules: old rules, pages: old pages }
+  claim if succeeds { identical(result.pages, routing.pages) }
+  claim if succeeds { is_table_for(result.redirects, routing, addresses) }
+  claim if succeeds { drops_what_fails(result.rules, routing, addresses) }
+  claim if succeeds { result.follows_its_rules() }
 
   found = survey.survey(rules, pages, addresses)
 
   // An exact rule makes its source a known address. Without this, one that was retired would be
   // reported with every later batch.
-  for problem in found.problems { rules.remove(Source { kind: :exact, from: problem.address }) }
+  for done, problem in found.problems {
+    invariant every source: Source {
+      is_dropped =
+        source.kind is :exact and found.problems[..done].any(seen => seen.address == source.from)
+      rules.target(source) == if is_dropped { none } else { routing.rules.target(source) }
+    }
+
+    rules.remove(Source { kind: :exact, from: problem.address })
+  }
+
+  prove every from, to in found.destinations { Routing { rules, pages }.leads(from, to) } by {
+    dropping_is_harmless(rules, routing, addresses, from, to)
+  }
 
   live = Live { pages, rules, redirects: found.destinations }
   if live.is_too_large() { fail TooLarge {} }
   live
+}
+
+// `left` has all of the rules but the exact ones for addresses that fail.
+pub spec fn drops_what_fails(left: RuleSet, routing: Routing, addresses: [Address]) -> Bool {
+  every source: Source {
+    fails_now =
+      source.kind is :exact and addresses.has(source.from) and not routing.arrives(source.from)
+    left.target(source) == if fails_now { none } else { routing.rules.target(source) }
+  }
+}
+
+proof fn dropping_is_harmless(
+  left: RuleSet,
+  routing: Routing,
+  addresses: [Address],
+  from: Address,
+  to: Address,
+) {
+  require drops_what_fails(left, routing, addresses), routing.leads(from, to)
+  claim Routing { ..routing, rules: left }.leads(from, to)
+
+  prove every source: Source {
+    if source.kind is :exact and routing.meets(Visitor { address: from }, source) {
+      routing.arrives(source.from)
+    }
+  } by {
+    routing.exact_rule_arrives(source.from, from)
+  }
+
+  routing.others_can_go(left, from, to)
+}
+
+// Each address in the table has the page that the live rules lead it to.
+pub spec fn Live.follows_its_rules(self) -> Bool {
+  every from, to in @redirects { Routing { rules: @rules, pages: @pages }.leads(from, to) }
 }
 
 fn Live.is_too_large(self) -> Bool {

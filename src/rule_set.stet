@@ -37,6 +37,13 @@ pub fn RuleSet.has(self, source: Source) -> Bool {
   }
 }
 
+// Where the set's rule with this source points, if it has one.
+pub spec fn RuleSet.target(self, source: Source) -> Address? {
+  if source.kind is :exact { @exact.get(source.from) } else { @prefix.get(source.from) }
+}
+
+pub spec fn RuleSet.holds(self, rule: Rule) -> Bool { @target(rule.source()) == rule.to }
+
 // Adds the rule, in place of any that has the same source.
 pub fn RuleSet.put(edit self, rule: Rule) {
   match rule.kind {
@@ -65,6 +72,9 @@ spec fn is_under(address: Str, folder: Str) -> Bool {
 
 // Returns the rule that applies to the address, or none if no rule matches it.
 pub fn RuleSet.best_for(self, address: Address) -> Rule? {
+  claim never panics
+  claim terminates
+
   // An exact rule beats a prefix.
   claim if @exact.get(address) is some(to) { result == Rule { kind: :exact, from: address, to } }
 

@@ -1,9 +1,9 @@
 // What it means for rules to lead an address to a page, for claims to use. A visitor takes one hop
 // at a time, and unlike survey.stet, remembers nothing.
-part lemmas/arriving, lemmas/meeting
+part lemmas/arriving, lemmas/meeting, lemmas/dropping
 
 import ./address { Address }
-import ./rule_set { RuleSet, Source }
+import ./rule_set { Rule, RuleSet, Source }
 
 pub spec data Routing { rules: RuleSet, pages: Set<Address> }
 
