@@ -1,9 +1,10 @@
 // Checks a batch against what's live, and works out what accepting it would do.
 import json { Json }
 import ./address { Address, is_one_word }
-import ./live { Live }
+import ./live { drops_what_fails, Live }
 import ./rule_set { Rule, RuleSet, Source }
-import ./survey { Problem, Survey }
+import ./survey { is_table_for, lists_what_fails, Problem, Survey }
+import ./trip { Routing, Visitor }
 
 // - `pages` is every page that now exists, and replaces the live list.
 // - `addresses` are old ones that the service wouldn't otherwise know, as from an access log.
@@ -62,19 +63,123 @@ pub fn review(live: Live, batch: Batch) -> Review {
     every page: Address { result.next.pages.has(page) == batch.pages.has(page) }
   }
 
-  var kept = copy live.rules
-  for source in batch.remove { kept.remove(source) }
+  // The report describes the whole batch on top of the live rules.
+  claim if succeeds {
+    proposed = Routing {
+      rules: rules_after(live, batch.remove, batch.rules),
+      pages: result.next.pages,
+    }
 
-  // The first of several rules for one source is the one that counts.
-  var combined = copy kept
-  for rule in reverse batch.rules { combined.put(rule) }
+    known = known_addresses(live, batch)
+    lists_what_fails(result.problems, proposed, known)
+      and lists_what_helps(result.sound, batch.rules, proposed, known)
+  }
 
+  // What goes live is made from the sound rules alone.
+  claim if succeeds {
+    accepted = Routing {
+      rules: rules_after(live, batch.remove, result.sound),
+      pages: result.next.pages,
+    }
+
+    known = known_addresses(live, batch)
+    is_table_for(result.next.redirects, accepted, known)
+      and drops_what_fails(result.next.rules, accepted, known)
+  }
+
+  claim if succeeds { result.next.follows_its_rules() }
+
+  combined = rules_after(live, batch.remove, batch.rules)
   pages = Set.of(batch.pages)
   known = known_addresses(live, batch)
   found = survey.survey(combined, pages, known)
 
+  (sound, findings) = judge(batch.rules, combined, found, known)
+  next = Live.flatten(rules_after(live, batch.remove, sound), pages, known)
+  unknown_removals = batch.remove.filter(source => not live.rules.has(source))
+  broken = broken_addresses(live, next)
+  Review { sound, findings, problems: found.problems, unknown_removals, next, broken }
+}
+
+// `sound` has just those of the batch's rules that are in force and help a known address to a page.
+pub spec fn lists_what_helps(
+  sound: [Rule],
+  rules: [Rule],
+  routing: Routing,
+  known: [Address],
+) -> Bool {
+  every rule: Rule {
+    sound.has(rule)
+      == (is_first(rule, rules) and any address in known { routing.helps(rule.source(), address) })
+  }
+}
+
+// Of several rules with one source, the first counts.
+pub spec fn is_first(rule: Rule, rules: [Rule]) -> Bool {
+  any at in 0..rules.size {
+    rules[at] == rule and every earlier in 0..at { rules[earlier].source() != rule.source() }
+  }
+}
+
+// Returns the live rules, without the removed ones, and with the added ones in place of any that
+// have the same source.
+pub fn rules_after(live: Live, remove: [Source], add: [Rule]) -> RuleSet {
+  claim every rule: Rule {
+    result.holds(rule)
+      == if add.any(added => added.source() == rule.source()) {
+        is_first(rule, add)
+      } else {
+        live.rules.holds(rule) and not remove.has(rule.source())
+      }
+  }
+
+  var rules = copy live.rules
+  for done, source in remove {
+    invariant every rule: Rule {
+      rules.holds(rule) == (live.rules.holds(rule) and not remove[..done].has(rule.source()))
+    }
+
+    rules.remove(source)
+  }
+
+  for at, rule in reverse add {
+    invariant every other: Rule {
+      rules.holds(other)
+        == if add[at..].any(added => added.source() == other.source()) {
+          is_first(other, add[at..])
+        } else {
+          live.rules.holds(other) and not remove.has(other.source())
+        }
+    }
+
+    rules.put(rule)
+  }
+
+  rules
+}
+
+// Returns the batch's sound rules, and the findings on its others and then on the live ones.
+fn judge(
+  rules: [Rule],
+  combined: RuleSet,
+  found: Survey,
+  known: [Address],
+) -> (List<Rule>, List<Finding>) {
+  claim every rule: Rule {
+    result.0.has(rule) == (is_first(rule, rules) and found.usage.get(rule.source()) == :arrived)
+  }
+
   var sound = List<Rule>(), findings = List<Finding>(), in_batch = Set<Source>()
-  for index, rule in batch.rules {
+  for index, rule in rules {
+    invariant every source: Source {
+      in_batch.has(source) == any at in 0..index { rules[at].source() == source }
+    }
+
+    invariant every other: Rule {
+      sound.has(other)
+        == (is_first(other, rules[..index]) and found.usage.get(other.source()) == :arrived)
+    }
+
     flaw: Flaw? = if in_batch.has(rule.source()) { :duplicate } else { flaw_of(rule, found, known) }
     in_batch.add(rule.source())
     match flaw {
@@ -83,22 +188,22 @@ pub fn review(live: Live, batch: Batch) -> Review {
     }
   }
 
-  for rule in kept.list() {
+  for rule in combined.list() {
     if not in_batch.has(rule.source()) and flaw_of(rule, found, known) is some(flaw) {
       findings.push(Finding { index: none, rule, flaw })
     }
   }
 
-  for rule in sound { kept.put(rule) }
-  next = Live.flatten(kept, pages, known)
-  unknown_removals = batch.remove.filter(source => not live.rules.has(source))
-  broken = broken_addresses(live, next)
-  Review { sound, findings, problems: found.problems, unknown_removals, next, broken }
+  (sound, findings)
 }
 
 // Returns them in order. The source of each live exact rule is a live page or redirect. The batch's
 // pages are included, so that a prefix that covers only pages counts as shadowed.
-fn known_addresses(live: Live, batch: Batch) -> List<Address> {
+pub fn known_addresses(live: Live, batch: Batch) -> List<Address> {
+  claim every address: Address {
+    result.has(address) == (live.serves(address) or batch.names(address))
+  }
+
   var known = live.pages.keys() + live.redirects.keys() + batch.pages + batch.addresses
   for rule in batch.rules {
     if rule.kind is :exact { known.push(rule.from) }
