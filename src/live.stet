@@ -28,6 +28,10 @@ pub fn Live.flatten(take rules: RuleSet, take pages: Set<Address>, addresses: [A
   spec routing = Routing { rules: old rules, pages: old pages }
   claim if succeeds { identical(result.pages, routing.pages) }
   claim if succeeds { is_table_for(result.redirects, routing, addresses) }
+  claim if succeeds {
+    every address in addresses { result.serves(address) == routing.arrives(address) }
+  }
+
   claim if succeeds { drops_what_fails(result.rules, routing, addresses) }
   claim if succeeds { result.follows_its_rules() }
 
@@ -47,6 +51,10 @@ pub fn Live.flatten(take rules: RuleSet, take pages: Set<Address>, addresses: [A
 
   prove every from, to in found.destinations { Routing { rules, pages }.leads(from, to) } by {
     dropping_is_harmless(rules, routing, addresses, from, to)
+  }
+
+  prove every page in pages { routing.leads(page, page) } by {
+    routing.arrives_by_hop(Visitor { address: page })
   }
 
   live = Live { pages, rules, redirects: found.destinations }

@@ -1,4 +1,6 @@
 // Checks a batch against what's live, and works out what accepting it would do.
+part lemmas/leaving_out
+
 import json { Json }
 import ./address { Address, is_one_word }
 import ./live { drops_what_fails, Live }
@@ -58,6 +60,11 @@ pub data Review {
 // A rule is sound if it helps a known address to reach a page. No such address passes through an
 // unsound rule, so leaving those out can't make a sound one fail.
 pub fn review(live: Live, batch: Batch) -> Review {
+  spec proposed = Routing {
+    rules: rules_after(live, batch.remove, batch.rules),
+    pages: Set.of(batch.pages),
+  }
+
   claim if succeeds { lists_what_breaks(result.broken, live, result.next) }
   claim if succeeds {
     every page: Address { result.next.pages.has(page) == batch.pages.has(page) }
@@ -65,11 +72,6 @@ pub fn review(live: Live, batch: Batch) -> Review {
 
   // The report describes the whole batch on top of the live rules.
   claim if succeeds {
-    proposed = Routing {
-      rules: rules_after(live, batch.remove, batch.rules),
-      pages: result.next.pages,
-    }
-
     known = known_addresses(live, batch)
     lists_what_fails(result.problems, proposed, known)
       and lists_what_helps(result.sound, batch.rules, proposed, known)
@@ -89,13 +91,55 @@ pub fn review(live: Live, batch: Batch) -> Review {
 
   claim if succeeds { result.next.follows_its_rules() }
 
+  // The harm: leaving out a rule sends astray an address that the report showed as fine.
+  claim if succeeds {
+    every from in known_addresses(live, batch) {
+      every to: Address {
+        if proposed.leads(from, to) {
+          result.next.serves(from) and (result.next.redirects.get(from) else from) == to
+        }
+      }
+    }
+  }
+
+  // Each sound rule goes live, and no other new one does.
+  claim if succeeds {
+    every rule in result.sound { result.next.rules.holds(rule) }
+  }
+
+  claim if succeeds {
+    every rule: Rule {
+      if result.next.rules.holds(rule) {
+        result.sound.has(rule) or (live.rules.holds(rule) and not batch.remove.has(rule.source()))
+      }
+    }
+  }
+
+  // A live rule stays until it's removed or replaced, or it's an exact one whose address breaks.
+  claim if succeeds {
+    every rule: Rule {
+      if live.rules.holds(rule) and not result.next.rules.holds(rule) {
+        batch.remove.has(rule.source())
+          or result.sound.any(sound => sound.source() == rule.source())
+          or (rule.kind is :exact and not result.next.serves(rule.from))
+      }
+    }
+  }
+
+  claim if succeeds and live.has_only_words() and batch.has_only_words() {
+    result.next.has_only_words()
+  }
+
   combined = rules_after(live, batch.remove, batch.rules)
   pages = Set.of(batch.pages)
   known = known_addresses(live, batch)
   found = survey.survey(combined, pages, known)
 
   (sound, findings) = judge(batch.rules, combined, found, known)
-  next = Live.flatten(rules_after(live, batch.remove, sound), pages, known)
+  accepted = rules_after(live, batch.remove, sound)
+  proof sound_rules_are_enough(live, batch, sound, proposed, accepted, known)
+
+  next = Live.flatten(accepted, pages, known)
   unknown_removals = batch.remove.filter(source => not live.rules.has(source))
   broken = broken_addresses(live, next)
   Review { sound, findings, problems: found.problems, unknown_removals, next, broken }
@@ -121,36 +165,31 @@ pub spec fn is_first(rule: Rule, rules: [Rule]) -> Bool {
   }
 }
 
-// Returns the live rules, without the removed ones, and with the added ones in place of any that
-// have the same source.
-pub fn rules_after(live: Live, remove: [Source], add: [Rule]) -> RuleSet {
-  claim every rule: Rule {
-    result.holds(rule)
+pub spec fn is_merge(merged: RuleSet, rules: RuleSet, remove: [Source], add: [Rule]) -> Bool {
+  every rule: Rule {
+    merged.holds(rule)
       == if add.any(added => added.source() == rule.source()) {
         is_first(rule, add)
       } else {
-        live.rules.holds(rule) and not remove.has(rule.source())
+        rules.holds(rule) and not remove.has(rule.source())
       }
   }
+}
+
+// Returns the live rules, without the removed ones, and with the added ones in place of any that
+// have the same source.
+pub fn rules_after(live: Live, remove: [Source], add: [Rule]) -> RuleSet {
+  claim is_merge(result, live.rules, remove, add)
 
   var rules = copy live.rules
   for done, source in remove {
-    invariant every rule: Rule {
-      rules.holds(rule) == (live.rules.holds(rule) and not remove[..done].has(rule.source()))
-    }
+    invariant is_merge(rules, live.rules, remove[..done], [])
 
     rules.remove(source)
   }
 
   for at, rule in reverse add {
-    invariant every other: Rule {
-      rules.holds(other)
-        == if add[at..].any(added => added.source() == other.source()) {
-          is_first(other, add[at..])
-        } else {
-          live.rules.holds(other) and not remove.has(other.source())
-        }
-    }
+    invariant is_merge(rules, live.rules, remove, add[at..])
 
     rules.put(rule)
   }

@@ -1,0 +1,86 @@
+// Why a batch's unsound rules can be left out: no address that arrives meets one.
+part of review
+
+proof fn sound_rules_are_enough(
+  live: Live,
+  batch: Batch,
+  sound: [Rule],
+  proposed: Routing,
+  accepted: RuleSet,
+  known: [Address],
+) {
+  require is_merge(proposed.rules, live.rules, batch.remove, batch.rules)
+  require is_merge(accepted, live.rules, batch.remove, sound)
+  require lists_what_helps(sound, batch.rules, proposed, known)
+  claim every rule in sound {
+    accepted.holds(rule) and (if rule.kind is :exact { proposed.arrives(rule.from) })
+  }
+
+  claim every from in known {
+    every to: Address {
+      if proposed.leads(from, to) { Routing { ..proposed, rules: accepted }.leads(from, to) }
+    }
+  }
+
+  prove every rule in sound { is_first(rule, batch.rules) and proposed.rules.holds(rule) }
+  prove every at, rule in sound { accepted.holds(rule) } by { has_first(sound, at) }
+  prove every rule in sound {
+    if rule.kind is :exact { proposed.arrives(rule.from) }
+  } by {
+    prove every address in known {
+      if proposed.helps(rule.source(), address) { proposed.arrives(rule.from) }
+    } by {
+      proposed.exact_rule_arrives(rule.from, address)
+    }
+  }
+
+  prove every source: Source {
+    if accepted.target(source) is not none { proposed.rules.target(source) is not none }
+  } by {
+    if accepted.target(source) is some(to) {
+      prove accepted.holds(Rule { kind: source.kind, from: source.from, to })
+      if batch.rules.find_where(rule => rule.source() == source) is some(at) {
+        prove is_first(batch.rules[at], batch.rules)
+        prove proposed.rules.holds(batch.rules[at])
+      } else {
+        prove proposed.rules.holds(Rule { kind: source.kind, from: source.from, to })
+      }
+    }
+  }
+
+  prove every source: Source {
+    if any address in known { proposed.helps(source, address) } {
+      accepted.target(source) == proposed.rules.target(source)
+    }
+  } by {
+    if proposed.rules.target(source) is some(to) {
+      spec rule = Rule { kind: source.kind, from: source.from, to }
+      prove proposed.rules.holds(rule)
+      prove if is_first(rule, batch.rules) { sound.has(rule) }
+      prove accepted.holds(rule)
+    }
+  }
+
+  prove every from in known {
+    every to: Address {
+      if proposed.leads(from, to) { Routing { ..proposed, rules: accepted }.leads(from, to) }
+    }
+  } by {
+    prove every source: Source {
+      if proposed.meets(Visitor { address: from }, source) { proposed.helps(source, from) }
+    }
+
+    proposed.others_can_go(accepted, from, to)
+  }
+}
+
+proof fn has_first(rules: [Rule], at: Int) {
+  require 0 <= at < rules.size
+  claim any rule in rules {
+    rule.source() == rules[at].source() and is_first(rule, rules)
+  }
+
+  if rules.find_where(rule => rule.source() == rules[at].source()) is some(first) {
+    prove is_first(rules[first], rules)
+  }
+}
