@@ -18,6 +18,7 @@ pub fn viewer_for(state: State, member: Str, site_id: Str) -> Viewer {
   claim if succeeds {
     state.sites.row(site_id) is some(row)
       and row.read(result.reader) is some(saved)
+      and identical(saved, result.site)
       and (saved.owner == member or saved.editors.has(member))
   }
 

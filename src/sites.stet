@@ -98,8 +98,13 @@ fn remove_editor(caller: SignedIn<Text>, request: Request, site: Str, name: Str)
 // Deletes a removed member's own sites, and takes them off the others. The library calls it as that
 // member.
 pub fn remove_member(edit state: State, edit tx: Tx, _member_id: Str) {
+  claim state.only_loses(tx.user_id, old state)
+
   for id in state.sites.all_with_key(it => it.person, tx.user_id).keys() {
+    invariant state.only_loses(tx.user_id, old state)
+
     viewer = access.viewer_for(state, tx.user_id, id)
+    prove identical(state.sites.row(id), (old state).sites.row(id))
     if viewer.is_owner() {
       state.remove_site(id)
     } else {

@@ -19,9 +19,20 @@ pub data Site { name: SiteName, owner: Text, editors: Set<Text> = Set() }
 pub fn Site.has_person(self, member: Str) -> Bool { @owner == member or @editors.has(member) }
 
 pub fn Site.without_editor(self, member: Str) -> Site {
+  claim has_left(member, self, result)
+
   var site = copy self
   site.editors.retain(editor => editor != member)
   site
+}
+
+// The member is no longer an editor, and nothing else has changed.
+pub fn has_left(member: Str, was: Site, now: Site) -> Bool {
+  Site { name, owner, editors } = now  // A new field won't compile until it's compared here.
+  name == was.name
+    and owner == was.owner
+    and editors.all(editor => editor != member and was.editors.has(editor))
+    and was.editors.all(editor => editor == member or editors.has(editor))
 }
 
 // `person` finds a site by its owner or by any of its editors.
@@ -89,12 +100,15 @@ pub State is saved_state.Stored {
     by_owner = sites.all_changes(before.sites, (id, old_row, new_row) => {
       is_owner = (old_row is none or before.site(id)?.owner == tx.user_id)
         and (new_row is none or after.site(id)?.owner == tx.user_id)
-      is_leaving =
-        before.site(id) is some(site) and after.site(id) == site.without_editor(tx.user_id)
+      is_leaving = before.site(id) is some(was)
+        and after.site(id) is some(now)
+        and has_left(tx.user_id, was, now)
       is_owner or is_leaving
     })
 
-    tx.guard_rule("only its owner can change a site, though an editor may leave", by_owner)
+    kept_by_owner =
+      tx.keeps_rule("only its owner can change a site, though an editor may leave", by_owner)
+    proved require kept_by_owner
 
     few_editors = sites.all_changes(before.sites, (id, _, _) => {
       (after.site(id)?.editors.size else 0) <= max_editors_per_site
@@ -116,7 +130,8 @@ pub State is saved_state.Stored {
       before.site(site_id) is some(site) and site.has_person(tx.user_id)
     })
 
-    tx.guard_rule("only a site's people can change its batches", by_its_people)
+    kept_by_its_people = tx.keeps_rule("only a site's people can change its batches", by_its_people)
+    proved require kept_by_its_people
 
     within_limit = batches.all_changes(before.batches, ((site_id, _), _, _) => {
       batches.count_under(site_id) <= max_batches_per_site
@@ -130,7 +145,9 @@ pub State is saved_state.Stored {
 
     owner_releases =
       releases.all_changes(before.releases, (id, _, _) => before.site(id)?.owner == tx.user_id)
-    tx.guard_rule("only a site's owner can change what's live", owner_releases)
+    kept_owner_releases =
+      tx.keeps_rule("only a site's owner can change what's live", owner_releases)
+    proved require kept_owner_releases
 
     nothing_lost = releases.all_changes(before.releases, (id, _, _) => {
       not sites.has(id) or is_next_release(before, after, id)
@@ -141,6 +158,29 @@ pub State is saved_state.Stored {
 }
 
 // These read any site's rows, so they're only for the rules.
+
+// Since `before`, the member has only deleted their own sites and left other people's.
+pub spec fn State.only_loses(self, member: Str, before: State) -> Bool {
+  (every id: Text {
+    identical(@sites.row(id), before.sites.row(id))
+      or (before.site(id) is some(site)
+        and if site.owner == member {
+          @sites.row(id) is none
+        } else {
+          @site(id) is some(now) and has_left(member, site, now)
+        })
+  })
+    and (every id: Text {
+      identical(@releases.row(id), before.releases.row(id))
+        or (@releases.row(id) is none
+          and @sites.row(id) is none
+          and before.site(id)?.owner == member)
+    })
+    and every key: (Text, Text) {
+      identical(@batches.row(key), before.batches.row(key))
+        or (@batches.row(key) is none and before.site(key.0)?.owner == member)
+    }
+}
 
 fn is_next_release(before: State, after: State, site_id: Str) -> Bool {
   (previous, next) = (before.release(site_id), after.release(site_id))
