@@ -70,6 +70,21 @@ pub fn Release.outdates(self, id: Str, batch: Batch) -> Bool {
   id < @newest_batch and Set.of(batch.pages) != @live.pages
 }
 
+// Whether this could be what accepting the batch makes of `previous`. It doesn't follow any rules,
+// since that's too slow to do while other writers wait.
+pub fn Release.follows(self, previous: Release, batch: Batch, receipt: Receipt) -> Bool {
+  retired = Set.of(receipt.retired)
+  @version == previous.version + 1
+    and receipt.version == @version
+    and not previous.outdates(@batch, batch)
+    and @newest_batch
+      == (if @batch > previous.newest_batch { @batch } else { previous.newest_batch })
+    and @live.pages == Set.of(batch.pages)
+    and previous.live.pages.all(page => @live.serves(page) or retired.has(page))
+    and previous.live.redirects.all((from, _) => @live.serves(from) or retired.has(from))
+    and receipt.retired.all(address => previous.live.serves(address) and not @live.serves(address))
+}
+
 // Each row is private to its site, whose id begins its key. Handlers look inside one through
 // access.stet.
 pub type State {
@@ -153,7 +168,16 @@ pub State is saved_state.Stored {
       not sites.has(id) or is_next_release(before, after, id)
     })
 
-    tx.guard_rule("a release follows the last, and only breaks what it retires", nothing_lost)
+    tx.guard_rule(
+      "a release follows the last, has its batch's pages, and breaks just what it retires",
+      nothing_lost,
+    )
+
+    batches_fixed = batches.all_changes(
+      before.batches,
+      ((site_id, id), _, _) => is_next_stage(before, after, site_id, id),
+    )
+    tx.guard_rule("a batch only changes by going live", batches_fixed)
   }
 }
 
@@ -183,16 +207,28 @@ pub spec fn State.only_loses(self, member: Str, before: State) -> Bool {
 }
 
 fn is_next_release(before: State, after: State, site_id: Str) -> Bool {
-  (previous, next) = (before.release(site_id), after.release(site_id))
-  stored = after.batches.get((site_id, next.batch)) else return false
-  batch = stored.read(private_rows.read_as(site_id)) else return false
-  :accepted(_, receipt) = batch.stage else return false
+  next = after.release(site_id)
+  some(:staged(batch)) = before.batch(site_id, next.batch)?.stage else return false
+  some(:accepted(_, receipt)) = after.batch(site_id, next.batch)?.stage else return false
+  next.follows(before.release(site_id), batch.value, receipt.value)
+}
 
-  retired = Set.of(receipt.retired)
-  next.version == previous.version + 1
-    and receipt.version == next.version
-    and previous.live.pages.all(page => next.live.serves(page) or retired.has(page))
-    and previous.live.redirects.all((from, _) => next.live.serves(from) or retired.has(from))
+// A batch begins as staged, and its only change is to be accepted, along with its release.
+fn is_next_stage(before: State, after: State, site_id: Str, id: Str) -> Bool {
+  now = after.batch(site_id, id) else return true
+  was = before.batch(site_id, id) else return now.stage is :staged(_)
+  (previous, next) = (before.release(site_id), after.release(site_id))
+  was.stage is :staged(_)
+    and now.stage is :accepted(_, _)
+    and now.uploaded_by == was.uploaded_by
+    and now.uploaded_at == was.uploaded_at
+    and next.batch == id
+    and next.version > previous.version
+}
+
+fn State.batch(self, site_id: Str, id: Str) -> StoredBatch? {
+  stored = try @batches.get((site_id, id))
+  stored.read(private_rows.read_as(site_id)) else panic("a row belongs to the site in its key")
 }
 
 fn State.release(self, site_id: Str) -> Release {

@@ -7,9 +7,19 @@ import ./sites
 // Returns whether the rules let `user_id` make this edit, starting from a State in which Ann owns
 // the site "s", whose first version has the page /page and a redirect from /old. Ed is its editor.
 fn is_allowed(user_id: Str, make_edit: fn(edit State)) -> Bool {
+  is_allowed_after(_ => {}, user_id, make_edit)
+}
+
+// The same, once a batch with this id and these pages has been staged too.
+fn is_allowed_with_batch(id: Str, pages: [Address], make_edit: fn(edit State)) -> Bool {
+  is_allowed_after(state => put_batch(edit state, "s", id, pages), "ann", make_edit)
+}
+
+fn is_allowed_after(prepare: fn(edit State), user_id: Str, make_edit: fn(edit State)) -> Bool {
   var before = State {}
   put_site(edit before, "s", "ann", ["ed"])
   put_release(edit before, "s", 1, [exact("/old", "/page")], ["/page"])
+  prepare(edit before)
   var after = copy before, tx = saved_state.fake_tx(user_id, Moment.epoch())
   make_edit(edit after)
   saved_state.run_rules(before, after, edit tx)
@@ -58,8 +68,8 @@ test "a removed member's sites are deleted, and nobody else's are" {
   expect state.sites.count_by(it => it.person, "ann") == 0
 }
 
-fn put_batch(edit state: State, site_id: Str, id: Str) {
-  contents = Frozen.of(Batch { rules: [], pages: [] })
+fn put_batch(edit state: State, site_id: Str, id: Str, pages: [Address] = []) {
+  contents = Frozen.of(Batch { rules: [], pages })
   batch = StoredBatch { uploaded_by: "ann", uploaded_at: Moment.epoch(), stage: :staged(contents) }
   state.batches.put((site_id, id), Private(site_id, batch))
 }
@@ -81,29 +91,84 @@ fn put_release(
   rules: [Rule],
   pages: [Address],
   retired: [Address] = [],
+  id: Text? = none,
 ) {
-  id = "v{version}"
+  batch_id = id else "v{version}"
   stage = Stage.accepted(Moment.epoch(), Frozen.of(Receipt { version, left_out: [], retired }))
   batch = StoredBatch { uploaded_by: "ann", uploaded_at: Moment.epoch(), stage }
-  state.batches.put((site_id, id), Private(site_id, batch))
+  state.batches.put((site_id, batch_id), Private(site_id, batch))
 
   live = Live.flatten(set_of(rules), Set.of(pages), rules.map(rule => rule.from)) catch _ {
     panic("the site is small")
   }
 
-  release = Release { version, batch: id, newest_batch: id, live: Frozen.of(live) }
+  release = Release { version, batch: batch_id, newest_batch: batch_id, live: Frozen.of(live) }
   state.releases.put(site_id, Private(site_id, release))
 }
 
-test "a release follows the last, and only breaks what it retires" {
-  expect is_allowed("ann", state => put_release(edit state, "s", 2, [], ["/old", "/page"]))
-  expect not is_allowed("ann", state => put_release(edit state, "s", 3, [], ["/old", "/page"]))
-  expect is_allowed("ann", state => put_release(edit state, "s", 2, [], [], ["/old", "/page"]))
-  expect not is_allowed("ann", state => put_release(edit state, "s", 2, [], [], ["/old"]))
-  expect not is_allowed("ann", state => put_release(edit state, "s", 2, [], [], ["/page"]))
+// Whether Ann may put these pages live, from a batch that has them.
+fn may_release(version: Size, pages: [Address], retired: [Address] = []) -> Bool {
+  is_allowed_with_batch(
+    "v{version}",
+    pages,
+    state => put_release(edit state, "s", version, [], pages, retired),
+  )
+}
+
+test "a release follows the last, and breaks just what it retires" {
+  expect may_release(2, ["/old", "/page"])
+  expect not may_release(3, ["/old", "/page"])
+  expect may_release(2, [], ["/old", "/page"])
+  expect not may_release(2, [], ["/old"])
+  expect not may_release(2, [], ["/page"])
+  expect not may_release(2, ["/old", "/page"], [each("/old", "/page", "/unknown")])
   expect not is_allowed("ann", state => state.releases.remove("s"))
 }
 
+test "a release has the pages of a batch that was staged" {
+  pages: List<Address> = ["/old", "/page", "/new"]
+  expect not is_allowed_with_batch(
+    "v2",
+    pages,
+    state => put_release(edit state, "s", 2, [], pages[..2]),
+  )
+  expect not is_allowed_with_batch(
+    "v2",
+    pages[..2],
+    state => put_release(edit state, "s", 2, [], pages),
+  )
+  expect not is_allowed("ann", state => put_release(edit state, "s", 2, [], pages))
+}
+
+test "an older batch goes live only with the live pages, and isn't then the newest" {
+  pages: List<Address> = each(["/page"], ["/page", "/gone"])
+  newest = each("v0", "v1")
+  is_saved = is_allowed_with_batch("v0", pages, state => {
+    put_release(edit state, "s", 2, [exact("/old", "/page")], pages, id: "v0")
+    state.releases.put("s", Private("s", Release { ..state.release("s"), newest_batch: newest }))
+  })
+
+  expect is_saved == (pages.size == 1 and newest == "v1")
+}
+
+test "a batch only changes by going live" {
+  expect not is_allowed_with_batch("v2", ["/a"], state => put_batch(edit state, "s", "v2", ["/b"]))
+  expect not is_allowed("ann", state => put_batch(edit state, "s", "v1"))
+
+  // It's marked as accepted, but what's live stays as it was.
+  expect not is_allowed_with_batch("v2", ["/old", "/page"], state => {
+    previous = state.release("s")
+    put_release(edit state, "s", 2, [], ["/old", "/page"])
+    state.releases.put("s", Private("s", previous))
+  })
+}
+
 test "only a site's owner can change what's live" {
-  expect not is_allowed("ed", state => put_release(edit state, "s", 2, [], ["/old", "/page"]))
+  user_id = each("ann", "ed", "bo")
+  is_saved = is_allowed_after(
+    state => put_batch(edit state, "s", "v2", ["/old", "/page"]),
+    user_id,
+    state => put_release(edit state, "s", 2, [], ["/old", "/page"]),
+  )
+  expect is_saved == (user_id == "ann")
 }
