@@ -36,6 +36,16 @@ pub fn accept(live: Live, batch: Batch, retire: [Address]) -> Review {
     every address in retire { not result.next.serves(address) }
   }
 
+  // It's the review that a report shows, and it's allowed whenever `retire` has what that calls
+  // broken.
+  claim if succeeds {
+    review.review(live, batch) returns reported and identical(result, reported)
+  }
+
+  claim if review.review(live, batch) returns reported {
+    succeeds == every address: Address { retire.has(address) == reported.broken.has(address) }
+  }
+
   checked = review.review(live, batch)
   if refusal_for(checked.broken, retire) is some(refusal) { fail refusal }
   checked

@@ -109,6 +109,42 @@ fn text_size(pairs: Map<Address, Address>) -> Int {
   pairs.map((from, to) => from.size + to.size).sum()
 }
 
+// Unlike `==`, this compares the order of the entries too.
+pub spec fn Live.is_copy_of(self, other: Live) -> Bool {
+  @pages.keys() == other.pages.keys()
+    and @redirects.entry_list() == other.redirects.entry_list()
+    and @rules.exact.entry_list() == other.rules.exact.entry_list()
+    and @rules.prefix.entry_list() == other.rules.prefix.entry_list()
+}
+
+// So no code can tell a copy from the original. A proof that running code relies on can't use this.
+pub proof fn Live.copy_is_identical(self, other: Live) {
+  claim if @is_copy_of(other) { identical(self, other) }
+
+  maps_go_by_entries()
+}
+
+pub fn Live.is_same_as(self, other: Live) -> Bool {
+  claim result == @is_copy_of(other)
+  claim if result { self == other }
+
+  @pages.keys() == other.pages.keys()
+    and are_same(@redirects, other.redirects)
+    and are_same(@rules.exact, other.rules.exact)
+    and are_same(@rules.prefix, other.rules.prefix)
+}
+
+fn are_same(a: Map<Address, Address>, b: Map<Address, Address>) -> Bool {
+  claim result == (a.entry_list() == b.entry_list())
+
+  if a.size != b.size { return false }
+  for at in 0..a.size {
+    if a.key_at(at) != b.key_at(at) or a.value_at(at) != b.value_at(at) { return false }
+  }
+
+  true
+}
+
 // Whether a visitor to this address gets a page.
 pub fn Live.serves(self, address: Address) -> Bool {
   @pages.has(address) or @redirects.has(address)

@@ -30,6 +30,9 @@ import ./state { database, State }
 // A site's rows can only be read for one of its people, or by the store's rules.
 claim never uses private_rows.read_as except [access.viewer_for, State.rules]
 
+// Every release is saved by the one function that's proved to save just what was reviewed.
+claim never uses State.set_release except [releases.put_live]
+
 fn add_routes(edit router: http.Router<Text>) {
   accounts.add_routes(edit router)
   sites.add_routes(edit router)

@@ -8,9 +8,10 @@ import ./acceptance { Refusal }
 import ./access { Viewer }
 import ./address { Address }
 import ./batches
+import ./plan { is_as_reviewed, Outdated, Plan }
 import ./review { Batch }
 import ./rule_set { Rule }
-import ./state { database, Receipt, Release, State }
+import ./state { database, is_next_stage, Release, State }
 import ./survey { TooLarge }
 import ./upload
 
@@ -46,7 +47,7 @@ fn accept(
     viewer = access.viewer_for(state, caller.id, site)
     contents = acceptable_batch(state, viewer, batch, decision.version)
     retire = upload.read_addresses(decision.retire, "retire")
-    Frozen.of(plan_for(viewer.release(state), batch, contents.value, retire))
+    Frozen.of(plan_for(viewer.release(state), batch, contents, retire))
   }) catch error.Error(e) {
     if e.status != 409 { fail e }
 
@@ -57,12 +58,7 @@ fn accept(
 
   database.write(request, caller, (state, tx) => {
     viewer = access.viewer_for(state, tx.user_id, site)
-    _ = acceptable_batch(state, viewer, batch, decision.version)
-
-    var stored = viewer.batch(state, batch)
-    stored.stage = :accepted(tx.now, plan.receipt)
-    state.batches.put(viewer.key(batch), Private(site, stored))
-    state.releases.put(site, Private(site, plan.release))
+    put_live(edit state, viewer, batch, decision.version, plan.value, tx.now)
     http.json_of(200, Outcome {
       version: plan.release.version,
       redirects: plan.release.live.redirects.size,
@@ -70,6 +66,47 @@ fn accept(
       retired: plan.receipt.retired.size,
     })
   })
+}
+
+pub fn put_live(
+  edit state: State,
+  viewer: Viewer,
+  id: Str,
+  version: Size,
+  plan: Plan,
+  now: Moment,
+) {
+  // What goes live is the review of the staged batch against what was live, at the owner's version.
+  claim if succeeds {
+    viewer.release(old state).version == version
+      and viewer.batch(old state, id).stage is :staged(batch)
+      and viewer.batch(state, id).stage is :accepted(_, receipt)
+      and is_as_reviewed(
+        viewer.release(state),
+        receipt.value,
+        viewer.release(old state),
+        batch.value,
+      )
+  }
+
+  claim if succeeds { is_next_stage(old state, state, viewer.site_id(), id) }
+  claim state.batches.differs_only_at((old state).batches, viewer.key(id))
+  claim state.releases.differs_only_at((old state).releases, viewer.site_id())
+
+  contents = acceptable_batch(state, viewer, id, version)
+  if not plan.is_for(viewer.release(state), id, contents.value) {
+    panic("a staged batch never changes, and nor does a version")
+  }
+
+  prove plan.release.version == version + 1  // The steps here keep the proof quick.
+
+  var stored = viewer.batch(state, id)
+  stored.stage = :accepted(now, plan.receipt)
+  state.batches.put(viewer.key(id), Private(viewer.site_id(), stored))
+  state.set_release(viewer.site_id(), plan.release)
+
+  prove identical(viewer.release(state), plan.release)
+  prove viewer.batch(state, id).stage is :accepted(_, saved) and identical(saved, plan.receipt)
 }
 
 fn acceptable_batch(state: State, viewer: Viewer, id: Str, version: Size) -> Frozen<Batch> {
@@ -82,15 +119,11 @@ fn acceptable_batch(state: State, viewer: Viewer, id: Str, version: Size) -> Fro
   contents
 }
 
-data Plan { release: Release, receipt: Frozen<Receipt> }
-
-fn plan_for(current: Release, id: Str, batch: Batch, retire: [Address]) -> Plan {
-  if current.outdates(id, batch) {
-    fail error.conflict("a newer page list is live, so upload the batch again", "outdated")
-  }
-
-  checked = acceptance.accept(current.live.value, batch, retire) catch e {
+fn plan_for(current: Release, id: Str, batch: Frozen<Batch>, retire: [Address]) -> Plan {
+  Plan(current, id, batch, retire) catch e {
     fail match e {
+      Outdated(_) =>
+        error.conflict("a newer page list is live, so upload the batch again", "outdated")
       TooLarge(_) => batches.too_large()
       Refusal(:not_retired) => error.conflict(
         "redirect or retire each address that the report calls broken",
@@ -101,14 +134,6 @@ fn plan_for(current: Release, id: Str, batch: Batch, retire: [Address]) -> Plan 
         "retire[{index}]",
       )
     }
-  }
-
-  version = current.version + 1
-  left_out = checked.findings.filter(found => found.index is not none)
-  newest_batch: Text = if id > current.newest_batch { id } else { current.newest_batch }
-  Plan {
-    release: Release { version, batch: id, newest_batch, live: Frozen.of(checked.next) },
-    receipt: Frozen.of(Receipt { version, left_out, retired: checked.broken }),
   }
 }
 

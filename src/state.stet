@@ -90,12 +90,17 @@ pub fn Release.follows(self, previous: Release, batch: Batch, receipt: Receipt) 
 pub type State {
   pub sites: store.Table<Text, Private<Site>, store.InMemory, SiteIndexes> = store.Table(),
   pub batches: store.Table<(Text, Text), Private<StoredBatch>> = store.Table(),
-  pub releases: store.Table<Text, Private<Release>> = store.Table(),
+  pub readonly releases: store.Table<Text, Private<Release>> = store.Table(),
 }
 
 pub State is store.Tables
 
 pub const database = saved_state.Database<State>.new()
+
+// main.stet lets only `releases.put_live` call this.
+pub fn State.set_release(edit self, site_id: Str, release: Release) {
+  @releases.put(site_id, Private(site_id, release))
+}
 
 pub fn State.remove_site(edit self, id: Str) {
   // A new table won't compile until it's listed here.
@@ -168,16 +173,18 @@ pub State is saved_state.Stored {
       not sites.has(id) or is_next_release(before, after, id)
     })
 
-    tx.guard_rule(
+    kept_nothing_lost = tx.keeps_rule(
       "a release follows the last, has its batch's pages, and breaks just what it retires",
       nothing_lost,
     )
+    proved require kept_nothing_lost
 
     batches_fixed = batches.all_changes(
       before.batches,
       ((site_id, id), _, _) => is_next_stage(before, after, site_id, id),
     )
-    tx.guard_rule("a batch only changes by going live", batches_fixed)
+    kept_batches_fixed = tx.keeps_rule("a batch only changes by going live", batches_fixed)
+    proved require kept_batches_fixed
   }
 }
 
@@ -214,7 +221,7 @@ fn is_next_release(before: State, after: State, site_id: Str) -> Bool {
 }
 
 // A batch begins as staged, and its only change is to be accepted, along with its release.
-fn is_next_stage(before: State, after: State, site_id: Str, id: Str) -> Bool {
+pub fn is_next_stage(before: State, after: State, site_id: Str, id: Str) -> Bool {
   now = after.batch(site_id, id) else return true
   was = before.batch(site_id, id) else return now.stage is :staged(_)
   (previous, next) = (before.release(site_id), after.release(site_id))
