@@ -31,6 +31,17 @@ pub spec fn Batch.has_only_words(self) -> Bool {
   }
 }
 
+// Whether each address in it is safe to write in the table, as one from `address.parse` is.
+pub fn Batch.is_printable(self) -> Bool {
+  claim if result { @has_only_words() }
+
+  @pages.all(is_visible)
+    and @addresses.all(is_visible)
+    and @rules.all(rule => is_visible(rule.from))
+}
+
+fn is_visible(text: Address) -> Bool { text.bytes.all(c => '!' <= c <= '~') }
+
 // Why a rule isn't sound. With the last four, it's hidden, and never fires.
 pub type Flaw =
   | missing_destination

@@ -153,6 +153,16 @@ pub State is saved_state.Stored {
     kept_by_its_people = tx.keeps_rule("only a site's people can change its batches", by_its_people)
     proved require kept_by_its_people
 
+    printable = batches.all_changes(before.batches, ((site_id, id), _, _) => {
+      if after.batch(site_id, id)?.stage is some(:staged(batch)) {
+        batch.is_printable()
+      } else {
+        true
+      }
+    })
+
+    tx.guard_rule("a batch's addresses have only visible ASCII", printable)
+
     within_limit = batches.all_changes(before.batches, ((site_id, _), _, _) => {
       batches.count_under(site_id) <= max_batches_per_site
     })

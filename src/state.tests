@@ -79,6 +79,23 @@ test "only a site's people can change its batches" {
   expect not is_allowed("bo", state => put_batch(edit state, "s", "1"))
 }
 
+test "a batch can't have an address that would break a line of the table" {
+  address: Address = each("/a~", "/a b", "/a\n/b", "/é")
+  batch = each(
+    Batch { rules: [], pages: [address] },
+    Batch { rules: [], pages: [], addresses: [address] },
+    Batch { rules: [exact(address, "/")], pages: [] },
+  )
+  stored = StoredBatch {
+    uploaded_by: "ann",
+    uploaded_at: Moment.epoch(),
+    stage: :staged(Frozen.of(batch)),
+  }
+
+  expect is_allowed("ann", state => state.batches.put(("s", "1"), Private("s", stored)))
+    == (address == "/a~")
+}
+
 test "a site has at most 100 batches" {
   expect is_allowed("ann", state => for i in 1..100 { put_batch(edit state, "s", "{i}") })
   expect not is_allowed("ann", state => for i in 1..101 { put_batch(edit state, "s", "{i}") })
