@@ -5,6 +5,8 @@ import server/access_test { Customer }
 import server/request_search
 import server/scenarios { Reply, TestClient, anonymous, as_user, day, kill, start, wait }
 import server/two_worlds
+import ./model
+import ./review { Batch }
 
 fn with_server(scenario: fn()) { scenarios.run(main, scenario) }
 
@@ -167,6 +169,73 @@ test "an older batch can't bring back an older page list" with scenarios {
     expect accept(ann, same_pages, 1).status() == 200
     expect ann.get(older).json_at("outdated") == "true"
     expect accept(ann, older, 2, ["/news/a"]).text_at("error") == "outdated"
+  })
+}
+
+fn body_of(batch: Batch) -> Text {
+  json.object()
+    .put("rules", batch.rules)
+    .put("pages", batch.pages)
+    .put("addresses", batch.addresses)
+    .put("remove", batch.remove)
+    .finish()
+}
+
+// The batches are all staged first, so most are reviewed against a later version than they met.
+test "a report, its preview and what goes live all agree with the model" (
+  uploads: [model.Upload; 4],
+  is_swapped: [Bool; 3],
+  crash_after: u8,
+) with scenarios {
+  set_time_limit(120s)
+  with_server(() => {
+    ann = sign_up("ann")
+    site = add_site(ann)
+    paths = uploads.map(drawn => upload(ann, site, body_of(drawn.batch())))
+    var order = [0, 1, 2, 3]
+    for at, swaps in is_swapped {
+      if swaps { order.swap(at, at + 1) }
+    }
+
+    var modeled = model.Site {}, version = 0, newest = 0, live_pages = Set<Text>()
+    for at in order {
+      (batch, path) = (uploads[at].batch(), paths[at])
+      expected = modeled.expected_for(batch)
+      pages = Set.of(batch.pages.map(page => "{page}"))
+      is_outdated = at < newest and pages != live_pages
+
+      report = ann.get(path)
+      expect report.int_at("version") == version and report.json_at("outdated") == "{is_outdated}"
+      expect report.int_at("sound_rules") == expected.sound.size
+      expect report.int_at("redirects") == expected.next.table_text.lines().size
+      expect report.json_at("flawed_rules") == json.encode(expected.findings)
+      expect report.json_at("problems") == json.encode(expected.problems)
+      expect report.json_at("unknown_removals") == json.encode(expected.unknown_removals)
+      expect report.json_at("broken") == json.encode(expected.broken)
+      expect ann.get("{path}/preview").body == expected.next.table_text
+
+      reply = accept(ann, path, version, expected.broken.map(address => "{address}"))
+      if at == crash_after % 4 {
+        kill()
+        start([])
+      }
+
+      if is_outdated {
+        expect reply.text_at("error") == "outdated"
+      } else {
+        (modeled, version, newest, live_pages) =
+          (expected.next, version + 1, max(newest, at), pages)
+        record = ann.get(path)
+        left_out = expected.findings.filter(found => found.index is not none)
+        expect reply.int_at("version") == version and record.int_at("version") == version
+        expect record.json_at("left_out") == json.encode(left_out)
+        expect record.json_at("retired") == json.encode(expected.broken)
+      }
+
+      download = ann.get("{site}/table")
+      expect download.body == modeled.table_text and download.header("site-version") == "{version}"
+      expect ann.get("{site}/rules").json_at("rules") == json.encode(modeled.rules)
+    }
   })
 }
 
