@@ -8,7 +8,7 @@ import ./access
 import ./address { Address }
 import ./review { Batch, Finding, Review }
 import ./rule_set { Source }
-import ./state { database, Receipt, Release, StoredBatch }
+import ./state { database, Receipt, Release, State, StoredBatch }
 import ./survey { Problem, TooLarge }
 import ./upload { Upload }
 
@@ -95,18 +95,20 @@ type BatchView = staged(Report) | accepted(Record)
 BatchView is Json { tag = :member("status") }
 
 fn show(caller: SignedIn<Text>, request: Request, site: Str, batch: Str) -> Response {
-  database.read(request, state => {
-    viewer = access.viewer_for(state, caller.id, site)
-    view: BatchView = match viewer.batch(state, batch).stage {
-      :staged(contents) => :staged(report_on(viewer.release(state), batch, contents.value))
-      :accepted(accepted_at, receipt) => {
-        Receipt { version, left_out, retired } = receipt.value
-        :accepted(Record { version, accepted_at, left_out, retired })
-      }
-    }
+  database.read(request, state => batch_reply(state, caller.id, site, batch))
+}
 
-    http.json_of(200, view)
-  })
+pub fn batch_reply(state: State, member: Str, site: Str, batch: Str) -> Response {
+  viewer = access.viewer_for(state, member, site)
+  view: BatchView = match viewer.batch(state, batch).stage {
+    :staged(contents) => :staged(report_on(viewer.release(state), batch, contents.value))
+    :accepted(accepted_at, receipt) => {
+      Receipt { version, left_out, retired } = receipt.value
+      :accepted(Record { version, accepted_at, left_out, retired })
+    }
+  }
+
+  http.json_of(200, view)
 }
 
 fn report_on(release: Release, id: Str, batch: Batch) -> Report {
@@ -125,11 +127,13 @@ fn report_on(release: Release, id: Str, batch: Batch) -> Report {
 
 // Shows the table that accepting the batch would make.
 fn preview(caller: SignedIn<Text>, request: Request, site: Str, batch: Str) -> Response {
-  database.read(request, state => {
-    viewer = access.viewer_for(state, caller.id, site)
-    :staged(contents) = viewer.batch(state, batch).stage else fail already_accepted()
-    http.text(200, review_against(viewer.release(state), contents.value).next.table_text())
-  })
+  database.read(request, state => preview_reply(state, caller.id, site, batch))
+}
+
+pub fn preview_reply(state: State, member: Str, site: Str, batch: Str) -> Response {
+  viewer = access.viewer_for(state, member, site)
+  :staged(contents) = viewer.batch(state, batch).stage else fail already_accepted()
+  http.text(200, review_against(viewer.release(state), contents.value).next.table_text())
 }
 
 fn review_against(release: Release, batch: Batch) -> Review {

@@ -23,6 +23,7 @@ import server/saved_state
 import ./access
 import ./accounts
 import ./batches
+import ./privacy
 import ./releases
 import ./sites
 import ./state { database, State }

@@ -395,3 +395,23 @@ test "nobody else can tell that Ann has another site" with scenarios {
     )
   })
 }
+
+test "a removed editor can't tell what's been staged or accepted since" with scenarios {
+  is_accepted = each(false, true)
+  two_worlds.run(with_server, worlds => {
+    (ann, ed) = (sign_up("ann"), sign_up("ed"))
+    site = add_live_site(ann)
+    _ = add_live_site(ed)
+    _ = ann.put("{site}/editors/ed", "")
+    batch = upload(ed, site, second_batch)
+    expect ann.delete("{site}/editors/ed").status() == 204
+
+    _ = worlds.secretly(owner: ann, outsiders: [ed, anonymous()], () => {
+      if is_accepted {
+        accept(ann, batch, 1, ["/blog/b"])
+      } else {
+        ann.post("{site}/batches", first_batch)
+      }
+    })
+  })
+}

@@ -138,17 +138,21 @@ fn plan_for(current: Release, id: Str, batch: Frozen<Batch>, retire: [Address]) 
 }
 
 fn download(caller: SignedIn<Text>, request: Request, site: Str) -> Response {
-  database.read(request, state => {
-    release = access.viewer_for(state, caller.id, site).release(state)
-    http.text(200, release.live.table_text()).header("site-version", "{release.version}")
-  })
+  database.read(request, state => table_reply(state, caller.id, site))
+}
+
+pub fn table_reply(state: State, member: Str, site: Str) -> Response {
+  release = access.viewer_for(state, member, site).release(state)
+  http.text(200, release.live.table_text()).header("site-version", "{release.version}")
 }
 
 data LiveRules is Json { version: Size, rules: List<Rule> }
 
 fn list_rules(caller: SignedIn<Text>, request: Request, site: Str) -> Response {
-  database.read(request, state => {
-    release = access.viewer_for(state, caller.id, site).release(state)
-    http.json_of(200, LiveRules { version: release.version, rules: release.live.rules.list() })
-  })
+  database.read(request, state => rules_reply(state, caller.id, site))
+}
+
+pub fn rules_reply(state: State, member: Str, site: Str) -> Response {
+  release = access.viewer_for(state, member, site).release(state)
+  http.json_of(200, LiveRules { version: release.version, rules: release.live.rules.list() })
 }
