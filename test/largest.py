@@ -75,7 +75,9 @@ try:
 
     # Two more redirects are one too many.
     more = [rule("prefix", "/blog/", "/news/"), rule("exact", "/a", news[0]), rule("exact", "/b", news[0])]
-    assert call(upload(site, rules=more, pages=news), status=422)["error"] == "site_too_large"
+    batch = upload(site, rules=more, pages=news)
+    assert call(batch, status=422)["error"] == "site_too_large"
+    assert call(f"{batch}/accept", {"version": 2}, 422)["error"] == "site_too_large"
 
     # The last has no pages and a rule that feeds itself, so every address runs away and is retired.
     batch = upload(site, rules=[rule("prefix", "/", "/en/")], pages=[], addresses=pages_in("/log/"))
