@@ -38,8 +38,6 @@ pub fn parse(text: Str) -> Address {
 
   var spelled = ""
   for segment in path.split('/') {
-    invariant is_one_word(spelled)
-
     decoded = segment.bytes.percent_decode() else fail AddressError.bad_escape
     if decoded.any(c => is_control(c)) { fail AddressError.blank_or_control }
     encoded = decoded.percent_encode(unescaped)

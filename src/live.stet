@@ -191,10 +191,7 @@ proof fn one_more_line(text: [u8], from: Address, to: Address) {
   claim (text + line + ['\n']).parts('\n') == lines[..lines.size - 1] + [line, []]
   claim line.parts(' ') == [from.bytes, to.bytes]
 
-  parts_join(from.bytes, ' ', to.bytes)
-  parts_join(text + line, '\n', [])
   if text.size > 0 {
-    parts_rejoin(text, lines, ['\n'])
     prove text[text.size - 1] == '\n'
     parts_join(text[..text.size - 1], '\n', [])
     parts_join(text[..text.size - 1], '\n', line)

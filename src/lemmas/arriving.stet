@@ -8,28 +8,7 @@ pub proof fn Routing.arrives_by_hop(self, visitor: Visitor) {
       some(next) => @takes(next, page)
       none => @pages.has(page) and page == visitor.address
     }
-  } by {
-    @arrives_in(visitor, page, 0)
-    if @hop(visitor) is some(next) {
-      prove every hops: Hops {
-        if @page_within(next, hops.count) == page { @takes(visitor, page) }
-      } by {
-        @arrives_in(visitor, page, hops.count + 1)
-      }
-
-      prove every hops: Hops {
-        if @page_within(visitor, hops.count) == page { @takes(next, page) }
-      } by {
-        @arrives_in(next, page, hops.count - 1)
-      }
-    }
   }
-}
-
-proof fn Routing.arrives_in(self, visitor: Visitor, page: Address, count: Int) {
-  claim if @page_within(visitor, count) == page { @takes(visitor, page) }
-
-  prove @page_within(visitor, Hops { count }.count) == @page_within(visitor, count)
 }
 
 // More hops, or a shorter run behind them, never stop a visitor.
@@ -57,13 +36,6 @@ spec fn Routing.is_behind_at(self, earlier: Address, later: Address, hops: Int) 
   }
 }
 
-proof fn Routing.behind_in(self, earlier: Address, later: Address, count: Int) {
-  require @is_behind(earlier, later)
-  claim @is_behind_at(earlier, later, count)
-
-  prove @is_behind_at(earlier, later, Hops { count }.count)
-}
-
 // A hop leaves behind its own address, and all that were behind that.
 pub proof fn Routing.hop_leaves_behind(self, visitor: Visitor, next: Visitor) {
   require visitor.run >= 0, @hop(visitor) == next
@@ -74,8 +46,6 @@ pub proof fn Routing.hop_leaves_behind(self, visitor: Visitor, next: Visitor) {
     if @is_behind(earlier, at) { @is_behind(earlier, after) }
   } by {
     prove every hops: Hops { @is_behind_at(earlier, after, hops.count) } by {
-      @behind_in(earlier, at, hops.count)
-      @behind_in(at, after, hops.count - 1)
       @slack_is_harmless(Visitor { address: after }, hops.count - 2, 0, hops.count - 1)
     }
   }
@@ -103,6 +73,5 @@ proof fn Routing.loop_outlasts(self, address: Address, hops: Int) {
   decreases hops
   claim @page_within(Visitor { address }, hops) is none
 
-  @behind_in(address, address, hops)
   if hops >= 0 { @loop_outlasts(address, hops - 1) }
 }

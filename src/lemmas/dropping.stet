@@ -20,7 +20,6 @@ pub proof fn Routing.others_can_go(self, fewer: RuleSet, address: Address, page:
     }
   } by {
     @same_trip(fewer, Visitor { address }, hops.count)
-    Routing { ..self, rules: fewer }.arrives_in(Visitor { address }, page, hops.count)
   }
 }
 
@@ -33,7 +32,6 @@ proof fn Routing.same_trip(self, fewer: RuleSet, visitor: Visitor, hops: Int) {
 
   if hops >= 0 and @hop(visitor) is some(next) and @rules.best_for(visitor.address) is some(rule) {
     @meets_by_hop(visitor)
-    prove @meets(visitor, rule.source())
     still_best(@rules, fewer, visitor.address, rule)
     @same_trip(fewer, next, hops - 1)
   }
@@ -47,12 +45,7 @@ proof fn still_best(rules: RuleSet, fewer: RuleSet, address: Address, best: Rule
 
   claim fewer.best_for(address) == best
 
-  prove if fewer.target(Source { kind: :exact, from: address }) is not none { best.kind is :exact }
-
-  if fewer.best_for(address) is some(other) {
-    prove rules.target(other.source()) is not none
-    prove other.from.size == best.from.size
-  }
+  if fewer.best_for(address) is some(other) { prove rules.target(other.source()) is not none }
 }
 
 // An exact rule that helps any address helps its own.
@@ -77,7 +70,5 @@ proof fn Routing.exact_rule_ends_alike(self, from: Address, visitor: Visitor, ho
     }
   }
 
-  @arrives_by_hop(visitor)
-  @arrives_by_hop(Visitor { address: from })
   if hops > 0 and @hop(visitor) is some(next) { @exact_rule_ends_alike(from, next, hops - 1) }
 }

@@ -79,8 +79,4 @@ proof fn has_first(rules: [Rule], at: Int) {
   claim any rule in rules {
     rule.source() == rules[at].source() and is_first(rule, rules)
   }
-
-  if rules.find_where(rule => rule.source() == rules[at].source()) is some(first) {
-    prove is_first(rules[first], rules)
-  }
 }

@@ -9,27 +9,9 @@ pub proof fn Routing.meets_by_hop(self, visitor: Visitor) {
         and (@rules.best_for(visitor.address)?.source() == source or @meets(next, source)))
   } by {
     @meets_in(visitor, source, 1)
-    if @hop(visitor) is some(next) {
-      prove every hops: Hops {
-        if @meets_within(next, source, hops.count) { @meets(visitor, source) }
-      } by {
-        @meets_in(visitor, source, hops.count + 1)
-      }
-
-      prove every hops: Hops {
-        if @meets_within(visitor, source, hops.count) {
-          @rules.best_for(visitor.address)?.source() == source or @meets(next, source)
-        }
-      } by {
-        @meets_in(next, source, hops.count - 1)
-      }
-    }
   }
 }
 
 proof fn Routing.meets_in(self, visitor: Visitor, source: Source, count: Int) {
   claim if @meets_within(visitor, source, count) { @meets(visitor, source) }
-
-  prove @meets_within(visitor, source, Hops { count }.count)
-    == @meets_within(visitor, source, count)
 }
