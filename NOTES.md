@@ -8,6 +8,9 @@
 - **Should the table have prefixes?** Here it has exact addresses only, because nobody can promise
   that every address under a prefix reaches a page. So a prefix rule serves only known addresses.
 - **Can an address have a query, or be on another site?** Here it can't. It's a path on one site.
+- **Should an address be retired when a prefix rule would serve it?** If a live exact rule now ends at
+  a missing page, its address is broken here, even if a prefix rule would take it to a page, since the
+  exact rule wins. To keep the address, `remove` the exact rule.
 - **Which web server is the table for?** None is named, so it's plain `from to` lines.
 
 ## Rules that must always hold

@@ -82,22 +82,46 @@ address. The known addresses are the live pages and table, each exact rule's `fr
 ## How sure it is
 
 Proved, for every input:
-- Every address in the table leads to a page on the accepted batch's list, and none of those pages is
-  redirected. So each takes one hop. Writing the table out as text is only tested.
-- When a rule is chosen for an address, an exact rule beats a prefix, and a longer prefix beats a
-  shorter one. Following those choices along a chain is only tested.
-- If a batch is allowed, each address that worked still reaches a page or is on the owner's list to
-  retire, and nothing on that list still works. `broken` is worked out as just the addresses that
-  stop working. That a good batch is allowed is only tested.
-- A site's stored rows are opened to a handler only for a member who is its owner or an editor. That
-  each route names the real caller is only tested.
+- **One hop.** Every address in the table leads to a page on the accepted batch's list, and none of
+  those pages is redirected.
+- **The right page.** At each step an exact rule beats a prefix, and a longer prefix beats a shorter
+  one. Each address in the table has the page that the live rules lead it to, step by step.
+  src/trip.stet says what following the rules means.
+- **Nothing missing.** The table has each known address that the sound rules and the kept live ones
+  lead to a page. `problems` has just the known addresses that fail with the whole batch in place, and
+  each of the others reaches the same page once the unsound rules are left out. Which `fault` or
+  `flaw` is named, and which rules `flawed_rules` lists, are only tested.
+- **Only sound rules.** A rule is sound just if it's the batch's first for its source, and helps a
+  known address to a page. Each of those goes live, and no other new rule does. A live rule goes only
+  if it's removed or replaced, or it's an exact one whose address fails.
+- **Nothing breaks unless it's retired.** `broken` is just the addresses that stop working. A batch
+  that isn't outdated or too large passes its review just if `retire` names those and no others. Which
+  batches are too large, and that the route passes on the owner's list and answers 200, are only tested.
+- **What goes live is what was reviewed.** One function saves releases, and it saves the review of the
+  staged batch against what was live. The review is made earlier, so it checks on every call that
+  neither has changed since. That the report and the preview show that same review is only tested.
+- **The text.** A parsed address has only visible ASCII, and a review adds no other kind. For such
+  addresses, splitting the table's text at newlines and spaces gives each pair once, and nothing else.
+  That each address has just one spelling is only tested.
+- **Who may change what,** for every route. Only the owner changes a site or what's live, though an
+  editor may leave, and only a site's people change its batches. A batch is never edited, except to
+  mark it as live. A new version follows the last, has its batch's pages, and breaks just what it retires.
+  These are also checked on every write.
+- **Who may see what.** A site's stored rows are opened to a handler only for its owner or an editor.
+  Anyone else gets the same reply for a batch, a preview, the table or the rules, whatever the site
+  holds and whether or not it exists. The other routes' replies, and that each route names the real
+  caller, are only tested. How long a reply takes isn't looked at.
 
-Checked on every write, whichever route makes it: only the owner changes what's live, a new version
-follows the last and breaks only what it retires, and only a site's people change its batches.
+The proofs are about calls that finish, so they don't rule out a panic or a request that runs out of
+time. They take the store's word for what it saves.
 
-Only tested: which rules are sound, which addresses fail and which page each reaches (against a plain
-model), the reasons in a report, how addresses are spelled, the roles, and races, crashes and
-retries. The table hasn't been loaded into a real web server.
+Only checked on every write, whichever route makes it: the limits on sites, editors and batches, and
+that a stored batch's known addresses have only visible ASCII.
+
+Only tested: whole reports, previews, tables and live rules against a plain model (src/model.tests),
+both directly and through the server; how addresses are spelled; which batches an editor may delete;
+the limits on size; and races, crashes and retries. The table hasn't been loaded into a real web
+server.
 
 At the largest size (100,000 pages and 200,000 redirects), a report or an acceptance takes about half
 a second. If every address runs away, it takes about 10 s, and the server peaks at 360 MB.

@@ -2,13 +2,18 @@
 //
 // What must never happen, and what stops it:
 // - The table has an address that takes more than one hop, or fails. `Live`'s claim rules that out.
-// - The wrong rule wins. `RuleSet.best_for` claims the spec's order.
+// - The wrong rule wins. `RuleSet.best_for` claims the spec's order, and `survey.survey` claims
+//   that the table is what following those choices gives.
+// - An unsound rule goes live, or a good redirect is lost. `review.review` claims that neither is.
+// - A line of the table reads as some other pair. `Live.table_text` claims that it reads back, and
+//   `State.rules` refuses a batch with an address that could break a line.
 // - A working address fails without being retired. `acceptance.accept` claims that it doesn't, and
-//   `State.rules` checks it again, whichever route saves a release.
+//   `State.rules` is proved to hold for whichever route saves a release.
 // - The owner accepts something other than the report showed. Accepting names the report's version,
-//   which is tested in the change that saves it.
-// - Someone sees a site that isn't theirs. `access.viewer_for` is the only way to its rows.
-// - Someone but the owner changes what's live. `State.rules` refuses that, whichever route tries.
+//   `State.rules` keeps a staged batch fixed, and `releases.put_live` claims to save its review.
+// - Someone sees a site that isn't theirs. `access.viewer_for` is the only way to its rows, and
+//   privacy.stet proves that a refusal gives nothing away.
+// - Someone but the owner changes what's live. No route can, by the proof of `State.rules`.
 // - A crash leaves half of a batch live. A release and its receipt are saved in one change.
 
 import cores
