@@ -88,29 +88,31 @@ Proved, for every input:
   one. Each address in the table has the page that the live rules lead it to, step by step.
   src/trip.stet says what following the rules means.
 - **Nothing missing.** The table has each known address that the sound rules and the kept live ones
-  lead to a page. `problems` has just the known addresses that fail with the whole batch in place, and
-  each of the others reaches the same page once the unsound rules are left out. Which `fault` or
+  lead to a page. `problems` has just the known addresses that fail with the whole batch in place,
+  and each of the others reaches the same page once the unsound rules are left out. Which `fault` or
   `flaw` is named, and which rules `flawed_rules` lists, are only tested.
 - **Only sound rules.** A rule is sound just if it's the batch's first for its source, and helps a
-  known address to a page. Each of those goes live, and no other new rule does. A live rule goes only
-  if it's removed or replaced, or it's an exact one whose address fails.
+  known address to a page. Each of those goes live, and no other new rule does. A live rule goes
+  only if it's removed or replaced, or it's an exact one whose address fails.
 - **Nothing breaks unless it's retired.** `broken` is just the addresses that stop working. A batch
-  that isn't outdated or too large passes its review just if `retire` names those and no others. Which
-  batches are too large, and that the route passes on the owner's list and answers 200, are only tested.
-- **What goes live is what was reviewed.** One function saves releases, and it saves the review of the
-  staged batch against what was live. The review is made earlier, so it checks on every call that
-  neither has changed since. That the report and the preview show that same review is only tested.
+  that isn't outdated or too large passes its review just if `retire` names those and no others.
+  Which batches are too large, and that the route passes on the owner's list and answers 200, are
+  only tested.
+- **What goes live is what was reviewed.** One function saves releases, and it saves the review of
+  the staged batch against what was live. The review is made earlier, so it checks on every call
+  that neither has changed since. That the report and the preview show that same review is only
+  tested.
 - **The text.** A parsed address has only visible ASCII, and a review adds no other kind. For such
-  addresses, splitting the table's text at newlines and spaces gives each pair once, and nothing else.
-  That each address has just one spelling is only tested.
+  addresses, splitting the table's text at newlines and spaces gives each pair once, and nothing
+  else. That each address has just one spelling is only tested.
 - **Who may change what,** for every route. Only the owner changes a site or what's live, though an
   editor may leave, and only a site's people change its batches. A batch is never edited, except to
-  mark it as live. A new version follows the last, has its batch's pages, and breaks just what it retires.
-  These are also checked on every write.
-- **Who may see what.** A site's stored rows are opened to a handler only for its owner or an editor.
-  Anyone else gets the same reply for a batch, a preview, the table or the rules, whatever the site
-  holds and whether or not it exists. The other routes' replies, and that each route names the real
-  caller, are only tested. How long a reply takes isn't looked at.
+  mark it as live. A new version follows the last, has its batch's pages, and breaks just what it
+  retires. These are also checked on every write.
+- **Who may see what.** A site's stored rows are opened to a handler only for its owner or an
+  editor. Anyone else gets the same reply for a batch, a preview, the table or the rules, whatever
+  the site holds and whether or not it exists. The other routes' replies, and that each route names
+  the real caller, are only tested. How long a reply takes isn't looked at.
 
 The proofs are about calls that finish, so they don't rule out a panic or a request that runs out of
 time. They take the store's word for what it saves.
