@@ -324,6 +324,16 @@ test "an editor stages batches, and only the owner puts them live" with scenario
   })
 }
 
+// Nothing here confirms an address, so an owner could never add that member as an editor.
+test "an email address is refused as a name" with scenarios {
+  with_server(() => {
+    login = `{"name":"ed@example.com","password":"a long password"}`
+    reply = anonymous().post("/join", login)
+    expect reply.status() == 400 and reply.text_at("error") == "bad_name"
+    expect anonymous().post("/login", login).status() == 401
+  })
+}
+
 test "a site outlives its editor's account, but not its owner's" with scenarios {
   with_server(() => {
     (ann, ed, flo) = (sign_up("ann"), sign_up("ed"), sign_up("flo"))
