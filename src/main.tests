@@ -334,6 +334,38 @@ test "an email address is refused as a name" with scenarios {
   })
 }
 
+// Random text seldom has the signs that mean something in a name or in a path.
+table Sign | text: Str {
+  nothing  | ""
+  at       | "@"
+  dot      | "."
+  plus     | "+"
+  slash    | "/"
+  percent  | "%"
+  colon    | ":"
+  space    | " "
+  capital  | "É"
+}
+
+test "whoever can sign up can be made an editor, and taken off again" (first: Sign, last: Sign)
+    with scenarios {
+  name = "{first.text}ed{each(Sign.all).text}example{last.text}"
+  with_server(() => {
+    login = json.object().put("name", name).put("password", "a long password").finish()
+    joined = anonymous().post("/join", login)
+    if joined.status() != 200 {
+      expect joined.text_at("error") == "bad_name"
+      return
+    }
+
+    (ann, ed) = (sign_up("ann"), as_user("ed").with_login(joined))
+    site = add_site(ann)
+    seat = "{site}/editors/{name.bytes.percent_encode()}"
+    expect ann.put(seat, "").status() == 204 and ed.get(site).text_at("editors.0") == name
+    expect ann.delete(seat).status() == 204 and ed.get(site).status() == 404
+  })
+}
+
 test "a site outlives its editor's account, but not its owner's" with scenarios {
   with_server(() => {
     (ann, ed, flo) = (sign_up("ann"), sign_up("ed"), sign_up("flo"))
