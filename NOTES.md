@@ -12,6 +12,8 @@
   a missing page, its address is broken here, even if a prefix rule would take it to a page, since the
   exact rule wins. To keep the address, `remove` the exact rule.
 - **Which web server is the table for?** None is named, so it's plain `from to` lines.
+- **May a member's name be an email address?** Here it can't. The service sends no mail, so a stranger
+  could sign up with a colleague's address and be added as an editor in their place.
 
 ## Rules that must always hold
 1. Every address in my table reaches an existing page in one hop.
@@ -38,6 +40,8 @@
 - A batch can't be accepted after one that was uploaded later, unless it has the live page list.
 - An address runs away if over 50 prefix rules fire in a row, or it grows past 2,000 bytes. A chain
   of exact rules can be any length.
+- A name with an @ after its first character is refused at sign-up. A stored account that has one can
+  log in and own sites, but can't be made an editor.
 - A removed editor's batches stay. Deleting an accepted batch deletes only its record.
 - An address may have 2,000 bytes. A batch may have 10 MB, 50,000 rules, 50,000 removals, 100,000
   pages and 100,000 other addresses.
