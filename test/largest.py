@@ -86,6 +86,12 @@ try:
     assert {problem["fault"] for problem in report["problems"]} == {"runaway"}
     call(f"{batch}/accept", {"version": 2, "retire": report["broken"]})
     assert call(f"{site}/table") == ""
+
+    # A runaway makes addresses deep. These are 900 folders deep for 50 hops, and still get a report.
+    rules = [rule("prefix", "/log/", "/a" * 900 + "/"), rule("prefix", "/a/", "/a/a/")]
+    report = call(upload(site, rules=rules, pages=[], addresses=pages_in("/log/")))
+    assert [found["flaw"] for found in report["flawed_rules"]] == ["runaway", "runaway"]
+    assert len(report["problems"]) == PAGES
 finally:
     server.kill()
     server.wait()
