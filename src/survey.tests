@@ -1,3 +1,4 @@
+import tasks
 import ./examples { exact, prefix, set_of }
 import ./rule_set { Rule }
 
@@ -70,4 +71,23 @@ test "a table that would be huge is refused" {
   addresses = rules.map(rule => rule.from)
   expect survey_of(rules, [long], addresses[..12_500]).destinations.size == 12_500
   expect survey_of(rules, [long], addresses[..12_501]) fails TooLarge {}
+}
+
+type Depth = Int where 0 <= it <= 900
+type Growth = Int where 1 <= it <= 20
+type Bystanders = Int where 0 <= it <= 50
+
+// In a test, CPU time is a count of calls and loop passes, so the limit means the same everywhere.
+test "a hop is cheap, however deep its address and the rules around it are" (
+  depth: Depth,
+  growth: Growth,
+  bystanders: Bystanders,
+) {
+  deep = "/a/" + "b/".repeat(depth)
+  rules = [prefix("/a/", "/a/" + "b/".repeat(growth))]
+    + List.filled_by(bystanders, i => prefix("/a/" + "b/".repeat(depth + i) + "a/", "/"))
+  addresses = List.filled_by(100, i => Address("{deep}{i}"))
+  limits = tasks.Limits { cpu: :total(300ms) }
+  faults = tasks.isolated(limits, () => survey_of(rules, [], addresses).faults())
+  expect faults == List.filled(100, Fault.runaway)
 }
