@@ -126,4 +126,5 @@ the limits on size; and races, crashes and retries. The table hasn't been loaded
 server.
 
 At the largest size (100,000 pages and 200,000 redirects), a report or an acceptance takes about half
-a second. If every address runs away, it takes about 10 s, and the server peaks at 360 MB.
+a second, and the server peaks at 360 MB. If every address runs away, it takes 2 to 4 s. A batch that
+was built to be slow, with every address near 2,000 bytes for 50 hops, took about a minute.

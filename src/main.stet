@@ -4,6 +4,8 @@
 // - The table has an address that takes more than one hop, or fails. `Live`'s claim rules that out.
 // - The wrong rule wins. `RuleSet.best_for` claims the spec's order, and `survey.survey` claims
 //   that the table is what following those choices gives.
+// - A rule that feeds itself makes its own report too slow to read. `RuleIndex` keeps each hop
+//   cheap, and survey.tests holds it to a budget.
 // - An unsound rule goes live, or a good redirect is lost. `review.review` claims that neither is.
 // - A line of the table reads as some other pair. `Live.table_text` claims that it reads back, and
 //   `State.rules` refuses a batch with an address that could break a line.

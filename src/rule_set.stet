@@ -66,7 +66,7 @@ pub fn RuleSet.list(self) -> List<Rule> {
   exact.sorted_by(rule => rule.from[..]) + prefix.sorted_by(rule => rule.from[..])
 }
 
-spec fn is_under(address: Str, folder: Str) -> Bool {
+pub spec fn is_under(address: Str, folder: Str) -> Bool {
   folder.ends_with("/") and address.starts_with(folder)
 }
 
@@ -89,7 +89,25 @@ pub fn RuleSet.best_for(self, address: Address) -> Rule? {
     }
   }
 
-  if @exact.get(address) is some(to) { return Rule { kind: :exact, from: address, to } }
+  @exact_for(address) else @prefix_for(address)
+}
+
+pub fn RuleSet.exact_for(self, address: Address) -> Rule? {
+  Rule { kind: :exact, from: address, to: try @exact.get(address) }
+}
+
+// Looking up each folder takes the square of the address's length, so a survey uses a `RuleIndex`.
+pub fn RuleSet.prefix_for(self, address: Address) -> Rule? {
+  claim never panics
+  claim terminates
+  claim if result is some(rule) {
+    rule.kind is :prefix and @prefix.get(rule.from) == rule.to and is_under(address, rule.from)
+  }
+
+  claim every folder, _ in @prefix {
+    if is_under(address, folder) { result is some(rule) and folder.size <= rule.from.size }
+  }
+
   for slash in reverse 0..address.size {
     if address[slash] != '/' { continue }
     folder = address[..slash + 1]

@@ -1,6 +1,7 @@
 // Follows addresses through a set of rules, to a page or to whatever stops them.
 import json { Json }
 import ./address { Address }
+import ./rule_index { RuleIndex }
 import ./rule_set { RuleSet, Source }
 import ./trip { Routing, Visitor }
 
@@ -75,6 +76,7 @@ pub fn survey(rules: RuleSet, pages: Set<Address>, addresses: [Address]) -> Surv
   claim if succeeds { lists_what_fails(result.problems, routing, addresses) }
   claim if succeeds { marks_what_helps(result.usage, routing, addresses) }
 
+  index = RuleIndex(rules)
   var destinations = Map<Address, Address>(), problems = List<Problem>()
   var usage = Map<Source, Use>(), ends = Map<Address, Frozen<End>>(), destination_bytes = 0
   for done, address in addresses {
@@ -93,7 +95,7 @@ pub fn survey(rules: RuleSet, pages: Set<Address>, addresses: [Address]) -> Surv
 
     spec used_before = usage
     var fired = Set<Source>()
-    end = follow(rules, pages, address, edit ends, edit fired)
+    end = follow(index, pages, address, edit ends, edit fired)
     note_uses(edit usage, fired, end)
     prove every source: Source {
       (usage.get(source) == :arrived)
@@ -103,7 +105,7 @@ pub fn survey(rules: RuleSet, pages: Set<Address>, addresses: [Address]) -> Surv
     if end is :page(last) | :missing(last) { destination_bytes += last.size }
     if destination_bytes > max_destination_bytes { fail TooLarge {} }
 
-    rule = rules.best_for(address)?.source()
+    rule = index.best_for(address)?.source()
     match end {
       :page(page) => destinations[address] = page
       :missing(_) if rule is none =>
@@ -147,13 +149,13 @@ spec fn ends_alike(address: Address, visitor: Visitor, routing: Routing) -> Bool
 // `ends` has the end of each exact rule that has been followed, so that a long chain is only walked
 // once. `fired` gets the rules that this call walks through.
 fn follow(
-  rules: RuleSet,
+  index: RuleIndex,
   pages: Set<Address>,
   start: Address,
   edit ends: Map<Address, Frozen<End>>,
   edit fired: Set<Source>,
 ) -> End {
-  spec routing = Routing { rules, pages }
+  spec routing = Routing { rules: index.rules, pages }
   proved require are_true(ends, routing)
   proved require fired.is_empty()
   claim are_true(ends, routing) and is_true(result, start, routing)
@@ -180,7 +182,9 @@ fn follow(
     invariant ends_alike(start, visitor, routing)
     invariant every hop in prefix_hops { routing.is_behind(hop, at) }
     invariant every hop in exact_hops {
-      rules.exact.has(hop) and routing.is_behind(hop, at) and ends_alike(hop, visitor, routing)
+      index.rules.exact.has(hop)
+        and routing.is_behind(hop, at)
+        and ends_alike(hop, visitor, routing)
     }
 
     invariant every source: Source {
@@ -218,7 +222,7 @@ fn follow(
       break
     }
 
-    rule = rules.best_for(at) else {
+    rule = index.best_for(at) else {
       end = :missing(at)
       break
     }
