@@ -194,6 +194,5 @@ proof fn one_more_line(text: [u8], from: Address, to: Address) {
   if text.size > 0 {
     prove text[text.size - 1] == '\n'
     parts_join(text[..text.size - 1], '\n', [])
-    parts_join(text[..text.size - 1], '\n', line)
   }
 }

@@ -37,9 +37,7 @@ fn edges_of(folders: [Address]) -> List<Address> {
   claim result.is_sorted() and has_edges_of(result, folders)
 
   var edges = List<Address>()
-  for done, folder in folders {
-    invariant has_edges_of(edges, folders[..done])
-
+  for folder in folders {
     stem = folder.strip_suffix("/") else continue
     edges.push(folder)
     edges.push("{stem}0")

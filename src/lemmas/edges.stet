@@ -17,8 +17,6 @@ proof fn under_is_between(address: [u8], folder: [u8]) {
   spec shared = min(address.size, folder.size - 1)
   if address[..shared] == folder[..shared] {
     less_past(address, folder, shared)
-    less_past(address, end_of(folder), shared)
-    if address.starts_with(folder) { less_past(address, folder, folder.size) }
   } else {
     less_before(address, folder, shared)
     less_before(address, end_of(folder), shared)
