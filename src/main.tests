@@ -147,6 +147,25 @@ test "a preview shows the next table, and only sound rules are listed as live" w
   })
 }
 
+// The model's addresses are all lowercase letters, and no claim covers an upload or a download.
+test "the table keeps the case, the final slash and the needed escapes of an upload"
+    with scenarios {
+  with_server(() => {
+    ann = sign_up("ann")
+    site = add_site(ann)
+    rules = [
+      `{"kind":"exact","from":"/About","to":"/about"}`,
+      `{"kind":"exact","from":"/about/","to":"/Team/"}`,
+      `{"kind":"prefix","from":"/Old/","to":"/caf%c3%a9/"}`,
+    ]
+    rest = `"pages":["/about","/Team/","/café/A%2fb"],"addresses":["/Old/%41%2Fb","/old/A%2Fb"]`
+    batch = upload(ann, site, "\{\"rules\":[{rules.join(",")}],{rest}}")
+    table_text = "/About /about\n/Old/A%2Fb /caf%C3%A9/A%2Fb\n/about/ /Team/\n"
+    expect ann.get("{batch}/preview").body == table_text
+    expect accept(ann, batch, 0).status() == 200 and ann.get("{site}/table").body == table_text
+  })
+}
+
 test "a report has to be read again after another batch goes live" with scenarios {
   with_server(() => {
     ann = sign_up("ann")
