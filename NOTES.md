@@ -12,6 +12,16 @@
   a missing page, its address is broken here, even if a prefix rule would take it to a page, since the
   exact rule wins. To keep the address, `remove` the exact rule.
 - **Which web server is the table for?** None is named, so it's plain `from to` lines.
+- **Is /a%3Bb the same address as /a;b?** Here it is, and so for each of `!$&'()*+,;=:@`. A page
+  uploaded as /c%2B%2B is /c++ in the table, and a rule from /x%2Cy to /x,y is left out. That's wrong
+  for a web server that tells them apart. Keeping them apart would hide a loop on one that doesn't.
+- **Should a report list the working addresses whose page changes?** Here only the preview shows
+  them. So an older batch with the live page list can undo a newer one's rule, with a clean report.
+- **Should an address stay out of the table if its own rule is unsound?** Here another rule may serve
+  it. The report then lists it under `problems`, and only the preview shows where it will go.
+- **Who may sign up, and how much may they use?** Here anyone may. The limits below let one member
+  store 20 GB, all in memory, and a full server refuses everyone's uploads. Nothing limits how often
+  they ask for a slow report. So keep the service off the open internet, or choose quotas.
 - **May a member's name be an email address?** Here it can't. The service sends no mail, so a stranger
   could sign up with a colleague's address and be added as an editor in their place.
 
@@ -26,7 +36,7 @@
 
 ## Other rules
 - Case and a final slash matter in an address. Escapes don't: /%61 is /a, and /café is /caf%C3%A9,
-  which is how the table spells it.
+  which is how the table spells it. But %2F isn't a slash.
 - An address can't have a raw space, a control character, `//`, or a part that is `.` or `..`. One
   bad address refuses the whole upload.
 - Of a batch's rules with the same kind and `from`, the first counts, even if it's unsound.

@@ -33,7 +33,8 @@ It listens on `HOST` (127.0.0.1) and `PORT` (8080), and keeps its data in the fo
     api $BATCH/accept --json '{"version": 0}'    # The other two rules go live.
     api $SITE/table
 
-The table has a line for each address, in order. Match them exactly, including their case.
+The table has a line for each address, in order. Match them exactly, including their case, once a
+request's escapes are spelled as the table's are (see NOTES.md).
 
     /blog/hello /news/hello
     /hello.html /news/hello
@@ -114,16 +115,18 @@ Proved, for every input:
   the site holds and whether or not it exists. The other routes' replies, and that each route names
   the real caller, are only tested. How long a reply takes isn't looked at.
 
-The proofs are about calls that finish, so they don't rule out a panic or a request that runs out of
-time. They take the store's word for what it saves.
+The proofs begin at the stored batch, and end at the saved table and its text. That the batch has
+just what was uploaded, and that a download sends that text, are only tested. The proofs are about
+calls that finish, so they don't rule out a panic or a request that runs out of time. They take the
+store's word for what it saves.
 
 Only checked on every write, whichever route makes it: the limits on sites, editors and batches, and
 that a stored batch's known addresses have only visible ASCII.
 
 Only tested: whole reports, previews, tables and live rules against a plain model (src/model.tests),
 both directly and through the server; how addresses are spelled; which batches an editor may delete;
-the limits on size; and races, crashes and retries. The table hasn't been loaded into a real web
-server.
+that any new member can be made an editor; the limits on size; the work that deep addresses take; and
+races, crashes and retries. The table hasn't been loaded into a real web server.
 
 At the largest size (100,000 pages and 200,000 redirects), a report or an acceptance takes about half
 a second, and the server peaks at 360 MB. If every address runs away, it takes 2 to 4 s. A batch that
