@@ -88,6 +88,7 @@ try:
     assert call(f"{site}/table") == ""
 
     # A runaway makes addresses deep. These are 900 folders deep for 50 hops, and still get a report.
+    site = "/sites/" + call("/sites", {"name": "deep.example"}, 201)["id"]
     rules = [rule("prefix", "/log/", "/a" * 900 + "/"), rule("prefix", "/a/", "/a/a/")]
     report = call(upload(site, rules=rules, pages=[], addresses=pages_in("/log/")))
     assert [found["flaw"] for found in report["flawed_rules"]] == ["runaway", "runaway"]
