@@ -1,29 +1,10 @@
 # Notes
 
 ## Open questions about the spec
-- **Does a page beat a rule?** Here it does. An address on the page list is never redirected, and
-  an exact rule for it is reported as hidden.
-- **Is a prefix rule sound if only some of its addresses arrive?** Here it is, since leaving it out
-  would break the rest. Those that don't arrive are reported, and are never exported.
-- **Should the table have prefixes?** Here it has exact addresses only, because nobody can promise
-  that every address under a prefix reaches a page. So a prefix rule serves only known addresses.
-- **Can an address have a query, or be on another site?** Here it can't. It's a path on one site.
-- **Should an address be retired when a prefix rule would serve it?** If a live exact rule now ends at
-  a missing page, its address is broken here, even if a prefix rule would take it to a page, since the
-  exact rule wins. To keep the address, `remove` the exact rule.
-- **Which web server is the table for?** None is named, so it's plain `from to` lines.
-- **Is /a%3Bb the same address as /a;b?** Here it is, and so for each of `!$&'()*+,;=:@`. A page
-  uploaded as /c%2B%2B is /c++ in the table, and a rule from /x%2Cy to /x,y is left out. That's wrong
-  for a web server that tells them apart. Keeping them apart would hide a loop on one that doesn't.
 - **Should a report list the working addresses whose page changes?** Here only the preview shows
   them. So an older batch with the live page list can undo a newer one's rule, with a clean report.
 - **Should an address stay out of the table if its own rule is unsound?** Here another rule may serve
   it. The report then lists it under `problems`, and only the preview shows where it will go.
-- **Who may sign up, and how much may they use?** Here anyone may. The limits below let one member
-  store 20 GB, all in memory, and a full server refuses everyone's uploads. Nothing limits how often
-  they ask for a slow report. So keep the service off the open internet, or choose quotas.
-- **May a member's name be an email address?** Here it can't. The service sends no mail, so a stranger
-  could sign up with a colleague's address and be added as an editor in their place.
 
 ## Rules that must always hold
 1. Every address in my table reaches an existing page in one hop.
@@ -35,10 +16,20 @@
    at all.
 
 ## Other rules
+- An address is a path on one site, with no query.
 - Case and a final slash matter in an address. Escapes don't: /%61 is /a, and /café is /caf%C3%A9,
   which is how the table spells it. But %2F isn't a slash.
+- An escaped sign is the same as the sign, for each of `!$&'()*+,;=:@`. So the page /c%2B%2B is /c++
+  in the table, and a rule from /x%2Cy to /x,y is left out.
 - An address can't have a raw space, a control character, `//`, or a part that is `.` or `..`. One
   bad address refuses the whole upload.
+- The table has exact, known addresses, in plain `from to` lines. So a prefix rule serves only known
+  addresses.
+- A page beats a rule. An address on the page list is never redirected, and an exact rule for it is
+  reported as hidden.
+- A prefix rule is sound if one known address arrives by it. Those that don't arrive are reported.
+- An address whose live exact rule ends at a missing page is broken, even if a prefix would serve it.
+  To keep the address, `remove` the exact rule.
 - Of a batch's rules with the same kind and `from`, the first counts, even if it's unsound.
 - A rule whose addresses fail in different ways is given the fault of the first, in order.
 - A sound rule replaces the live one with its kind and `from`. An unsound one leaves that in place.
@@ -50,11 +41,12 @@
 - A batch can't be accepted after one that was uploaded later, unless it has the live page list.
 - An address runs away if over 50 prefix rules fire in a row, or it grows past 2,000 bytes. A chain
   of exact rules can be any length.
-- A name with an @ after its first character is refused at sign-up. A stored account that has one can
-  log in and own sites, but can't be made an editor.
+- A name can't be an email address, so one with an @ after its first character is refused at sign-up.
+  A stored account that has one can log in and own sites, but can't be made an editor.
 - A removed editor's batches stay. Deleting an accepted batch deletes only its record.
 - An address may have 2,000 bytes. A batch may have 10 MB, 50,000 rules, 50,000 removals, 100,000
   pages and 100,000 other addresses.
 - A site may have 100,000 rules, 200,000 redirects and 25 MB of addresses. A batch that would pass
   that, or whose addresses end at 25 MB of destinations, gets 422 for its report and can't be accepted.
 - A member may own 20 sites. A site may have 100 editors, and 100 batches, counting accepted ones.
+- Anyone may sign up, and there are no further quotas. The service is for a team's own network.

@@ -11,7 +11,10 @@ downloads a flat table for the web server.
     tmp/main
 
 It listens on `HOST` (127.0.0.1) and `PORT` (8080), and keeps its data in the folder `DATA` (data).
-`HOSTS` lists the names that it answers to. Anyone who can reach it may sign up.
+`HOSTS` lists the names that it answers to.
+
+**Keep it off the open internet.** It's for a team's own network: anyone who can reach it may sign up,
+and one member can store enough to fill its memory.
 
     URL=http://127.0.0.1:8080
     field() { sed "s/.*\"$1\":\"\([^\"]*\)\".*/\1/"; }
