@@ -6,10 +6,10 @@ import server/private_rows { Private }
 import server/verbs { Verbs }
 import ./access
 import ./address { Address }
-import ./review { Batch, Finding, Review }
-import ./rule_set { Source }
-import ./state { database, Receipt, Release, State, StoredBatch }
-import ./survey { Problem, TooLarge }
+import ./report { Report, report_on }
+import ./review { Finding }
+import ./state { database, Receipt, State, StoredBatch }
+import ./survey { TooLarge }
 import ./upload { Upload }
 
 // For a route that works through a whole site.
@@ -77,18 +77,6 @@ fn delete(caller: SignedIn<Text>, request: Request, site: Str, batch: Str) -> Re
   })
 }
 
-// `version` is the live one that the batch was checked against.
-data Report {
-  version: Size,
-  outdated: Bool,
-  sound_rules: Size,
-  redirects: Size,
-  flawed_rules: List<Finding>,
-  problems: List<Problem>,
-  unknown_removals: List<Source>,
-  broken: List<Address>,
-}
-
 data Record { version: Size, accepted_at: Moment, left_out: List<Finding>, retired: List<Address> }
 
 type BatchView = staged(Report) | accepted(Record)
@@ -101,7 +89,10 @@ fn show(caller: SignedIn<Text>, request: Request, site: Str, batch: Str) -> Resp
 pub fn batch_reply(state: State, member: Str, site: Str, batch: Str) -> Response {
   viewer = access.viewer_for(state, member, site)
   view: BatchView = match viewer.batch(state, batch).stage {
-    :staged(contents) => :staged(report_on(viewer.release(state), batch, contents.value))
+    :staged(contents) => {
+      release = viewer.release(state)
+      :staged(report_on(release, batch, contents.value) catch TooLarge(_) { fail too_large() })
+    }
     :accepted(accepted_at, receipt) => {
       Receipt { version, left_out, retired } = receipt.value
       :accepted(Record { version, accepted_at, left_out, retired })
@@ -109,20 +100,6 @@ pub fn batch_reply(state: State, member: Str, site: Str, batch: Str) -> Response
   }
 
   http.json_of(200, view)
-}
-
-fn report_on(release: Release, id: Str, batch: Batch) -> Report {
-  checked = review_against(release, batch)
-  Report {
-    version: release.version,
-    outdated: release.outdates(id, batch),
-    sound_rules: checked.sound.size,
-    redirects: checked.next.redirects.size,
-    flawed_rules: checked.findings,
-    problems: checked.problems,
-    unknown_removals: checked.unknown_removals,
-    broken: checked.broken,
-  }
 }
 
 // Shows the table that accepting the batch would make.
@@ -133,11 +110,9 @@ fn preview(caller: SignedIn<Text>, request: Request, site: Str, batch: Str) -> R
 pub fn preview_reply(state: State, member: Str, site: Str, batch: Str) -> Response {
   viewer = access.viewer_for(state, member, site)
   :staged(contents) = viewer.batch(state, batch).stage else fail already_accepted()
-  http.text(200, review_against(viewer.release(state), contents.value).next.table_text())
-}
-
-fn review_against(release: Release, batch: Batch) -> Review {
-  review.review(release.live.value, batch) catch TooLarge(_) { fail too_large() }
+  release = viewer.release(state)
+  checked = review.review(release.live.value, contents.value) catch TooLarge(_) { fail too_large() }
+  http.text(200, checked.next.table_text())
 }
 
 pub fn already_accepted() -> error.Error {
