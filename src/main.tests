@@ -5,8 +5,11 @@ import server/access_test { Customer }
 import server/request_search
 import server/scenarios { Reply, TestClient, anonymous, as_user, day, kill, start, wait }
 import server/two_worlds
+import ./address { Address }
+import ./examples { exact, prefix }
 import ./model
 import ./review { Batch }
+import ./rule_set { Rule }
 
 fn with_server(scenario: fn()) { scenarios.run(main, scenario) }
 
@@ -198,6 +201,92 @@ fn body_of(batch: Batch) -> Text {
     .put("addresses", batch.addresses)
     .put("remove", batch.remove)
     .finish()
+}
+
+// Returns the path of a new site on which this batch is live.
+fn add_site_with(owner: TestClient, batch: Batch) -> Text {
+  site = add_site(owner)
+  expect accept(owner, upload(owner, site, body_of(batch)), 0).status() == 200
+  site
+}
+
+fn report_for(client: TestClient, site: Str, batch: Batch) -> Reply {
+  client.get(upload(client, site, body_of(batch)))
+}
+
+test "an older batch's report names the redirects that it would send elsewhere" with scenarios {
+  with_server(() => {
+    ann = sign_up("ann")
+    site = add_site(ann)
+    pages: List<Address> = ["/plans", "/pricing"]
+    older = upload(ann, site, body_of(Batch { rules: [exact("/prices", "/plans")], pages }))
+    rules: List<Rule> = [exact("/prices", "/pricing"), exact("/cost", "/prices")]
+    newer = upload(ann, site, body_of(Batch { rules, pages }))
+    expect ann.get(newer).json_at("repointed") == "[]"
+    expect accept(ann, newer, 0).status() == 200
+
+    report = ann.get(older)
+    cost = `{"address":"/cost","before":"/pricing","after":"/plans"}`
+    prices = `{"address":"/prices","before":"/pricing","after":"/plans"}`
+    expect report.json_at("repointed") == "[{cost},{prices}]"
+    for list in ["flawed_rules", "problems", "unknown_removals", "broken"] {
+      expect report.json_at(list) == "[]"
+    }
+
+    expect ann.post("{older}/accept", `{"version":1}`).status() == 200
+    expect ann.get("{site}/table").body == "/cost /plans\n/prices /plans\n"
+  })
+}
+
+test "a redirect that follows its page isn't repointed, and nor is the page" with scenarios {
+  with_server(() => {
+    ann = sign_up("ann")
+    site = add_site_with(ann, Batch { rules: [exact("/hello", "/blog/a")], pages: ["/blog/a"] })
+    moving = Batch { rules: [prefix("/blog/", "/news/")], pages: ["/news/a"] }
+    batch = upload(ann, site, body_of(moving))
+    expect ann.get("{batch}/preview").body == "/blog/a /news/a\n/hello /news/a\n"
+    expect ann.get(batch).json_at("repointed") == "[]" and ann.get(batch).json_at("broken") == "[]"
+  })
+}
+
+test "a redirect is repointed if its page is gone, or has moved somewhere else" with scenarios {
+  with_server(() => {
+    ann = sign_up("ann")
+    first = Batch { rules: [exact("/old", "/a"), exact("/older", "/a")], pages: ["/a", "/b"] }
+    site = add_site_with(ann, first)
+    repointed = `[{"address":"/old","before":"/a","after":"/b"}]`
+    gone = report_for(ann, site, Batch { rules: [exact("/old", "/b")], pages: ["/b"] })
+    expect gone.json_at("repointed") == repointed and gone.json_at("broken") == `["/a","/older"]`
+
+    moving = Batch { rules: [exact("/old", "/b"), exact("/a", "/c")], pages: ["/b", "/c"] }
+    moved = report_for(ann, site, moving)
+    expect moved.json_at("repointed") == repointed and moved.json_at("broken") == "[]"
+  })
+}
+
+test "a redirect that becomes a page is repointed, unless its page moved there" with scenarios {
+  with_server(() => {
+    ann = sign_up("ann")
+    site = add_site_with(ann, Batch { rules: [exact("/old", "/a")], pages: ["/a"] })
+    beside = report_for(ann, site, Batch { rules: [], pages: ["/a", "/old"] })
+    expect beside.json_at("repointed") == `[{"address":"/old","before":"/a","after":"/old"}]`
+
+    moved = report_for(ann, site, Batch { rules: [exact("/a", "/old")], pages: ["/old"] })
+    expect moved.json_at("repointed") == "[]"
+  })
+}
+
+test "removing an exact rule repoints its address if a prefix takes over" with scenarios {
+  with_server(() => {
+    ann = sign_up("ann")
+    rules: List<Rule> = [exact("/blog/a", "/about"), prefix("/blog/", "/news/")]
+    pages: List<Address> = ["/about", "/news/a", "/news/b"]
+    site = add_site_with(ann, Batch { rules, pages, addresses: ["/blog/b"] })
+    report = report_for(ann, site, Batch { rules: [], pages, remove: [rules[0].source()] })
+    expect report.json_at("repointed")
+      == `[{"address":"/blog/a","before":"/about","after":"/news/a"}]`
+    expect report.json_at("broken") == "[]"
+  })
 }
 
 // The batches are all staged first, so most are reviewed against a later version than they met.
