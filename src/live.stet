@@ -150,6 +150,11 @@ pub fn Live.serves(self, address: Address) -> Bool {
   @pages.has(address) or @redirects.has(address)
 }
 
+// A visitor to this address ends up on this page.
+pub spec fn Live.sends(self, address: Address, page: Address) -> Bool {
+  @pages.has(page) and (address == page or @redirects.get(address) == page)
+}
+
 pub spec fn Live.has_only_words(self) -> Bool {
   every address: Address {
     if @serves(address) { is_one_word(address) }

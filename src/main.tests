@@ -320,6 +320,7 @@ test "a report, its preview and what goes live all agree with the model" (
       expect report.json_at("problems") == json.encode(expected.problems)
       expect report.json_at("unknown_removals") == json.encode(expected.unknown_removals)
       expect report.json_at("broken") == json.encode(expected.broken)
+      expect report.json_at("repointed") == json.encode(expected.repointed)
       expect ann.get("{path}/preview").body == expected.next.table_text
 
       reply = accept(ann, path, version, expected.broken.map(address => "{address}"))

@@ -2,12 +2,21 @@
 // scans lists, remembers nothing between addresses, and calls none of the code that it checks.
 import ./address { Address }
 import ./examples { exact, prefix }
+import ./report { Repointed }
 import ./review { Batch, Finding, Flaw }
 import ./rule_set { Rule, Source }
 import ./survey { Fault, Problem }
 
-// `working` has the pages and the redirected addresses, in order.
-pub data Site { rules: List<Rule> = [], working: List<Address> = [], table_text: Text = "" }
+// `working` has the pages and the redirected addresses, in order, and `reached` has the page for
+// each.
+pub data Site {
+  rules: List<Rule> = [],
+  working: List<Address> = [],
+  reached: List<Address> = [],
+  table_text: Text = "",
+}
+
+fn Site.visit(self, address: Address) -> Address? { @reached[try @working.find(address)] }
 
 // What a batch's report should say, and what the site should be once it's accepted.
 pub data Expected {
@@ -16,6 +25,7 @@ pub data Expected {
   problems: List<Problem>,
   unknown_removals: List<Source>,
   broken: List<Address>,
+  repointed: List<Repointed>,
   next: Site,
 }
 
@@ -53,22 +63,34 @@ pub fn Site.expected_for(self, batch: Batch) -> Expected {
     problems: trips.filter_map(trip => trip.problem()),
     unknown_removals: batch.remove.filter(source => not @rules.map(source_of).has(source)),
     broken: @working.filter(address => not next.working.has(address)),
+    repointed: @working.filter_map(address => @repointed(address, next)),
     next,
   }
 }
 
+fn Site.repointed(self, address: Address, next: Site) -> Repointed? {
+  (before, after) = (try @visit(address), try next.visit(address))
+  is_in_table = before != address
+  if is_in_table and next.visit(before) != after {
+    Repointed { address, before, after }
+  } else {
+    none
+  }
+}
+
 fn site_with(rules: [Rule], pages: [Address], known: [Address]) -> Site {
-  var working = List<Address>(), table_text = ""
+  var working = List<Address>(), reached = List<Address>(), table_text = ""
   for address in known {
     trip = trip_from(address, rules, pages)
     if trip.fault is not none { continue }
     working.push(address)
+    reached.push(trip.end)
     if trip.end != address { table_text.add("{address} {trip.end}\n") }
   }
 
   staying = rules.filter(rule => rule.kind is :prefix or working.has(rule.from))
   in_order = staying.sorted_by(rule => (rule.kind is :prefix, rule.from[..]))
-  Site { rules: in_order, working, table_text }
+  Site { rules: in_order, working, reached, table_text }
 }
 
 fn source_of(rule: Rule) -> Source { Source { kind: rule.kind, from: rule.from } }
