@@ -1,8 +1,6 @@
 # Notes
 
 ## Open questions about the spec
-- **Should a report list the working addresses whose page changes?** Here only the preview shows
-  them. So an older batch with the live page list can undo a newer one's rule, with a clean report.
 - **Should an address stay out of the table if its own rule is unsound?** Here another rule may serve
   it. The report then lists it under `problems`, and only the preview shows where it will go.
 
@@ -14,6 +12,9 @@
 5. Only my editors and I can see my site, and only I can change what's live.
 6. What the service said it saved is still there after a crash, and a batch goes live whole or not
    at all.
+7. Each live redirect that a batch would part from its page is in `broken` or in `repointed`, never
+   both, and `repointed` has no other address.
+8. Each `after` is the page that the address really reaches once I accept.
 
 ## Other rules
 - An address is a path on one site, with no query.

@@ -77,6 +77,10 @@ address. The known addresses are the live pages and table, each exact rule's `fr
 - `problems` has each known address that fails with all of the batch's rules in place. Its `fault`
   is `loop`, `missing_destination`, `runaway` or `no_rule`.
 - `broken` has the addresses that work now, and wouldn't once the batch is accepted.
+- `repointed` has the live redirects that would still work, but be parted from their page, in the
+  table's order. Each has its `address`, its page now (`before`), and the page that it would reach
+  (`after`), which is itself if it becomes a page. One isn't listed if a visitor to `before` would
+  reach `after` too, as when a page moves. The list doesn't stop an acceptance.
 - `unknown_removals` has the items of `remove` that aren't live, and `outdated` says that a newer
   batch has changed the page list.
 

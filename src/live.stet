@@ -155,6 +155,12 @@ pub spec fn Live.sends(self, address: Address, page: Address) -> Bool {
   @pages.has(page) and (address == page or @redirects.get(address) == page)
 }
 
+pub fn Live.page_for(self, address: Address) -> Address? {
+  claim every page: Address { (result == page) == @sends(address, page) }
+
+  if @pages.has(address) { address } else { @redirects.get(address) }
+}
+
 pub spec fn Live.has_only_words(self) -> Bool {
   every address: Address {
     if @serves(address) { is_one_word(address) }

@@ -49,6 +49,13 @@ pub fn report_on(release: Release, id: Str, batch: Batch) -> Report {
   }
 
   checked = review.review(release.live.value, batch)
+  repointed = repointed_redirects(release.live.value, checked.next)
+  prove every address, before in live.redirects {
+    if checked.next.page_for(address) is some(after) {
+      checked.next.sends(before, after) or repointed.has(Repointed { address, before, after })
+    }
+  }
+
   Report {
     version: release.version,
     outdated: release.outdates(id, batch),
@@ -58,18 +65,42 @@ pub fn report_on(release: Release, id: Str, batch: Batch) -> Report {
     problems: checked.problems,
     unknown_removals: checked.unknown_removals,
     broken: checked.broken,
-    repointed: [],
+    repointed,
   }
 }
 
-// The list has just the live redirects that would reach a page that their old one doesn't lead to.
-// It's in the table's order, with each address once.
 spec fn lists_what_is_repointed(items: [Repointed], live: Live, next: Live) -> Bool {
-  (every at in 1..items.size { items[at - 1].address < items[at].address })
-    and every item: Repointed {
-      items.has(item)
-        == (live.redirects.get(item.address) == item.before
-          and next.sends(item.address, item.after)
-          and not next.sends(item.before, item.after))
+  is_in_order(items) and every item: Repointed { items.has(item) == item.is_true(live, next) }
+}
+
+// It's a live redirect, and would reach a page that a visitor to its old one wouldn't.
+spec fn Repointed.is_true(self, live: Live, next: Live) -> Bool {
+  live.redirects.get(@address) == @before
+    and next.sends(@address, @after)
+    and not next.sends(@before, @after)
+}
+
+// They're in the table's order, with each address once.
+spec fn is_in_order(items: [Repointed]) -> Bool {
+  every at in 1..items.size { items[at - 1].address < items[at].address }
+}
+
+fn repointed_redirects(live: Live, next: Live) -> List<Repointed> {
+  claim lists_what_is_repointed(result, live, next)
+
+  var items = List<Repointed>()
+  addresses = live.redirects.keys().sorted()
+  for done, address in addresses {
+    invariant is_in_order(items)
+    invariant every item: Repointed {
+      items.has(item) == (addresses[..done].has(item.address) and item.is_true(live, next))
     }
+
+    before = live.redirects[address]
+    if next.page_for(address) is some(after) and next.page_for(before) != after {
+      items.push(Repointed { address, before, after })
+    }
+  }
+
+  items
 }
