@@ -289,6 +289,38 @@ test "removing an exact rule repoints its address if a prefix takes over" with s
   })
 }
 
+test "a problem says where its address goes if a prefix serves it after all" with scenarios {
+  with_server(() => {
+    ann = sign_up("ann")
+    site = add_site(ann)
+    batch = upload(ann, site, body_of(Batch {
+      rules: [exact("/blog/a", "/typo"), prefix("/blog/", "/news/")],
+      pages: ["/news/a", "/news/b"],
+      addresses: ["/blog/b", "/blog/c"],
+    }))
+
+    report = ann.get(batch)
+    expect accept(ann, batch, 0).status() == 200
+    expect ann.get("{site}/table").body == "/blog/a /news/a\n/blog/b /news/b\n"
+
+    served = `{"address":"/blog/a","fault":"missing_destination","rule":{"kind":"exact","from":"/blog/a"},"destination":"/typo","goes_to":"/news/a"}`
+    failing = `{"address":"/blog/c","fault":"missing_destination","rule":{"kind":"prefix","from":"/blog/"},"destination":"/news/c"}`
+    expect report.json_at("problems") == "[{served},{failing}]"
+    expect report.json_at("repointed") == "[]"
+  })
+}
+
+test "a problem says where its address goes if its live rule stays" with scenarios {
+  with_server(() => {
+    ann = sign_up("ann")
+    site = add_site_with(ann, Batch { rules: [exact("/old", "/a")], pages: ["/a"] })
+    report = report_for(ann, site, Batch { rules: [exact("/old", "/old")], pages: ["/a"] })
+    expect report.json_at("problems")
+      == `[{"address":"/old","fault":"loop","rule":{"kind":"exact","from":"/old"},"goes_to":"/a"}]`
+    expect report.json_at("repointed") == "[]" and report.json_at("broken") == "[]"
+  })
+}
+
 // The batches are all staged first, so most are reviewed against a later version than they met.
 test "a report, its preview and what goes live all agree with the model" (
   uploads: [model.Upload; 4],
