@@ -23,7 +23,8 @@ test "a series of batches does what the plain model does" (uploads: [model.Uploa
 
     checked = accept(live, batch, expected.broken)
     expect checked.sound == expected.sound and checked.findings == expected.findings
-    expect checked.problems == expected.problems and checked.broken == expected.broken
+    expect checked.problems == expected.problems.map(item => item.problem.value)
+    expect checked.broken == expected.broken
     expect checked.unknown_removals == expected.unknown_removals
     expect checked.next.table_text() == expected.next.table_text
     expect checked.next.rules.list() == expected.next.rules

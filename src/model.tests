@@ -1,8 +1,9 @@
 // A plain model of a site, written from the spec's words, and small batches to draw for it. It
 // scans lists, remembers nothing between addresses, and calls none of the code that it checks.
+import format { Flat }
 import ./address { Address }
 import ./examples { exact, prefix }
-import ./report { Repointed }
+import ./report { Repointed, ReportedProblem }
 import ./review { Batch, Finding, Flaw }
 import ./rule_set { Rule, Source }
 import ./survey { Fault, Problem }
@@ -22,7 +23,7 @@ fn Site.visit(self, address: Address) -> Address? { @reached[try @working.find(a
 pub data Expected {
   sound: List<Rule>,
   findings: List<Finding>,
-  problems: List<Problem>,
+  problems: List<ReportedProblem>,
   unknown_removals: List<Source>,
   broken: List<Address>,
   repointed: List<Repointed>,
@@ -60,7 +61,7 @@ pub fn Site.expected_for(self, batch: Batch) -> Expected {
   Expected {
     sound,
     findings,
-    problems: trips.filter_map(trip => trip.problem()),
+    problems: trips.filter_map(trip => trip.problem(next)),
     unknown_removals: batch.remove.filter(source => not @rules.map(source_of).has(source)),
     broken: @working.filter(address => not next.working.has(address)),
     repointed: @working.filter_map(address => @repointed(address, next)),
@@ -134,10 +135,11 @@ fn trip_from(start: Address, rules: [Rule], pages: [Address]) -> Trip {
   Trip { start, end: at, used, fault: none }
 }
 
-fn Trip.problem(self) -> Problem? {
+fn Trip.problem(self, next: Site) -> ReportedProblem? {
   fault = try @fault
   destination: Address? = if fault is :missing_destination { @end } else { none }
-  Problem { address: @start, fault, rule: @used.map(source_of).first(), destination }
+  problem = Problem { address: @start, fault, rule: @used.map(source_of).first(), destination }
+  ReportedProblem { problem: Flat(problem), goes_to: next.visit(@start) }
 }
 
 // `trips` has one for each known address, in order.

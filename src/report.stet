@@ -1,4 +1,5 @@
 // What the owner reads about a staged batch, before deciding whether to accept it.
+import format { Flat }
 import json { Json }
 import ./address { Address }
 import ./live { Live }
@@ -6,6 +7,10 @@ import ./review { Batch, Finding }
 import ./rule_set { Source }
 import ./state { Release }
 import ./survey { Problem }
+
+// An address that fails with the whole batch in place may still be served once the unsound rules
+// are left out. `goes_to` is then its page in the table.
+pub data ReportedProblem is Json { problem: Flat<Problem>, goes_to: Address? }
 
 // A live redirect that the batch parts from its page, `before`, and that would reach `after`.
 pub data Repointed is Json { address: Address, before: Address, after: Address }
@@ -17,7 +22,7 @@ pub data Report {
   sound_rules: Size,
   redirects: Size,
   flawed_rules: List<Finding>,
-  problems: List<Problem>,
+  problems: List<ReportedProblem>,
   unknown_removals: List<Source>,
   broken: List<Address>,
   repointed: List<Repointed>,
@@ -38,17 +43,35 @@ pub fn report_on(release: Release, id: Str, batch: Batch) -> Report {
     every from, to in live.redirects {
       is_broken = result.broken.has(from)
       is_repointed = result.repointed.any(item => item.address == from)
-      if any page: Address {
+      stay_together = any page: Address {
         accepted.next.sends(from, page) and accepted.next.sends(to, page)
-      } {
-        not is_broken and not is_repointed
-      } else {
-        is_broken != is_repointed
+      }
+
+      if stay_together { not is_broken and not is_repointed } else { is_broken != is_repointed }
+    }
+  }
+
+  // The problems are the review's, each with the page that the table would give it, if any.
+  claim if succeeds and review.review(live, batch) returns accepted {
+    result.problems.map(item => item.problem.value) == accepted.problems
+      and every item in result.problems {
+        item.goes_to == accepted.next.redirects.get(item.problem.value.address)
+      }
+  }
+
+  // The harm: an address that the report says fails takes a visitor to a page that it doesn't name.
+  claim if succeeds and review.review(live, batch) returns accepted {
+    every item in result.problems {
+      every page: Address {
+        accepted.next.sends(item.problem.value.address, page) == (item.goes_to == page)
       }
     }
   }
 
   checked = review.review(release.live.value, batch)
+  problems =
+    checked.problems.map(problem => { ReportedProblem { problem: Flat(problem), goes_to: none } })
+
   repointed = repointed_redirects(release.live.value, checked.next)
   prove every address, before in live.redirects {
     if checked.next.page_for(address) is some(after) {
@@ -62,7 +85,7 @@ pub fn report_on(release: Release, id: Str, batch: Batch) -> Report {
     sound_rules: checked.sound.size,
     redirects: checked.next.redirects.size,
     flawed_rules: checked.findings,
-    problems: checked.problems,
+    problems,
     unknown_removals: checked.unknown_removals,
     broken: checked.broken,
     repointed,
