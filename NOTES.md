@@ -1,8 +1,7 @@
 # Notes
 
 ## Open questions about the spec
-- **Should an address stay out of the table if its own rule is unsound?** Here another rule may serve
-  it. The report then lists it under `problems`, and only the preview shows where it will go.
+None.
 
 ## Rules that must always hold
 1. Every address in my table reaches an existing page in one hop.
@@ -14,7 +13,8 @@
    at all.
 7. Each live redirect that a batch would part from its page is in `broken` or in `repointed`, never
    both, and `repointed` has no other address.
-8. Each `after` is the page that the address really reaches once I accept.
+8. Each `after` and `goes_to` is the page that the address really reaches once I accept, and a
+   problem without `goes_to` isn't in the table.
 
 ## Other rules
 - An address is a path on one site, with no query.
@@ -34,7 +34,7 @@
 - Of a batch's rules with the same kind and `from`, the first counts, even if it's unsound.
 - A rule whose addresses fail in different ways is given the fault of the first, in order.
 - A sound rule replaces the live one with its kind and `from`. An unsound one leaves that in place.
-- An address whose own rule is left out may still be served by another, as the preview shows.
+- An address whose own rule is left out may still be served by another.
 - A live rule stays until it's replaced or removed, even if it's flawed. But an exact rule goes when
   its address is retired.
 - A retired address is forgotten. It can come back in a later batch as a page, a rule or an address.

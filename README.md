@@ -75,7 +75,8 @@ address. The known addresses are the live pages and table, each exact rule's `fr
   a way of being hidden: `duplicate`, `hidden_by_page`, `shadowed` (by pages or better rules) or
   `unused` (no known address is under it). The batch's other rules are sound.
 - `problems` has each known address that fails with all of the batch's rules in place. Its `fault`
-  is `loop`, `missing_destination`, `runaway` or `no_rule`.
+  is `loop`, `missing_destination`, `runaway` or `no_rule`. Another rule may still serve it once the
+  unsound ones are left out. Just then, it also has `goes_to`, the page that the table would give it.
 - `broken` has the addresses that work now, and wouldn't once the batch is accepted.
 - `repointed` has the live redirects that would still work, but be parted from their page, in the
   table's order. Each has its `address`, its page now (`before`), and the page that it would reach

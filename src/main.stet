@@ -12,6 +12,8 @@
 // - A working address fails without being retired. `acceptance.accept` claims that it doesn't, and
 //   `State.rules` is proved to hold for whichever route saves a release.
 // - A working redirect is sent elsewhere with a clean report. `report.report_on` claims to list it.
+// - An address that the report says fails goes live unannounced. `report.report_on` claims to name
+//   its page.
 // - The owner accepts something other than the report showed. Accepting names the report's version,
 //   `State.rules` keeps a staged batch fixed, and `releases.put_live` claims to save its review.
 // - Someone sees a site that isn't theirs. `access.viewer_for` is the only way to its rows, and

@@ -69,8 +69,9 @@ pub fn report_on(release: Release, id: Str, batch: Batch) -> Report {
   }
 
   checked = review.review(release.live.value, batch)
-  problems =
-    checked.problems.map(problem => { ReportedProblem { problem: Flat(problem), goes_to: none } })
+  problems = checked.problems.map(problem => {
+    ReportedProblem { problem: Flat(problem), goes_to: checked.next.redirects.get(problem.address) }
+  })
 
   repointed = repointed_redirects(release.live.value, checked.next)
   prove every address, before in live.redirects {
