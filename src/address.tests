@@ -6,6 +6,7 @@ test "an ordinary address is left as it is" {
 test "each address has one spelling" {
   expect parse("/%61") == "/a"
   expect parse(each("/café", "/caf%c3%a9", "/caf%C3%A9")) == "/caf%C3%A9"
+  expect parse("/c%2B%2B") == "/c++"
   expect parse("/a%2fb") == "/a%2Fb"
   expect parse("/%2541") == "/%2541"
   expect parse(`/\other.example/"x"`) == "/%5Cother.example/%22x%22"

@@ -1,4 +1,33 @@
+import ./examples { exact, prefix }
 import ./model
+import ./rule_set { Rule }
+
+// Returns the report on `batch`, for a site on which `first` is live.
+fn report_after(first: Batch, batch: Batch) -> Report {
+  live = Frozen.of(review.review(Live.empty(), first).next)
+  report_on(Release { ..Release.empty(), live }, "batch", batch)
+}
+
+fn Report.goes_to(self) -> List<(Address, Address?)> {
+  @problems.map(item => (item.problem.value.address, item.goes_to))
+}
+
+test "a problem that another rule takes to a new page is repointed too" {
+  rules: List<Rule> = [exact("/blog/a", "/about"), prefix("/blog/", "/news/")]
+  pages: List<Address> = ["/about", "/news/a", "/news/b"]
+  batch = Batch { rules: [exact("/blog/a", "/typo")], pages, remove: [rules[0].source()] }
+  report = report_after(Batch { rules, pages, addresses: ["/blog/b"] }, batch)
+  expect report.goes_to() == [("/blog/a", "/news/a")] and report.broken.is_empty()
+  expect report.repointed == [Repointed { address: "/blog/a", before: "/about", after: "/news/a" }]
+}
+
+test "an address with a dead live rule goes nowhere, even if a prefix would serve it" {
+  rules: List<Rule> = [exact("/blog/a", "/about"), prefix("/blog/", "/news/")]
+  first = Batch { rules, pages: ["/about", "/news/a", "/news/b"], addresses: ["/blog/b"] }
+  report = report_after(first, Batch { rules: [], pages: ["/news/a", "/news/b"] })
+  expect report.goes_to() == [("/about", none), ("/blog/a", none)]
+  expect report.broken == ["/about", "/blog/a"] and report.repointed.is_empty()
+}
 
 test "each report in a series of batches says what the plain model does" (
   uploads: [model.Upload; 4],

@@ -79,6 +79,19 @@ try:
     assert call(batch, status=422)["error"] == "site_too_large"
     assert call(f"{batch}/accept", {"version": 2}, 422)["error"] == "site_too_large"
 
+    # Sending the blog to another folder parts every redirect from its page.
+    report = call(upload(site, rules=[rule("prefix", "/blog/", "/posts/")], pages=pages_in("/posts/")))
+    assert report["broken"] == sorted(news)
+    assert report["repointed"] == [
+        {"address": source, "before": page, "after": page.replace("/news/", "/posts/")}
+        for source, page in sorted(expected.items())
+    ]
+
+    # With a typo in that rule, every redirect is a problem, and still goes to its page.
+    report = call(upload(site, rules=[rule("prefix", "/blog/", "/typo/")], pages=news))
+    assert {problem["address"]: problem["goes_to"] for problem in report["problems"]} == expected
+    assert report["broken"] == report["repointed"] == []
+
     # The last has no pages and a rule that feeds itself, so every address runs away and is retired.
     batch = upload(site, rules=[rule("prefix", "/", "/en/")], pages=[], addresses=pages_in("/log/"))
     report = call(batch)
