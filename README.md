@@ -109,8 +109,12 @@ Proved, for every input:
   only tested.
 - **What goes live is what was reviewed.** One function saves releases, and it saves the review of
   the staged batch against what was live. The review is made earlier, so it checks on every call
-  that neither has changed since. That the report and the preview show that same review is only
-  tested.
+  that neither has changed since. A report's `problems`, `broken` and `repointed` come from that same
+  review. That the rest of the report and the preview do is only tested.
+- **The report says where visitors will go.** Each live redirect that a batch parts from its page is
+  in `broken` or in `repointed`, never both. `repointed` has no other address, and has each once, in
+  order. Each `after` and `goes_to` is the page that the address reaches once the batch is accepted,
+  and a problem without `goes_to` reaches none.
 - **The text.** A parsed address has only visible ASCII, and a review adds no other kind. For such
   addresses, splitting the table's text at newlines and spaces gives each pair once, and nothing
   else. That each address has just one spelling is only tested.
@@ -123,10 +127,11 @@ Proved, for every input:
   the site holds and whether or not it exists. The other routes' replies, and that each route names
   the real caller, are only tested. How long a reply takes isn't looked at.
 
-The proofs begin at the stored batch, and end at the saved table and its text. That the batch has
-just what was uploaded, and that a download sends that text, are only tested. The proofs are about
-calls that finish, so they don't rule out a panic or a request that runs out of time. They take the
-store's word for what it saves.
+The proofs begin at the stored batch, and end at the report's lists, the saved table and its text.
+That the batch has just what was uploaded, that its route sends its report against what's live as
+JSON, and that a download sends that text, are only tested. The proofs are about calls that finish,
+so they don't rule out a panic or a request that runs out of time. They take the store's word for
+what it saves.
 
 Only checked on every write, whichever route makes it: the limits on sites, editors and batches, and
 that a stored batch's known addresses have only visible ASCII.
@@ -136,6 +141,6 @@ both directly and through the server; how addresses are spelled; which batches a
 that any new member can be made an editor; the limits on size; the work that deep addresses take; and
 races, crashes and retries. The table hasn't been loaded into a real web server.
 
-At the largest size (100,000 pages and 200,000 redirects), a report or an acceptance takes about half
-a second, and the server peaks at 360 MB. If every address runs away, it takes 2 to 4 s. A batch that
+At the largest size (100,000 pages and 200,000 redirects), a report or an acceptance takes up to about
+a second, and the server peaks at 420 MB. If every address runs away, it takes 2 to 4 s. A batch that
 was built to be slow, with every address near 2,000 bytes for 50 hops, took about a minute.
