@@ -34,6 +34,7 @@ pub fn report_on(release: Release, id: Str, batch: Batch) -> Report {
   // `accepted.next` is what goes live, by the claim on `releases.put_live`.
   claim if succeeds {
     review.review(live, batch) returns accepted
+      and result.broken == accepted.broken
       and lists_what_is_repointed(result.repointed, live, accepted.next)
   }
 
