@@ -1,7 +1,9 @@
 # Notes
 
 ## Open questions about the spec
-None.
+1. Is a flawed live fallback reported when the batch has an unsound one with the same `from`? Today
+   it is if the new one's `to` reaches no page, since the live one then applies. If the new one is
+   `shadowed` or `unused`, only that is reported, as with a prefix rule.
 
 ## Rules that must always hold
 1. Every address in my table reaches an existing page in one hop.
@@ -15,6 +17,12 @@ None.
    both, and `repointed` has no other address.
 8. Each `after` and `goes_to` is the page that the address really reaches once I accept, and a
    problem without `goes_to` isn't in the table.
+9. A fallback never changes the page of an address that would work with no fallbacks, and never
+   makes another kind of rule sound.
+10. Every caught address reaches an existing page in one hop, by the longest fallback over its dead
+    end.
+11. Each address that a fallback newly sends to a page is in `caught` with that page, and `caught`
+    has no other.
 
 ## Other rules
 - An address is a path on one site, with no query.
@@ -24,21 +32,26 @@ None.
   in the table, and a rule from /x%2Cy to /x,y is left out.
 - An address can't have a raw space, a control character, `//`, or a part that is `.` or `..`. One
   bad address refuses the whole upload.
-- The table has exact, known addresses, in plain `from to` lines. So a prefix rule serves only known
-  addresses.
+- The table has exact, known addresses, in plain `from to` lines. So a prefix rule or a fallback
+  serves only known addresses. A fallback's `from` and `to` don't make an address known.
 - A page beats a rule. An address on the page list is never redirected, and an exact rule for it is
   reported as hidden.
 - A prefix rule is sound if one known address arrives by it. Those that don't arrive are reported.
-- An address whose live exact rule ends at a missing page is broken, even if a prefix would serve it.
-  To keep the address, `remove` the exact rule.
+- An address whose live exact rule ends at a missing page is broken, even if a prefix would serve it,
+  unless a fallback over that page catches it. To let the prefix serve it, `remove` the exact rule.
 - Of a batch's rules with the same kind and `from`, the first counts, even if it's unsound.
 - A rule whose addresses fail in different ways is given the fault of the first, in order.
 - A sound rule replaces the live one with its kind and `from`. An unsound one leaves that in place.
-- An address whose own rule is left out may still be served by another.
+- An address whose own rule is left out may still be served by another, or caught by a fallback.
+- A new fallback whose `to` reaches no page is left out before any address is caught, so a live one
+  with its `from`, or a shorter one, may serve. A live one whose `to` reaches no page still applies,
+  and its addresses fail.
+- A live rule that helps a caught address to its page, before or after the fallback, isn't flawed.
 - A live rule stays until it's replaced or removed, even if it's flawed. But an exact rule goes when
   its address is retired.
 - A retired address is forgotten. It can come back in a later batch as a page, a rule or an address.
 - Only an address that the batch breaks can be retired. To end a working redirect, `remove` its rule.
+  An address can't be retired while a fallback catches it.
 - A batch can't be accepted after one that was uploaded later, unless it has the live page list.
 - An address runs away if over 50 prefix rules fire in a row, or it grows past 2,000 bytes. A chain
   of exact rules can be any length.
@@ -49,5 +62,7 @@ None.
   pages and 100,000 other addresses.
 - A site may have 100,000 rules, 200,000 redirects and 25 MB of addresses. A batch that would pass
   that, or whose addresses end at 25 MB of destinations, gets 422 for its report and can't be accepted.
+  Fallbacks count as rules, and caught addresses as redirects. A dead end counts as a destination,
+  even if it's caught.
 - A member may own 20 sites. A site may have 100 editors, and 100 batches, counting accepted ones.
 - Anyone may sign up, and there are no further quotas. The service is for a team's own network.
