@@ -102,6 +102,7 @@ fn Live.is_too_large(self) -> Bool {
     + text_size(@redirects)
     + text_size(@rules.exact)
     + text_size(@rules.prefix)
+    + text_size(@rules.fallback)
   @rules.size() > max_rules or @redirects.size > max_redirects or bytes > max_bytes
 }
 
@@ -115,6 +116,7 @@ pub spec fn Live.is_copy_of(self, other: Live) -> Bool {
     and @redirects.entry_list() == other.redirects.entry_list()
     and @rules.exact.entry_list() == other.rules.exact.entry_list()
     and @rules.prefix.entry_list() == other.rules.prefix.entry_list()
+    and @rules.fallback.entry_list() == other.rules.fallback.entry_list()
 }
 
 // So no code can tell a copy from the original. A proof that running code relies on can't use this.
@@ -132,6 +134,7 @@ pub fn Live.is_same_as(self, other: Live) -> Bool {
     and are_same(@redirects, other.redirects)
     and are_same(@rules.exact, other.rules.exact)
     and are_same(@rules.prefix, other.rules.prefix)
+    and are_same(@rules.fallback, other.rules.fallback)
 }
 
 fn are_same(a: Map<Address, Address>, b: Map<Address, Address>) -> Bool {

@@ -1,4 +1,4 @@
-import ./examples { exact, prefix, set_of }
+import ./examples { exact, fallback, prefix, set_of }
 
 test "the table has a line for each address that arrives, in order" {
   rules = set_of([exact("/z", "/old/a"), prefix("/old/", "/new/")])
@@ -24,4 +24,13 @@ test "a site may have 100,000 rules" {
   rules = List.filled_by(100_001, i => prefix("/{i}/", "/"))
   expect Live.flatten(set_of(rules[1..]), Set(), []).rules.size() == 100_000
   expect Live.flatten(set_of(rules), Set(), []) fails TooLarge {}
+}
+
+test "fallbacks count toward a site's rules and its bytes" {
+  rules = List.filled_by(100_000, i => fallback("/{i}/", "/"))
+  expect Live.flatten(set_of(rules), Set(), []).rules.size() == 100_000
+  expect Live.flatten(set_of(rules + [prefix("/a/", "/")]), Set(), []) fails TooLarge {}
+
+  pages = Set.of(List.filled_by(12_500, i => Address("/{i}".pad_end(2_000, 'z'))))
+  expect Live.flatten(set_of(rules[..1]), pages, []) fails TooLarge {}
 }

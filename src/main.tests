@@ -6,7 +6,7 @@ import server/request_search
 import server/scenarios { Reply, TestClient, anonymous, as_user, day, kill, start, wait }
 import server/two_worlds
 import ./address { Address }
-import ./examples { exact, prefix }
+import ./examples { exact, fallback, prefix }
 import ./model
 import ./review { Batch }
 import ./rule_set { Rule }
@@ -318,6 +318,16 @@ test "a problem says where its address goes if its live rule stays" with scenari
     expect report.json_at("problems")
       == `[{"address":"/old","fault":"loop","rule":{"kind":"exact","from":"/old"},"goes_to":"/a"}]`
     expect report.json_at("repointed") == "[]" and report.json_at("broken") == "[]"
+  })
+}
+
+test "a fallback that isn't from a folder is refused" with scenarios {
+  with_server(() => {
+    ann = sign_up("ann")
+    batch = Batch { rules: [fallback("/shop", "/products")], pages: ["/products"] }
+    reply = ann.post("{add_site(ann)}/batches", body_of(batch))
+    expect reply.status() == 400 and reply.text_at("error") == "bad_address"
+    expect reply.text_at("field") == "rules[0].from"
   })
 }
 

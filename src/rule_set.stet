@@ -2,19 +2,21 @@
 import json { Json }
 import ./address { Address }
 
-pub type Kind = exact | prefix
+pub type Kind = exact | prefix | fallback
 pub Kind is Json
 
 // What a rule matches. A set has at most one rule for each.
 pub data Source is Json { kind: Kind, from: Address }
 
 // A prefix rule moves a folder, so both of its addresses end in a slash. It keeps the rest of the
-// address, so /blog/ to /news/ sends /blog/a to /news/a.
+// address, so /blog/ to /news/ sends /blog/a to /news/a. A fallback's `from` is a folder too, but
+// it sends all that's lost there to one address.
 pub data Rule is Json { kind: Kind, from: Address, to: Address }
 
 pub fn Rule.source(self) -> Source { Source { kind: @kind, from: @from } }
 
-// Returns where the rule sends an address that it matches, or none if that would be too long.
+// Returns where an exact or prefix rule sends an address that it matches, or none if that would be
+// too long.
 pub fn Rule.apply(self, address: Str) -> Address? {
   require address.starts_with(@from)
   claim match result {
@@ -26,20 +28,29 @@ pub fn Rule.apply(self, address: Str) -> Address? {
 }
 
 // Each Map goes from a rule's `from` to its `to`.
-pub data RuleSet { exact: Map<Address, Address> = Map(), prefix: Map<Address, Address> = Map() }
+pub data RuleSet {
+  exact: Map<Address, Address> = Map(),
+  prefix: Map<Address, Address> = Map(),
+  fallback: Map<Address, Address> = Map(),
+}
 
-pub fn RuleSet.size(self) -> Int { @exact.size + @prefix.size }
+pub fn RuleSet.size(self) -> Int { @exact.size + @prefix.size + @fallback.size }
 
 pub fn RuleSet.has(self, source: Source) -> Bool {
   match source.kind {
     :exact => @exact.has(source.from)
     :prefix => @prefix.has(source.from)
+    :fallback => @fallback.has(source.from)
   }
 }
 
 // Where the set's rule with this source points, if it has one.
 pub spec fn RuleSet.target(self, source: Source) -> Address? {
-  if source.kind is :exact { @exact.get(source.from) } else { @prefix.get(source.from) }
+  match source.kind {
+    :exact => @exact.get(source.from)
+    :prefix => @prefix.get(source.from)
+    :fallback => @fallback.get(source.from)
+  }
 }
 
 pub spec fn RuleSet.holds(self, rule: Rule) -> Bool { @target(rule.source()) == rule.to }
@@ -49,6 +60,7 @@ pub fn RuleSet.put(edit self, rule: Rule) {
   match rule.kind {
     :exact => @exact[rule.from] = rule.to
     :prefix => @prefix[rule.from] = rule.to
+    :fallback => @fallback[rule.from] = rule.to
   }
 }
 
@@ -56,21 +68,25 @@ pub fn RuleSet.remove(edit self, source: Source) {
   match source.kind {
     :exact => @exact.swap_remove(source.from)
     :prefix => @prefix.swap_remove(source.from)
+    :fallback => @fallback.swap_remove(source.from)
   }
 }
 
-// Returns the exact rules and then the prefix rules, each in order of their sources.
+// Returns the exact rules, the prefix rules and then the fallbacks, each in order of their sources.
 pub fn RuleSet.list(self) -> List<Rule> {
   exact = @exact.map((from, to) => Rule { kind: :exact, from, to })
   prefix = @prefix.map((from, to) => Rule { kind: :prefix, from, to })
-  exact.sorted_by(rule => rule.from[..]) + prefix.sorted_by(rule => rule.from[..])
+  fallback = @fallback.map((from, to) => Rule { kind: :fallback, from, to })
+  exact.sorted_by(rule => rule.from[..])
+    + prefix.sorted_by(rule => rule.from[..])
+    + fallback.sorted_by(rule => rule.from[..])
 }
 
 pub spec fn is_under(address: Str, folder: Str) -> Bool {
   folder.ends_with("/") and address.starts_with(folder)
 }
 
-// Returns the rule that applies to the address, or none if no rule matches it.
+// Returns the exact or prefix rule that applies to the address, or none if neither kind matches it.
 pub fn RuleSet.best_for(self, address: Address) -> Rule? {
   claim never panics
   claim terminates

@@ -1,4 +1,4 @@
-import ./examples { exact, prefix, set_of }
+import ./examples { exact, fallback, prefix, set_of }
 
 test "an exact rule beats a prefix, and a longer prefix a shorter one, in either order" {
   rules: List<Rule> = [
@@ -30,4 +30,13 @@ test "a rule replaces the one with the same kind and source" {
 
   set.remove(Source { kind: :exact, from: "/a/" })
   expect set.list() == [prefix("/a/", "/b/")]
+}
+
+test "a fallback may share its source, is listed last, and is never a hop" {
+  rules = [exact("/a/", "/1"), prefix("/a/", "/2/"), fallback("/", "/3"), fallback("/a/", "/4")]
+  var set = set_of(rules.reversed())
+  expect set.list() == rules and set.best_for("/a/x") == rules[1] and set.best_for("/x") is none
+
+  set.remove(rules[3].source())
+  expect set.list() == rules[..3] and set.has(rules[2].source()) and not set.has(rules[3].source())
 }

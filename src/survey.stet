@@ -234,6 +234,7 @@ fn follow(
         prefix_hops.clear()
       }
       :prefix => prefix_hops.push(at)
+      :fallback => panic("`best_for` never chooses a fallback")
     }
 
     if prefix_hops.size > max_prefix_hops { break }

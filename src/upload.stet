@@ -28,7 +28,13 @@ pub fn Upload.to_batch(self) -> Batch {
   var rules = List<Rule>(), remove = List<Source>()
   for index, sent in @rules {
     from = read_for_rule(sent.kind, sent.from, "rules[{index}].from")
-    to = read_for_rule(sent.kind, sent.to, "rules[{index}].to")
+    field = "rules[{index}].to"
+    to = if sent.kind is :fallback {
+      read_address(sent.to, field)
+    } else {
+      read_for_rule(sent.kind, sent.to, field)
+    }
+
     rules.push(Rule { kind: sent.kind, from, to })
   }
 
@@ -58,9 +64,9 @@ pub fn read_addresses(texts: [Text], field: Str) -> List<Address> {
 
 fn read_for_rule(kind: Kind, text: Str, field: Str) -> Address {
   path = read_address(text, field)
-  if kind is :prefix and not path.ends_with("/") {
+  if kind is not :exact and not path.ends_with("/") {
     fail error.with_field(
-      error.bad_request("must end with / in a prefix rule", "bad_address"),
+      error.bad_request("must end with / in a {kind} rule", "bad_address"),
       field,
     )
   }

@@ -1,4 +1,4 @@
-import ./examples { exact, prefix }
+import ./examples { exact, fallback, prefix }
 import ./live { Live }
 import ./review
 
@@ -29,6 +29,28 @@ test "a bad address is refused by its field" {
     == "rules[0].to"
   expect refused_field(`{"rules":[],"pages":[],"remove":[{"kind":"prefix","from":"/a"}]}`)
     == "remove[0].from"
+}
+
+test "a fallback is from a folder, and to any address" {
+  batch = read_batch(`{"rules":[{"kind":"fallback","from":"/%61/","to":"/%62"}],"pages":[]}`)
+  expect batch.rules == [fallback("/a/", "/b")]
+  expect refused_field(`{"rules":[{"kind":"fallback","from":"/a/","to":"b"}],"pages":[]}`)
+    == "rules[0].to"
+  expect refused_field(`{"rules":[],"pages":[],"remove":[{"kind":"fallback","from":"/a"}]}`)
+    == "remove[0].from"
+}
+
+test "a rule that needs a folder is refused with the name of its kind" {
+  (kind, message) = each(
+    (Kind.prefix, "must end with / in a prefix rule"),
+    (Kind.fallback, "must end with / in a fallback rule"),
+  )
+  _ = read_for_rule(kind, "/a", "from") catch error.Error(e) {
+    expect "{e}".contains(message)
+    return
+  }
+
+  expect false
 }
 
 test "the page list can't be left out" { expect read_batch(`{"rules":[]}`) fails json.Error { .. } }
