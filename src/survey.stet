@@ -1,4 +1,4 @@
-// Follows addresses through a set of rules, to a page or to whatever stops them.
+// Follows addresses through exact and prefix rules, to a page or to whatever stops them.
 import json { Json }
 import ./address { Address }
 import ./rule_index { RuleIndex }
@@ -10,7 +10,7 @@ import ./trip { Routing, Visitor }
 const max_prefix_hops = 50
 
 // Many short addresses can lead to one long one, so a small batch can have a huge table or report.
-const max_destination_bytes = 25_000_000
+pub const max_destination_bytes = 25_000_000
 
 pub data TooLarge {}
 
@@ -121,7 +121,16 @@ pub fn survey(rules: RuleSet, pages: Set<Address>, addresses: [Address]) -> Surv
 }
 
 // Where following an address ends.
-type End = page(Address) | missing(Address) | loops | runaway
+pub type End = page(Address) | missing(Address) | loops | runaway
+
+pub fn End.use(self) -> Use {
+  match self {
+    :page(_) => :arrived
+    :missing(_) => :failed(:missing_destination)
+    :loops => :failed(:loops)
+    :runaway => :failed(:runaway)
+  }
+}
 
 // The end is a page if the rules lead the address to one, and then it's that page.
 spec fn is_true(end: End, address: Address, routing: Routing) -> Bool {
@@ -148,7 +157,7 @@ spec fn ends_alike(address: Address, visitor: Visitor, routing: Routing) -> Bool
 
 // `ends` has the end of each exact rule that has been followed, so that a long chain is only walked
 // once. `fired` gets the rules that this call walks through.
-fn follow(
+pub fn follow(
   index: RuleIndex,
   pages: Set<Address>,
   start: Address,
@@ -252,13 +261,7 @@ fn note_uses(edit usage: Map<Source, Use>, fired: Set<Source>, end: End) {
       == ((old usage).get(source) == :arrived or (end is :page(_) and fired.has(source)))
   }
 
-  use: Use = match end {
-    :page(_) => :arrived
-    :missing(_) => :failed(:missing_destination)
-    :loops => :failed(:loops)
-    :runaway => :failed(:runaway)
-  }
-
+  use = end.use()
   for source in fired {
     if use is :arrived or not usage.has(source) { usage[source] = use }
   }
