@@ -1,8 +1,8 @@
 // Sends the addresses that exact and prefix rules leave at a dead end to their fallbacks' pages.
 import ./address { Address }
 import ./rule_index { RuleIndex }
-import ./rule_set { RuleSet, Source }
-import ./survey { End, Fault, follow, max_destination_bytes, TooLarge }
+import ./rule_set { Rule, RuleSet, Source }
+import ./survey { End, Fault, follow, max_destination_bytes, TooLarge, Use }
 
 // `fallback` is the `from` of the rule that catches an address.
 pub data Catch { fallback: Address, page: Address }
@@ -13,6 +13,12 @@ pub data Trial {
   faults: Map<Address, Fault>,  // Why a fallback's `to` reaches no page, for each that doesn't.
   caught: Map<Address, Catch>,
   helpers: Set<Source>,  // The rules of any kind that help a caught address to its page.
+}
+
+// What a fallback did, or none if its `to` works and it caught nothing.
+pub fn Trial.use_of(self, fallback: Rule) -> Use? {
+  if @faults.get(fallback.to) is some(fault) { return :failed(fault) }
+  if @helpers.has(fallback.source()) { :arrived } else { none }
 }
 
 // `rules` has the exact and prefix rules that go live, and the live fallbacks that aren't removed.

@@ -1,6 +1,7 @@
 // What a site serves: its pages, its accepted rules, and the flat table that they make.
 import server/store
 import ./address { Address, is_one_word }
+import ./catching { Catch }
 import ./rule_set { RuleSet, Source }
 import ./survey { is_one_hop, is_table_for, TooLarge }
 import ./trip { Routing, Visitor }
@@ -23,8 +24,14 @@ pub Live is store.Row
 
 pub fn Live.empty() -> Live { Live {} }
 
-// Returns the site whose table has each of the addresses that the rules lead to a page.
-pub fn Live.flatten(take rules: RuleSet, take pages: Set<Address>, addresses: [Address]) -> Live {
+// Returns the site whose table has each of the addresses that the rules lead to a page. `caught`
+// has those that the fallbacks catch.
+pub fn Live.flatten(
+  take rules: RuleSet,
+  take pages: Set<Address>,
+  addresses: [Address],
+  caught: Map<Address, Catch> = Map(),
+) -> Live {
   spec routing = Routing { rules: old rules, pages: old pages }
   claim if succeeds { identical(result.pages, routing.pages) }
   claim if succeeds { is_table_for(result.redirects, routing, addresses) }
@@ -46,10 +53,15 @@ pub fn Live.flatten(take rules: RuleSet, take pages: Set<Address>, addresses: [A
       rules.target(source) == if is_dropped { none } else { routing.rules.target(source) }
     }
 
-    rules.remove(Source { kind: :exact, from: problem.address })
+    if not caught.has(problem.address) {
+      rules.remove(Source { kind: :exact, from: problem.address })
+    }
   }
 
-  prove every from, to in found.destinations { Routing { rules, pages }.leads(from, to) } by {
+  var redirects = take found.destinations
+  for address, how in caught { redirects[address] = how.page }
+
+  prove every from, to in redirects { Routing { rules, pages }.leads(from, to) } by {
     dropping_is_harmless(rules, routing, addresses, from, to)
   }
 
@@ -57,7 +69,7 @@ pub fn Live.flatten(take rules: RuleSet, take pages: Set<Address>, addresses: [A
     routing.arrives_by_hop(Visitor { address: page })
   }
 
-  live = Live { pages, rules, redirects: found.destinations }
+  live = Live { pages, rules, redirects }
   if live.is_too_large() { fail TooLarge {} }
   live
 }

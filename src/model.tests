@@ -2,7 +2,7 @@
 // scans lists, remembers nothing between addresses, and calls none of the code that it checks.
 import format { Flat }
 import ./address { Address }
-import ./examples { exact, prefix }
+import ./examples { exact, fallback, prefix }
 import ./report { Repointed, ReportedProblem }
 import ./review { Batch, Finding, Flaw }
 import ./rule_set { Rule, Source }
@@ -36,10 +36,25 @@ pub fn Site.expected_for(self, batch: Batch) -> Expected {
   known = Set.of(@working + sources + batch.pages + batch.addresses).keys().sorted()
   trips = known.map(address => trip_from(address, batch.rules + kept, batch.pages))
 
+  // Exact and prefix rules are judged first, and the unsound ones are left out.
+  firsts =
+    batch.rules.filter(rule => batch.rules.first_where(other => is_alike(other, rule)) == rule)
+  moves = firsts.filter(rule => rule.kind is not :fallback and flaw_of(rule, trips) is none)
+
+  // So is a new fallback whose `to` reaches no page, before any address is caught.
+  offered = firsts.filter(rule => {
+    rule.kind is :fallback and trip_from(rule.to, moves + kept, batch.pages).fault is none
+  })
+
+  standing = moves + offered + kept
+  rescues = known.filter_map(address => rescue_of(address, standing, batch.pages))
+
   var sound = List<Rule>(), findings = List<Finding>()
   for index, rule in batch.rules {
     flaw: Flaw? = if has_source(batch.rules[..index], rule) {
       :duplicate
+    } else if rule.kind is :fallback {
+      fallback_flaw(rule, trip_from(rule.to, standing, batch.pages), rescues, known)
     } else {
       flaw_of(rule, trips)
     }
@@ -52,16 +67,23 @@ pub fn Site.expected_for(self, batch: Batch) -> Expected {
   }
 
   for rule in kept {
-    if not has_source(batch.rules, rule) and flaw_of(rule, trips) is some(flaw) {
-      findings.push(Finding { index: none, rule, flaw })
+    flaw: Flaw? = if rule.kind is :fallback {
+      if has_source(offered, rule) { continue }
+      fallback_flaw(rule, trip_from(rule.to, standing, batch.pages), rescues, known)
+    } else {
+      if has_source(batch.rules, rule) or rescues.any(rescue => rescue.used.has(rule)) { continue }
+      flaw_of(rule, trips)
     }
+
+    if flaw is some(why) { findings.push(Finding { index: none, rule, flaw: why }) }
   }
 
   next = site_with(sound + kept.filter(rule => not has_source(sound, rule)), batch.pages, known)
+  uncaught = trips.filter(trip => not rescues.any(rescue => rescue.address == trip.start))
   Expected {
     sound,
     findings,
-    problems: trips.filter_map(trip => trip.problem(next)),
+    problems: uncaught.filter_map(trip => trip.problem(next)),
     unknown_removals: batch.remove.filter(source => not @rules.map(source_of).has(source)),
     broken: @working.filter(address => not next.working.has(address)),
     repointed: @working.filter_map(address => @repointed(address, next)),
@@ -83,18 +105,26 @@ fn site_with(rules: [Rule], pages: [Address], known: [Address]) -> Site {
   var working = List<Address>(), reached = List<Address>(), table_text = ""
   for address in known {
     trip = trip_from(address, rules, pages)
-    if trip.fault is not none { continue }
+    page: Address = if trip.fault is none {
+      trip.end
+    } else {
+      rescue_of(address, rules, pages)?.page else continue
+    }
+
     working.push(address)
-    reached.push(trip.end)
-    if trip.end != address { table_text.add("{address} {trip.end}\n") }
+    reached.push(page)
+    if page != address { table_text.add("{address} {page}\n") }
   }
 
-  staying = rules.filter(rule => rule.kind is :prefix or working.has(rule.from))
-  in_order = staying.sorted_by(rule => (rule.kind is :prefix, rule.from[..]))
+  staying = rules.filter(rule => rule.kind is not :exact or working.has(rule.from))
+  in_order =
+    staying.sorted_by(rule => (rule.kind is :fallback, rule.kind is :prefix, rule.from[..]))
   Site { rules: in_order, working, reached, table_text }
 }
 
 fn source_of(rule: Rule) -> Source { Source { kind: rule.kind, from: rule.from } }
+
+fn is_alike(one: Rule, other: Rule) -> Bool { source_of(one) == source_of(other) }
 
 fn has_source(rules: [Rule], rule: Rule) -> Bool { rules.map(source_of).has(source_of(rule)) }
 
@@ -156,6 +186,33 @@ fn flaw_of(rule: Rule, trips: [Trip]) -> Flaw? {
   }
 }
 
+// A caught address. `used` has the rules on its way, before and after the fallback.
+data Rescue { address: Address, fallback: Rule, page: Address, used: List<Rule> }
+
+// Of several fallbacks with one `from`, the first counts.
+fn rescue_of(address: Address, rules: [Rule], pages: [Address]) -> Rescue? {
+  trip = trip_from(address, rules, pages)
+  if trip.fault is not some(:no_rule | :missing_destination) { return none }
+
+  over = rules.filter(rule => rule.kind is :fallback and trip.end.starts_with(rule.from))
+  longest = try over.first_where(rule => over.all(other => other.from.size <= rule.from.size))
+  onward = trip_from(longest.to, rules, pages)
+  if onward.fault is not none { return none }
+  Rescue { address, fallback: longest, page: onward.end, used: trip.used + onward.used }
+}
+
+// `onward` is the trip from the fallback's `to`.
+fn fallback_flaw(rule: Rule, onward: Trip, rescues: [Rescue], known: [Address]) -> Flaw? {
+  match onward.fault {
+    some(:loops) => :loops
+    some(:runaway) => :runaway
+    some(_) => :missing_destination
+    none if rescues.any(rescue => rescue.fallback == rule) => none
+    none if known.any(address => address.starts_with(rule.from)) => :shadowed
+    none => :unused
+  }
+}
+
 // There are few folders and names, so that rules meet, overlap and loop.
 table Folder | path: Str {
   root       | "/"
@@ -171,7 +228,7 @@ table Name | text: Str {
 }
 
 data Place { folder: Folder, name: Name }
-type Move = page(Place, Place) | folder(Folder, Folder)
+type Move = page(Place, Place) | folder(Folder, Folder) | lost(Folder, Place)
 
 pub type Upload {
   moves: List<Move>,
@@ -186,6 +243,7 @@ fn Move.rule(self) -> Rule {
   match self {
     :page(from, to) => exact(from.address(), to.address())
     :folder(from, to) => prefix(from.path, to.path)
+    :lost(from, to) => fallback(from.path, to.address())
   }
 }
 

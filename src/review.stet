@@ -3,9 +3,10 @@ part lemmas/leaving_out
 
 import json { Json }
 import ./address { Address, is_one_word }
+import ./catching { Catch, Trial }
 import ./live { drops_what_fails, Live }
 import ./rule_set { Rule, RuleSet, Source }
-import ./survey { is_table_for, lists_what_fails, Problem, Survey }
+import ./survey { is_table_for, lists_what_fails, Problem, Survey, Use }
 import ./trip { Routing, Visitor }
 
 // - `pages` is every page that now exists, and replaces the live list.
@@ -49,16 +50,17 @@ pub type Flaw =
   | runaway
   | duplicate       // An earlier rule in the batch has the same source.
   | hidden_by_page  // Its source is a page.
-  | shadowed        // Each known address under the prefix is a page, or has a better rule.
-  | unused          // No known address is under the prefix.
+  | shadowed        // Each known address under the folder is a page, or goes by other rules.
+  | unused          // No known address is under the folder.
 
 pub Flaw is Json { loops as "loop" }
 
 // `index` is the rule's place in the batch, or none for a rule that's already live.
 pub data Finding is Json { index: Size?, rule: Rule, flaw: Flaw }
 
-// `findings` and `problems` describe the whole batch on top of the live rules. `next` and `broken`
-// describe accepting it, which leaves out its unsound rules.
+// `findings` and `problems` describe the whole batch on top of the live rules, apart from what the
+// fallbacks catch. `next`, `broken` and `caught` describe accepting it, which leaves out its
+// unsound rules.
 pub data Review {
   sound: List<Rule>,
   findings: List<Finding>,
@@ -66,10 +68,12 @@ pub data Review {
   unknown_removals: List<Source>,
   next: Live,
   broken: List<Address>,
+  caught: Map<Address, Catch>,
 }
 
 // A rule is sound if it helps a known address to reach a page. No such address passes through an
-// unsound rule, so leaving those out can't make a sound one fail.
+// unsound rule, so leaving those out can't make a sound one fail. The exact and prefix rules are
+// judged first, and the fallbacks then catch what the sound ones leave at a dead end.
 pub fn review(live: Live, batch: Batch) -> Review {
   spec proposed = Routing {
     rules: rules_after(live, batch.remove, batch.rules),
@@ -146,14 +150,25 @@ pub fn review(live: Live, batch: Batch) -> Review {
   known = known_addresses(live, batch)
   found = survey.survey(combined, pages, known)
 
-  (sound, findings) = judge(batch.rules, combined, found, known)
+  helpful = batch.rules.filter(rule => found.usage.get(rule.source()) == :arrived)
+  failing = found.problems.map(problem => problem.address)
+  trial = catching.try_fallbacks(
+    rules_after(live, batch.remove, helpful),
+    combined.fallback,
+    pages,
+    failing,
+  )
+
+  (sound, findings) = judge(batch.rules, combined, found, trial, known)
   accepted = rules_after(live, batch.remove, sound)
   proof sound_rules_are_enough(live, batch, sound, proposed, accepted, known)
 
-  next = Live.flatten(accepted, pages, known)
+  next = Live.flatten(accepted, pages, known, trial.caught)
+  var problems = take found.problems
+  problems.retain(problem => not trial.caught.has(problem.address))
   unknown_removals = batch.remove.filter(source => not live.rules.has(source))
   broken = broken_addresses(live, next)
-  Review { sound, findings, problems: found.problems, unknown_removals, next, broken }
+  Review { sound, findings, problems, unknown_removals, next, broken, caught: trial.caught }
 }
 
 // `sound` has just those of the batch's rules that are in force and help a known address to a page.
@@ -213,6 +228,7 @@ fn judge(
   rules: [Rule],
   combined: RuleSet,
   found: Survey,
+  trial: Trial,
   known: [Address],
 ) -> (List<Rule>, List<Finding>) {
   claim every rule: Rule {
@@ -230,7 +246,12 @@ fn judge(
         == (is_first(other, rules[..index]) and found.usage.get(other.source()) == :arrived)
     }
 
-    flaw: Flaw? = if in_batch.has(rule.source()) { :duplicate } else { flaw_of(rule, found, known) }
+    flaw: Flaw? = if in_batch.has(rule.source()) {
+      :duplicate
+    } else {
+      flaw_of(rule, use_of(rule, found, trial), known)
+    }
+
     in_batch.add(rule.source())
     match flaw {
       some(why) => findings.push(Finding { index, rule, flaw: why })
@@ -238,8 +259,12 @@ fn judge(
     }
   }
 
-  for rule in combined.list() {
-    if not in_batch.has(rule.source()) and flaw_of(rule, found, known) is some(flaw) {
+  for rule in trial.rules.list() {
+    // A new fallback whose `to` reaches no page never stood in for the live one.
+    is_back = rule.kind is :fallback and trial.faults.has(combined.fallback[rule.from])
+    if in_batch.has(rule.source()) and not is_back { continue }
+    if trial.helpers.has(rule.source()) { continue }
+    if flaw_of(rule, use_of(rule, found, trial), known) is some(flaw) {
       findings.push(Finding { index: none, rule, flaw })
     }
   }
@@ -264,9 +289,13 @@ pub fn known_addresses(live: Live, batch: Batch) -> List<Address> {
   known
 }
 
+fn use_of(rule: Rule, found: Survey, trial: Trial) -> Use? {
+  if rule.kind is :fallback { trial.use_of(rule) } else { found.usage.get(rule.source()) }
+}
+
 // `known` has to be in order.
-fn flaw_of(rule: Rule, found: Survey, known: [Address]) -> Flaw? {
-  match found.usage.get(rule.source()) {
+fn flaw_of(rule: Rule, use: Use?, known: [Address]) -> Flaw? {
+  match use {
     some(:arrived) => none
     some(:failed(:missing_destination | :no_rule)) => :missing_destination
     some(:failed(:loops)) => :loops

@@ -1,4 +1,4 @@
-import ./examples { exact, prefix, set_of }
+import ./examples { exact, fallback, prefix, set_of }
 
 // A site with these pages and exact rules.
 fn live_with(pages: [Address], rules: [Rule] = []) -> Live {
@@ -72,4 +72,58 @@ test "removing a live rule breaks what passed through it" {
   remove: List<Source> = [Source { kind: :exact, from: "/b" }, Source { kind: :exact, from: "/x" }]
   checked = review(live, Batch { rules: [], pages: ["/c"], remove })
   expect checked.broken == ["/a", "/b"] and checked.unknown_removals == [remove[1]]
+}
+
+// The site on which this batch has been accepted.
+fn live_after(batch: Batch) -> Live { review(Live.empty(), batch).next }
+
+test "a new prefix that only a fallback would use is unused, but a live one stays and serves" {
+  rules: List<Rule> = [prefix("/old/", "/new/"), fallback("/shop/", "/old/home")]
+  batch = Batch { rules, pages: ["/new/home"], addresses: ["/shop/a"] }
+  expect review(Live.empty(), batch).flaws() == [(0, :unused), (1, :missing_destination)]
+
+  live = live_after(Batch { rules: [rules[0]], pages: ["/new/a"], addresses: ["/old/a"] })
+  emptied = review(live, Batch { rules: [], pages: [] }).next
+  checked = review(emptied, Batch { ..batch, rules: [rules[1]] })
+  expect checked.findings.is_empty() and checked.next.table_text() == "/shop/a /new/home\n"
+}
+
+test "a live rule that a typo cuts off isn't flawed if a fallback needs it" {
+  rules: List<Rule> = [exact("/a", "/b"), exact("/b", "/page")]
+  live = live_with(["/page"], rules)
+  typo = Batch { rules: [exact("/b", "/typo")], pages: ["/page"], addresses: ["/shop/x"] }
+  expect review(live, typo).flaws() == [(0, :missing_destination), (none, :missing_destination)]
+
+  checked = review(live, Batch { ..typo, rules: typo.rules + [fallback("/shop/", "/a")] })
+  expect checked.flaws() == [(0, :missing_destination)]
+  expect checked.problems.map(problem => problem.address) == ["/a", "/b"]
+  expect checked.next.redirects.get("/shop/x") == "/page"
+}
+
+test "an address whose new rule loops is caught once that's left out, and a live loop isn't" {
+  live = live_with(["/a"], [exact("/a", "/b"), exact("/b", "/a")])
+  batch = Batch { rules: [exact("/x", "/x"), fallback("/", "/home")], pages: ["/home"] }
+  checked = review(live, batch)
+  expect checked.flaws() == [(0, :loops), (none, :loops), (none, :loops)]
+  expect checked.next.table_text() == "/x /home\n" and checked.broken == ["/a", "/b"]
+}
+
+test "a fallback replaces a live one only if it's sound" {
+  pages: List<Address> = ["/one", "/two"]
+  live = live_after(Batch { rules: [fallback("/a/", "/one")], pages, addresses: ["/a/x"] })
+  good = review(live, Batch { rules: [fallback("/a/", "/two")], pages })
+  expect good.next.table_text() == "/a/x /two\n" and good.findings.is_empty()
+
+  // The second is a duplicate even though the first is unsound.
+  rules: List<Rule> = [fallback("/a/", "/typo"), fallback("/a/", "/two")]
+  bad = review(live, Batch { rules, pages })
+  expect bad.flaws() == [(0, :missing_destination), (1, :duplicate)]
+  expect bad.next.table_text() == "/a/x /one\n"
+
+  both = review(live, Batch { rules: [rules[0]], pages: ["/two"] })
+  expect both.flaws() == [(0, :missing_destination), (none, :missing_destination)]
+
+  idle = review(live, Batch { rules: [rules[1]], pages: pages + ["/a/x"] })
+  expect idle.flaws() == [(0, :shadowed)]
+  for checked in [bad, both, idle] { expect checked.next.rules.list() == live.rules.list() }
 }
