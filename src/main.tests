@@ -8,7 +8,7 @@ import server/two_worlds
 import ./address { Address }
 import ./examples { exact, fallback, prefix }
 import ./model
-import ./review { Batch }
+import ./review { Batch, Finding, Flaw }
 import ./rule_set { Rule }
 
 fn with_server(scenario: fn()) { scenarios.run(main, scenario) }
@@ -321,6 +321,193 @@ test "a problem says where its address goes if its live rule stays" with scenari
   })
 }
 
+// Checks each of a report's lists, as JSON. Those that aren't given have to be empty.
+fn expect_lists(report: Reply, lists: [(Text, Text)]) {
+  for name in ["flawed_rules", "problems", "unknown_removals", "broken", "repointed", "caught"] {
+    expect report.json_at(name) == (lists.first_where(list => list.0 == name)?.1 else "[]")
+  }
+}
+
+fn caught(items: [(Text, Text, Text)]) -> (Text, Text) {
+  objects = items.map(((address, from, page)) => {
+    json.object().put("address", address).put("fallback", from).put("goes_to", page).finish()
+  })
+
+  ("caught", "[{objects.join(",")}]")
+}
+
+// Each item is a rule's index in the batch, the rule and its flaw.
+fn flawed(items: [(Size?, Rule, Flaw)]) -> (Text, Text) {
+  ("flawed_rules", json.encode(items.map(((index, rule, flaw)) => Finding { index, rule, flaw })))
+}
+
+test "a fallback closes a shop, and later reports only what it newly catches" with scenarios {
+  with_server(() => {
+    ann = sign_up("ann")
+    (promo, shop) = (exact("/promo", "/shop/a"), fallback("/shop/", "/products"))
+    pages: List<Address> = ["/products", "/shop/help"]
+    site = add_site_with(ann, Batch { rules: [promo], pages: pages + ["/shop/", "/shop/a"] })
+    batch = upload(ann, site, body_of(Batch { rules: [shop], pages }))
+    expect ann.get(batch).int_at("sound_rules") == 1
+    expect_lists(ann.get(batch), [
+      caught([
+        ("/promo", "/shop/", "/products"),
+        ("/shop/", "/shop/", "/products"),
+        ("/shop/a", "/shop/", "/products"),
+      ]),
+    ])
+
+    expect ann.post("{batch}/accept", `{"version":1}`).status() == 200
+    kill()
+    start([])
+    expect ann.get("{site}/table").body == "/promo /products\n/shop/ /products\n/shop/a /products\n"
+    listed = ann.get("{site}/rules")
+    expect listed.json_at("rules") == json.encode([promo, shop])
+    expect listed.json_at("rules.1") == `{"kind":"fallback","from":"/shop/","to":"/products"}`
+
+    later = report_for(ann, site, Batch { rules: [], pages, addresses: ["/shop/z"] })
+    expect_lists(later, [caught([("/shop/z", "/shop/", "/products")])])
+  })
+}
+
+test "once a folder has moved, its fallback belongs on the new one" with scenarios {
+  with_server(() => {
+    ann = sign_up("ann")
+    site = add_site_with(ann, Batch { rules: [], pages: ["/blog/a", "/blog/b"] })
+    rules: List<Rule> = [
+      prefix("/blog/", "/news/"),
+      fallback("/blog/", "/news/"),
+      fallback("/news/", "/news/"),
+    ]
+    batch = upload(ann, site, body_of(Batch { rules, pages: ["/news/", "/news/a"] }))
+    expect_lists(ann.get(batch), [
+      flawed([(1, rules[1], :shadowed)]),
+      caught([("/blog/b", "/news/", "/news/")]),
+    ])
+    expect ann.get("{batch}/preview").body == "/blog/a /news/a\n/blog/b /news/\n"
+  })
+}
+
+test "a shorter fallback serves in place of a new one with a typo" with scenarios {
+  with_server(() => {
+    ann = sign_up("ann")
+    rules: List<Rule> = [
+      fallback("/", "/home"),
+      fallback("/shop/", "/products"),
+      fallback("/shop/toys/", "/typo"),
+    ]
+    addresses: List<Address> = ["/shop", "/shop/a", "/shop/toys/b"]
+    batch = Batch { rules, pages: ["/home", "/products"], addresses }
+    expect_lists(report_for(ann, add_site(ann), batch), [
+      flawed([(2, rules[2], :missing_destination)]),
+      caught([
+        ("/shop", "/", "/home"),
+        ("/shop/a", "/shop/", "/products"),
+        ("/shop/toys/b", "/shop/", "/products"),
+      ]),
+    ])
+  })
+}
+
+test "a fallback never hides a typo in a new rule" with scenarios {
+  with_server(() => {
+    ann = sign_up("ann")
+    rules: List<Rule> = [
+      exact("/shop/a", "/shop/typo"),
+      exact("/team", "/shop/typo"),
+      fallback("/shop/", "/products"),
+    ]
+    team = `{"address":"/team","fault":"missing_destination","rule":{"kind":"exact","from":"/team"},"destination":"/shop/typo"}`
+    expect_lists(report_for(ann, add_site(ann), Batch { rules, pages: ["/products"] }), [
+      flawed([(0, rules[0], :missing_destination), (1, rules[1], :missing_destination)]),
+      caught([("/shop/a", "/shop/", "/products")]),
+      ("problems", "[{team}]"),
+    ])
+  })
+}
+
+test "a live fallback follows its page, and its addresses break if that's gone" with scenarios {
+  with_server(() => {
+    ann = sign_up("ann")
+    rules: List<Rule> = [fallback("/", "/home"), fallback("/shop/", "/products")]
+    first = Batch { rules, pages: ["/home", "/products"], addresses: ["/x", "/shop/a"] }
+    site = add_site_with(ann, first)
+    expect_lists(report_for(ann, site, Batch { rules: [], pages: ["/home"] }), [
+      flawed([(none, rules[1], :missing_destination)]),
+      caught([("/products", "/", "/home")]),
+      ("problems", `[{"address":"/shop/a","fault":"no_rule"}]`),
+      ("broken", `["/shop/a"]`),
+    ])
+
+    moving = Batch { rules: [exact("/products", "/catalog")], pages: ["/home", "/catalog"] }
+    batch = upload(ann, site, body_of(moving))
+    expect_lists(ann.get(batch), [caught([("/shop/a", "/shop/", "/catalog")])])
+    expect ann.get("{batch}/preview").body == "/products /catalog\n/shop/a /catalog\n/x /home\n"
+  })
+}
+
+test "a caught address can become a page, and only breaks once its fallback goes" with scenarios {
+  with_server(() => {
+    ann = sign_up("ann")
+    shop = fallback("/shop/", "/products")
+    first = Batch { rules: [shop], pages: ["/products"], addresses: ["/shop/a", "/shop/b"] }
+    site = add_site_with(ann, first)
+    batch = upload(ann, site, body_of(Batch { rules: [], pages: ["/products", "/shop/a"] }))
+    expect_lists(ann.get(batch), [
+      ("repointed", `[{"address":"/shop/a","before":"/products","after":"/shop/a"}]`),
+    ])
+    refusal = accept(ann, batch, 1, ["/shop/b"])
+    expect refusal.status() == 409 and refusal.text_at("error") == "not_broken"
+
+    removing = Batch { rules: [], pages: ["/products"], remove: [shop.source()] }
+    expect_lists(report_for(ann, site, removing), [
+      (
+        "problems",
+        `[{"address":"/shop/a","fault":"no_rule"},{"address":"/shop/b","fault":"no_rule"}]`,
+      ),
+      ("broken", `["/shop/a","/shop/b"]`),
+    ])
+  })
+}
+
+test "a fallback can be unused or a duplicate, and can't lean on another" with scenarios {
+  with_server(() => {
+    ann = sign_up("ann")
+    site = add_site_with(ann, Batch {
+      rules: [exact("/a", "/b"), fallback("/", "/home")],
+      pages: ["/b", "/home"],
+      addresses: ["/x"],
+    })
+
+    rules: List<Rule> = [
+      fallback("/old/", "/home"),
+      fallback("/old/", "/home"),
+      fallback("/y/", "/a"),
+    ]
+    expect_lists(report_for(ann, site, Batch { rules, pages: ["/home"] }), [
+      flawed([
+        (0, rules[0], :unused),
+        (1, rules[1], :duplicate),
+        (2, rules[2], :missing_destination),
+      ]),
+      caught([("/a", "/", "/home"), ("/b", "/", "/home")]),
+    ])
+  })
+}
+
+test "a caught address that a longer fallback takes over is repointed too" with scenarios {
+  with_server(() => {
+    ann = sign_up("ann")
+    pages: List<Address> = ["/home", "/products"]
+    first = Batch { rules: [fallback("/", "/home")], pages, addresses: ["/shop/a", "/x"] }
+    batch = Batch { rules: [fallback("/shop/", "/products")], pages }
+    expect_lists(report_for(ann, add_site_with(ann, first), batch), [
+      caught([("/shop/a", "/shop/", "/products")]),
+      ("repointed", `[{"address":"/shop/a","before":"/home","after":"/products"}]`),
+    ])
+  })
+}
+
 test "a fallback that isn't from a folder is refused" with scenarios {
   with_server(() => {
     ann = sign_up("ann")
@@ -363,6 +550,7 @@ test "a report, its preview and what goes live all agree with the model" (
       expect report.json_at("unknown_removals") == json.encode(expected.unknown_removals)
       expect report.json_at("broken") == json.encode(expected.broken)
       expect report.json_at("repointed") == json.encode(expected.repointed)
+      expect report.json_at("caught") == json.encode(expected.caught)
       expect ann.get("{path}/preview").body == expected.next.table_text
 
       reply = accept(ann, path, version, expected.broken.map(address => "{address}"))

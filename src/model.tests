@@ -3,7 +3,7 @@
 import format { Flat }
 import ./address { Address }
 import ./examples { exact, fallback, prefix }
-import ./report { Repointed, ReportedProblem }
+import ./report { Caught, Repointed, ReportedProblem }
 import ./review { Batch, Finding, Flaw }
 import ./rule_set { Rule, Source }
 import ./survey { Fault, Problem }
@@ -27,6 +27,7 @@ pub data Expected {
   unknown_removals: List<Source>,
   broken: List<Address>,
   repointed: List<Repointed>,
+  caught: List<Caught>,
   next: Site,
 }
 
@@ -87,6 +88,9 @@ pub fn Site.expected_for(self, batch: Batch) -> Expected {
     unknown_removals: batch.remove.filter(source => not @rules.map(source_of).has(source)),
     broken: @working.filter(address => not next.working.has(address)),
     repointed: @working.filter_map(address => @repointed(address, next)),
+    caught: rescues.filter(rescue => @visit(rescue.address) != rescue.page).map(rescue => {
+      Caught { address: rescue.address, fallback: rescue.fallback.from, goes_to: rescue.page }
+    }),
     next,
   }
 }

@@ -2,6 +2,7 @@
 import format { Flat }
 import json { Json }
 import ./address { Address }
+import ./catching { Catch }
 import ./live { Live }
 import ./review { Batch, Finding }
 import ./rule_set { Source }
@@ -15,6 +16,9 @@ pub data ReportedProblem is Json { problem: Flat<Problem>, goes_to: Address? }
 // A live redirect that the batch parts from its page, `before`, and that would reach `after`.
 pub data Repointed is Json { address: Address, before: Address, after: Address }
 
+// An address that a fallback would newly send to a page. `fallback` is that rule's `from`.
+pub data Caught is Json { address: Address, fallback: Address, goes_to: Address }
+
 // `version` is the live one that the batch was checked against.
 pub data Report {
   version: Size,
@@ -26,6 +30,7 @@ pub data Report {
   unknown_removals: List<Source>,
   broken: List<Address>,
   repointed: List<Repointed>,
+  caught: List<Caught>,
 }
 
 pub fn report_on(release: Release, id: Str, batch: Batch) -> Report {
@@ -91,6 +96,7 @@ pub fn report_on(release: Release, id: Str, batch: Batch) -> Report {
     unknown_removals: checked.unknown_removals,
     broken: checked.broken,
     repointed,
+    caught: newly_caught(release.live.value, checked.caught),
   }
 }
 
@@ -124,6 +130,19 @@ fn repointed_redirects(live: Live, next: Live) -> List<Repointed> {
     before = live.redirects[address]
     if next.page_for(address) is some(after) and next.page_for(before) != after {
       items.push(Repointed { address, before, after })
+    }
+  }
+
+  items
+}
+
+// Leaves out the addresses that the live table already sends to the same page.
+fn newly_caught(live: Live, caught: Map<Address, Catch>) -> List<Caught> {
+  var items = List<Caught>()
+  for address in caught.keys().sorted() {
+    Catch { fallback, page } = caught[address]
+    if live.redirects.get(address) != page {
+      items.push(Caught { address, fallback, goes_to: page })
     }
   }
 

@@ -38,7 +38,7 @@ test "each report in a series of batches says what the plain model does" (
     expected = site.expected_for(batch)
     report = report_on(release, "batch", batch)
     expect report.broken == expected.broken and report.repointed == expected.repointed
-    expect report.problems == expected.problems
+    expect report.problems == expected.problems and report.caught == expected.caught
 
     release.live = Frozen.of(review.review(release.live.value, batch).next)
     site = expected.next
