@@ -92,6 +92,11 @@ try:
     assert {problem["address"]: problem["goes_to"] for problem in report["problems"]} == expected
     assert report["broken"] == report["repointed"] == []
 
+    # Caught addresses count as redirects, so catching the old pages too would be too many. One rule
+    # makes way for the fallback.
+    closing = {"rules": [rule("fallback", "/news/", "/home")], "remove": [{"kind": "exact", "from": short[1]}]}
+    assert call(upload(site, **closing, pages=["/home"]), status=422)["error"] == "site_too_large"
+
     # The last has no pages and a rule that feeds itself, so every address runs away and is retired.
     batch = upload(site, rules=[rule("prefix", "/", "/en/")], pages=[], addresses=pages_in("/log/"))
     report = call(batch)
@@ -106,6 +111,34 @@ try:
     report = call(upload(site, rules=rules, pages=[], addresses=pages_in("/log/")))
     assert [found["flaw"] for found in report["flawed_rules"]] == ["runaway", "runaway"]
     assert len(report["problems"]) == PAGES
+
+    # A full table is caught once every page but one is gone: half by way of its rules, and half as
+    # lost pages. The old rules all help, so none is flawed.
+    site = "/sites/" + call("/sites", {"name": "closing.example"}, 201)["id"]
+    call(upload(site, rules=links, pages=blog) + "/accept", {"version": 0})
+    shorts = [rule("exact", *pair) for pair in zip(short[1:], blog[1:])]
+    call(upload(site, rules=shorts, pages=blog) + "/accept", {"version": 1})
+    batch = upload(site, rules=[rule("fallback", "/blog/", "/home")], pages=["/home"], addresses=["/blog/"])
+    lost = sorted([*chain, *short[1:], *blog, "/blog/"])
+    report = call(batch)
+    assert len(lost) == 2 * PAGES
+    assert report["caught"] == [{"address": source, "fallback": "/blog/", "goes_to": "/home"} for source in lost]
+    assert report["flawed_rules"] == report["problems"] == report["broken"] == report["repointed"] == []
+    table = "".join(f"{source} /home\n" for source in lost)
+    assert call(f"{batch}/preview") == table
+    call(f"{batch}/accept", {"version": 2})
+    assert call(f"{site}/table") == table
+    assert len(call(f"{site}/rules")["rules"]) == 2 * RULES
+    assert call(upload(site, rules=[], pages=["/home"]))["caught"] == []
+
+    # Each of the most fallbacks that a batch can have leads into a long chain, and catches an address.
+    site = "/sites/" + call("/sites", {"name": "folders.example"}, 201)["id"]
+    call(upload(site, rules=links, pages=blog[:1]) + "/accept", {"version": 0})
+    rules = [rule("fallback", f"/shop/{n}/", link) for n, link in enumerate(chain)]
+    batch = upload(site, rules=rules, pages=blog[:1], addresses=[f"/shop/{n}/a" for n in range(RULES)])
+    report = call(batch)
+    assert report["sound_rules"] == len(report["caught"]) == RULES
+    assert call(f"{batch}/accept", {"version": 1})["redirects"] == 2 * RULES
 finally:
     server.kill()
     server.wait()
