@@ -7,12 +7,13 @@ import ./survey { End, Fault, follow, max_destination_bytes, TooLarge, Use }
 // `fallback` is the `from` of the rule that catches an address.
 pub data Catch { fallback: Address, page: Address }
 
-// What happens with a batch's fallbacks in place.
+// What happens with a batch's fallbacks in place. `faults` says why a fallback's `to` reaches no
+// page, and `helpers` has the rules of any kind that help a caught address to its page.
 pub data Trial {
-  rules: RuleSet,               // It has the fallbacks that applied.
-  faults: Map<Address, Fault>,  // Why a fallback's `to` reaches no page, for each that doesn't.
-  caught: Map<Address, Catch>,
-  helpers: Set<Source>,  // The rules of any kind that help a caught address to its page.
+  fallbacks: Map<Address, Address> = Map(),
+  faults: Map<Address, Fault> = Map(),
+  caught: Map<Address, Catch> = Map(),
+  helpers: Set<Source> = Set(),
 }
 
 // What a fallback did, or none if its `to` works and it caught nothing.
@@ -21,31 +22,33 @@ pub fn Trial.use_of(self, fallback: Rule) -> Use? {
   if @helpers.has(fallback.source()) { :arrived } else { none }
 }
 
+// Returns the live fallback that applied because this new one's `to` reaches no page.
+pub fn Trial.left_in_place_of(self, new: Rule) -> Rule? {
+  if new.kind is not :fallback or not @faults.has(new.to) { return none }
+  Rule { ..new, to: try @fallbacks.get(new.from) }
+}
+
 // `rules` has the exact and prefix rules that go live, and the live fallbacks that aren't removed.
 // Each offered fallback whose `to` reaches a page is put in place, and then the addresses are
 // caught.
 pub fn try_fallbacks(
-  take rules: RuleSet,
+  rules: RuleSet,
   offered: Map<Address, Address>,
   pages: Set<Address>,
   addresses: [Address],
 ) -> Trial {
-  // A site with no fallbacks follows nothing here.
-  if offered.is_empty() and rules.fallback.is_empty() {
-    return Trial { rules, faults: Map(), caught: Map(), helpers: Set() }
-  }
-
-  faults = faults_of(rules, pages, offered.values() + rules.fallback.values())
+  index = RuleIndex(rules)
+  faults = faults_of(index, pages, offered.values() + rules.fallback.values())
+  var fallbacks = copy rules.fallback
   for from, to in offered {
-    if not faults.has(to) { rules.fallback[from] = to }
+    if not faults.has(to) { fallbacks[from] = to }
   }
 
-  (caught, helpers) = catch_lost(rules, pages, addresses)
-  Trial { rules, faults, caught, helpers }
+  (caught, helpers) = catch_lost(index, fallbacks, pages, addresses)
+  Trial { fallbacks, faults, caught, helpers }
 }
 
-fn faults_of(rules: RuleSet, pages: Set<Address>, targets: [Address]) -> Map<Address, Fault> {
-  index = RuleIndex(rules)
+fn faults_of(index: RuleIndex, pages: Set<Address>, targets: [Address]) -> Map<Address, Fault> {
   var faults = Map<Address, Fault>(), ends = Map<Address, Frozen<End>>()
   for to in targets {
     var fired = Set<Source>()
@@ -59,13 +62,14 @@ fn faults_of(rules: RuleSet, pages: Set<Address>, targets: [Address]) -> Map<Add
 
 // Returns the addresses that are caught, and the rules that help them.
 fn catch_lost(
-  rules: RuleSet,
+  index: RuleIndex,
+  fallbacks: Map<Address, Address>,
   pages: Set<Address>,
   addresses: [Address],
 ) -> (Map<Address, Catch>, Set<Source>) {
   // A dead end finds its fallback just as an address finds its prefix rule.
-  as_prefixes = RuleSet { prefix: rules.fallback }
-  (index, folders) = (RuleIndex(rules), RuleIndex(as_prefixes))
+  as_prefixes = RuleSet { prefix: fallbacks }
+  folders = RuleIndex(as_prefixes)
 
   var caught = Map<Address, Catch>(), helpers = Set<Source>(), bytes = 0
   var landings = Map<Address, End>()  // Where each `to` ends, once an address has needed it.

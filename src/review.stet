@@ -150,15 +150,7 @@ pub fn review(live: Live, batch: Batch) -> Review {
   known = known_addresses(live, batch)
   found = survey.survey(combined, pages, known)
 
-  helpful = batch.rules.filter(rule => found.usage.get(rule.source()) == :arrived)
-  failing = found.problems.map(problem => problem.address)
-  trial = catching.try_fallbacks(
-    rules_after(live, batch.remove, helpful),
-    combined.fallback,
-    pages,
-    failing,
-  )
-
+  trial = trial_of(live, batch, combined, found, pages)
   (sound, findings) = judge(batch.rules, combined, found, trial, known)
   accepted = rules_after(live, batch.remove, sound)
   proof sound_rules_are_enough(live, batch, sound, proposed, accepted, known)
@@ -223,6 +215,23 @@ pub fn rules_after(live: Live, remove: [Source], add: [Rule]) -> RuleSet {
   rules
 }
 
+// Tries the fallbacks once the unsound exact and prefix rules are left out. An address that arrives
+// with the whole batch in place still does then, so only the survey's problems can be caught.
+fn trial_of(
+  live: Live,
+  batch: Batch,
+  combined: RuleSet,
+  found: Survey,
+  pages: Set<Address>,
+) -> Trial {
+  if combined.fallback.is_empty() { return Trial {} }
+
+  sound =
+    batch.rules.filter(rule => combined.holds(rule) and found.usage.get(rule.source()) == :arrived)
+  failing = found.problems.map(problem => problem.address)
+  catching.try_fallbacks(rules_after(live, batch.remove, sound), combined.fallback, pages, failing)
+}
+
 // Returns the batch's sound rules, and the findings on its others and then on the live ones.
 fn judge(
   rules: [Rule],
@@ -259,10 +268,13 @@ fn judge(
     }
   }
 
-  for rule in trial.rules.list() {
-    // A new fallback whose `to` reaches no page never stood in for the live one.
-    is_back = rule.kind is :fallback and trial.faults.has(combined.fallback[rule.from])
-    if in_batch.has(rule.source()) and not is_back { continue }
+  for listed in combined.list() {
+    rule = if in_batch.has(listed.source()) {
+      trial.left_in_place_of(listed) else continue
+    } else {
+      listed
+    }
+
     if trial.helpers.has(rule.source()) { continue }
     if flaw_of(rule, use_of(rule, found, trial), known) is some(flaw) {
       findings.push(Finding { index: none, rule, flaw })
