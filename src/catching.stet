@@ -1,8 +1,11 @@
 // Sends the addresses that exact and prefix rules leave at a dead end to their fallbacks' pages.
+part lemmas/idle_fallbacks
+
 import ./address { Address }
 import ./rule_index { RuleIndex }
 import ./rule_set { Rule, RuleSet, Source }
-import ./survey { End, Fault, follow, max_destination_bytes, TooLarge, Use }
+import ./survey { are_true, End, Fault, follow, is_true, max_destination_bytes, TooLarge, Use }
+import ./trip { have_same_hops, is_longest_over, Routing, Visitor }
 
 // `fallback` is the `from` of the rule that catches an address.
 pub data Catch { fallback: Address, page: Address }
@@ -14,6 +17,47 @@ pub data Trial {
   faults: Map<Address, Fault> = Map(),
   caught: Map<Address, Catch> = Map(),
   helpers: Set<Source> = Set(),
+}
+
+// `caught` has just those of the addresses that these fallbacks catch, each with its rule and page.
+pub spec fn lists_what_is_caught(
+  caught: Map<Address, Catch>,
+  routing: Routing,
+  fallbacks: Map<Address, Address>,
+  addresses: [Address],
+) -> Bool {
+  every address: Address {
+    every how: Catch {
+      (caught.get(address) == how)
+        == (addresses.has(address)
+          and routing.catches_by(fallbacks, address, how.fallback, how.page))
+    }
+  }
+}
+
+// A fallback is among the helpers just if it catches an address.
+pub spec fn marks_what_catches(helpers: Set<Source>, caught: Map<Address, Catch>) -> Bool {
+  every from: Address {
+    helpers.has(Source { kind: :fallback, from }) == any _, how in caught { how.fallback == from }
+  }
+}
+
+// The trial says which of the offered fallbacks reach a page, and what its own fallbacks catch.
+pub spec fn Trial.is_of(
+  self,
+  routing: Routing,
+  offered: Map<Address, Address>,
+  addresses: [Address],
+) -> Bool {
+  (every _, to in offered { @faults.has(to) == not routing.arrives(to) })
+    and lists_what_is_caught(@caught, routing, @fallbacks, addresses)
+    and marks_what_catches(@helpers, @caught)
+}
+
+// The `to` of the offered fallback from this folder, if there is one and it reaches a page.
+pub spec fn Trial.usable(self, offered: Map<Address, Address>, from: Address) -> Address? {
+  to = try offered.get(from)
+  if @faults.has(to) { none } else { to }
 }
 
 // What a fallback did, or none if its `to` works and it caught nothing.
@@ -37,6 +81,13 @@ pub fn try_fallbacks(
   pages: Set<Address>,
   addresses: [Address],
 ) -> Trial {
+  claim if succeeds { result.is_of(Routing { rules, pages }, offered, addresses) }
+  claim if succeeds {
+    every from: Address {
+      result.fallbacks.get(from) == (result.usable(offered, from) else rules.fallback.get(from))
+    }
+  }
+
   index = RuleIndex(rules)
   faults = faults_of(index, pages, offered.values() + rules.fallback.values())
   var fallbacks = copy rules.fallback
@@ -49,8 +100,18 @@ pub fn try_fallbacks(
 }
 
 fn faults_of(index: RuleIndex, pages: Set<Address>, targets: [Address]) -> Map<Address, Fault> {
+  spec routing = Routing { rules: index.rules, pages }
+  claim every to: Address {
+    result.has(to) == (targets.has(to) and not routing.arrives(to))
+  }
+
   var faults = Map<Address, Fault>(), ends = Map<Address, Frozen<End>>()
-  for to in targets {
+  for done, to in targets {
+    invariant are_true(ends, routing)
+    invariant every other: Address {
+      faults.has(other) == (targets[..done].has(other) and not routing.arrives(other))
+    }
+
     var fired = Set<Source>()
     if follow(index, pages, to, edit ends, edit fired).use() is :failed(fault) {
       faults[to] = fault
@@ -67,6 +128,13 @@ fn catch_lost(
   pages: Set<Address>,
   addresses: [Address],
 ) -> (Map<Address, Catch>, Set<Source>) {
+  spec routing = Routing { rules: index.rules, pages }
+  claim if succeeds {
+    lists_what_is_caught(result.0, routing, fallbacks, addresses)
+  }
+
+  claim if succeeds { marks_what_catches(result.1, result.0) }
+
   // A dead end finds its fallback just as an address finds its prefix rule.
   as_prefixes = RuleSet { prefix: fallbacks }
   folders = RuleIndex(as_prefixes)
@@ -77,14 +145,34 @@ fn catch_lost(
   // `follow` only names a chain's rules the first time. If these were one Map, an address that
   // isn't caught could be the first through a chain that a fallback needs.
   var ends = Map<Address, Frozen<End>>(), onward_ends = Map<Address, Frozen<End>>()
-  for address in addresses {
+  for done, address in addresses {
+    invariant are_true(ends, routing) and are_true(onward_ends, routing)
+    invariant every to, end in landings { is_true(end, to, routing) }
+    invariant lists_what_is_caught(caught, routing, fallbacks, addresses[..done])
+    invariant marks_what_catches(helpers, caught)
+
     var fired = Set<Source>()
-    :missing(dead_end) = follow(index, pages, address, edit ends, edit fired) else continue
+    end = follow(index, pages, address, edit ends, edit fired)
+    prove every folder: Address {
+      routing.falls_to(address, folder, fallbacks)
+        == (end is :missing(last) and is_longest_over(last, folder, fallbacks))
+    }
+
+    :missing(dead_end) = end else continue
     rule = folders.best_for(dead_end) else continue
+    prove every folder, _ in fallbacks {
+      routing.falls_to(address, folder, fallbacks) == (folder == rule.from)
+    }
+
     if not landings.has(rule.to) {
       var onward = Set<Source>()
       landings[rule.to] = follow(index, pages, rule.to, edit onward_ends, edit onward)
       fired.add_all(onward)
+    }
+
+    prove every how: Catch {
+      routing.catches_by(fallbacks, address, how.fallback, how.page)
+        == (how.fallback == rule.from and landings[rule.to] == :page(how.page))
     }
 
     :page(page) = landings[rule.to] else continue

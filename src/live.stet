@@ -1,10 +1,12 @@
 // What a site serves: its pages, its accepted rules, and the flat table that they make.
+part lemmas/flattening
+
 import server/store
 import ./address { Address, is_one_word }
-import ./catching { Catch }
+import ./catching { Catch, has_catch, lists_what_is_caught }
 import ./rule_set { RuleSet, Source }
-import ./survey { is_one_hop, is_table_for, TooLarge }
-import ./trip { Routing, Visitor }
+import ./survey { is_one_hop, TooLarge }
+import ./trip { is_longest_over, Routing, Visitor }
 
 const max_rules = 100_000
 const max_redirects = 200_000
@@ -33,23 +35,26 @@ pub fn Live.flatten(
   caught: Map<Address, Catch> = Map(),
 ) -> Live {
   spec routing = Routing { rules: old rules, pages: old pages }
+  proved require lists_what_is_caught(caught, Routing { rules, pages }, rules.fallback, addresses)
   claim if succeeds { identical(result.pages, routing.pages) }
-  claim if succeeds { is_table_for(result.redirects, routing, addresses) }
+  claim if succeeds { is_whole_table(result.redirects, routing, addresses) }
   claim if succeeds {
-    every address in addresses { result.serves(address) == routing.arrives(address) }
+    every address in addresses { result.serves(address) == routing.serves(address) }
   }
 
   claim if succeeds { drops_what_fails(result.rules, routing, addresses) }
   claim if succeeds { result.follows_its_rules() }
 
   found = survey.survey(rules, pages, addresses)
+  proof caught_ones_are_the_rest(caught, routing, addresses)
 
   // An exact rule makes its source a known address. Without this, one that was retired would be
   // reported with every later batch.
   for done, problem in found.problems {
     invariant every source: Source {
-      is_dropped =
-        source.kind is :exact and found.problems[..done].any(seen => seen.address == source.from)
+      is_dropped = source.kind is :exact
+        and found.problems[..done].any(seen => seen.address == source.from)
+        and not caught.has(source.from)
       rules.target(source) == if is_dropped { none } else { routing.rules.target(source) }
     }
 
@@ -58,10 +63,16 @@ pub fn Live.flatten(
     }
   }
 
+  spec led = found.destinations
+  prove drops_what_fails(rules, routing, addresses)
   var redirects = take found.destinations
   for address, how in caught { redirects[address] = how.page }
+  prove every address: Address {
+    redirects.get(address) == (caught.get(address)?.page else led.get(address))
+  }
 
-  prove every from, to in redirects { Routing { rules, pages }.leads(from, to) } by {
+  prove is_whole_table(redirects, routing, addresses)
+  prove every from, to in redirects { Routing { rules, pages }.sends(from, to) } by {
     dropping_is_harmless(rules, routing, addresses, from, to)
   }
 
@@ -74,39 +85,32 @@ pub fn Live.flatten(
   live
 }
 
+// The table has just the addresses that rules of any kind send to a page, each with that page.
+pub spec fn is_whole_table(
+  pairs: Map<Address, Address>,
+  routing: Routing,
+  addresses: [Address],
+) -> Bool {
+  every from: Address {
+    every to: Address {
+      (pairs.get(from) == to)
+        == (addresses.has(from) and not routing.pages.has(from) and routing.sends(from, to))
+    }
+  }
+}
+
 // `left` has all of the rules but the exact ones for addresses that fail.
 pub spec fn drops_what_fails(left: RuleSet, routing: Routing, addresses: [Address]) -> Bool {
   every source: Source {
     fails_now =
-      source.kind is :exact and addresses.has(source.from) and not routing.arrives(source.from)
+      source.kind is :exact and addresses.has(source.from) and not routing.serves(source.from)
     left.target(source) == if fails_now { none } else { routing.rules.target(source) }
   }
 }
 
-proof fn dropping_is_harmless(
-  left: RuleSet,
-  routing: Routing,
-  addresses: [Address],
-  from: Address,
-  to: Address,
-) {
-  require drops_what_fails(left, routing, addresses), routing.leads(from, to)
-  claim Routing { ..routing, rules: left }.leads(from, to)
-
-  prove every source: Source {
-    if source.kind is :exact and routing.meets(Visitor { address: from }, source) {
-      routing.arrives(source.from)
-    }
-  } by {
-    routing.exact_rule_arrives(source.from, from)
-  }
-
-  routing.others_can_go(left, from, to)
-}
-
-// Each address in the table has the page that the live rules lead it to.
+// Each address in the table has the page that the live rules send it to.
 pub spec fn Live.follows_its_rules(self) -> Bool {
-  every from, to in @redirects { Routing { rules: @rules, pages: @pages }.leads(from, to) }
+  every from, to in @redirects { Routing { rules: @rules, pages: @pages }.sends(from, to) }
 }
 
 fn Live.is_too_large(self) -> Bool {

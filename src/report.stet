@@ -8,6 +8,7 @@ import ./review { Batch, Finding }
 import ./rule_set { Source }
 import ./state { Release }
 import ./survey { Problem }
+import ./trip { Routing }
 
 // An address that fails with the whole batch in place may still be served once the unsound rules
 // are left out. `goes_to` is then its page in the table.
@@ -74,6 +75,29 @@ pub fn report_on(release: Release, id: Str, batch: Batch) -> Report {
     }
   }
 
+  // `caught` has just what the review catches, apart from what the live table sends there already.
+  claim if succeeds and review.review(live, batch) returns accepted {
+    lists_what_is_new(result.caught, live, accepted.caught)
+  }
+
+  // The harm: the table gets a line that no exact or prefix rule gives, and the report doesn't name
+  // it.
+  claim if succeeds and review.review(live, batch) returns accepted {
+    routing = Routing {
+      rules: review.rules_after(live, batch.remove, accepted.sound),
+      pages: accepted.next.pages,
+    }
+
+    every address: Address {
+      every page: Address {
+        result.caught.any(item => item.address == address and item.goes_to == page)
+          == (accepted.next.redirects.get(address) == page
+            and live.redirects.get(address) != page
+            and not routing.leads(address, page))
+      }
+    }
+  }
+
   checked = review.review(release.live.value, batch)
   problems = checked.problems.map(problem => {
     ReportedProblem { problem: Flat(problem), goes_to: checked.next.redirects.get(problem.address) }
@@ -86,6 +110,12 @@ pub fn report_on(release: Release, id: Str, batch: Batch) -> Report {
     }
   }
 
+  caught = newly_caught(release.live.value, checked.caught)
+  prove every address, how in checked.caught {
+    live.redirects.get(address) == how.page
+      or caught.has(Caught { address, fallback: how.fallback, goes_to: how.page })
+  }
+
   Report {
     version: release.version,
     outdated: release.outdates(id, batch),
@@ -96,7 +126,7 @@ pub fn report_on(release: Release, id: Str, batch: Batch) -> Report {
     unknown_removals: checked.unknown_removals,
     broken: checked.broken,
     repointed,
-    caught: newly_caught(release.live.value, checked.caught),
+    caught,
   }
 }
 
@@ -136,10 +166,30 @@ fn repointed_redirects(live: Live, next: Live) -> List<Repointed> {
   items
 }
 
+spec fn lists_what_is_new(items: [Caught], live: Live, caught: Map<Address, Catch>) -> Bool {
+  (every at in 1..items.size { items[at - 1].address < items[at].address })
+    and every item: Caught { items.has(item) == item.is_new(live, caught) }
+}
+
+spec fn Caught.is_new(self, live: Live, caught: Map<Address, Catch>) -> Bool {
+  caught.get(@address) is some(how)
+    and how.fallback == @fallback
+    and how.page == @goes_to
+    and live.redirects.get(@address) != @goes_to
+}
+
 // Leaves out the addresses that the live table already sends to the same page.
 fn newly_caught(live: Live, caught: Map<Address, Catch>) -> List<Caught> {
+  claim lists_what_is_new(result, live, caught)
+
   var items = List<Caught>()
-  for address in caught.keys().sorted() {
+  addresses = caught.keys().sorted()
+  for done, address in addresses {
+    invariant every at in 1..items.size { items[at - 1].address < items[at].address }
+    invariant every item: Caught {
+      items.has(item) == (addresses[..done].has(item.address) and item.is_new(live, caught))
+    }
+
     Catch { fallback, page } = caught[address]
     if live.redirects.get(address) != page {
       items.push(Caught { address, fallback, goes_to: page })

@@ -1,13 +1,13 @@
 // Checks a batch against what's live, and works out what accepting it would do.
-part lemmas/leaving_out
+part lemmas/leaving_out, lemmas/merging
 
 import json { Json }
 import ./address { Address, is_one_word }
-import ./catching { Catch, Trial }
-import ./live { drops_what_fails, Live }
+import ./catching { Catch, lists_what_is_caught, Trial }
+import ./live { caught_ones_are_the_rest, drops_what_fails, is_whole_table, Live }
 import ./rule_set { Rule, RuleSet, Source }
-import ./survey { is_table_for, lists_what_fails, Problem, Survey, Use }
-import ./trip { Routing, Visitor }
+import ./survey { lists_what_fails, Problem, Survey, Use }
+import ./trip { have_same_hops, Routing, Visitor }
 
 // - `pages` is every page that now exists, and replaces the live list.
 // - `addresses` are old ones that the service wouldn't otherwise know, as from an access log.
@@ -85,11 +85,14 @@ pub fn review(live: Live, batch: Batch) -> Review {
     every page: Address { result.next.pages.has(page) == batch.pages.has(page) }
   }
 
-  // The report describes the whole batch on top of the live rules.
+  // The report describes the whole batch on top of the live rules. `arrives` and `helps` know only
+  // exact and prefix rules, so a fallback never makes one of those sound.
   claim if succeeds {
     known = known_addresses(live, batch)
-    lists_what_fails(result.problems, proposed, known)
-      and lists_what_helps(result.sound, batch.rules, proposed, known)
+    lists_what_helps(result.sound, batch.rules, proposed, known) and every address: Address {
+      result.problems.any(problem => problem.address == address)
+        == (known.has(address) and not proposed.arrives(address) and not result.caught.has(address))
+    }
   }
 
   // What goes live is made from the sound rules alone.
@@ -100,8 +103,49 @@ pub fn review(live: Live, batch: Batch) -> Review {
     }
 
     known = known_addresses(live, batch)
-    is_table_for(result.next.redirects, accepted, known)
+    is_whole_table(result.next.redirects, accepted, known)
       and drops_what_fails(result.next.rules, accepted, known)
+      and lists_what_is_caught(result.caught, accepted, accepted.rules.fallback, known)
+      and lists_what_catches(result.sound, batch.rules, accepted, known)
+  }
+
+  // The harm: a fallback takes an address from the page that it would reach with no fallbacks.
+  claim if succeeds {
+    without = Routing {
+      rules: RuleSet { ..rules_after(live, batch.remove, result.sound), fallback: Map() },
+      pages: result.next.pages,
+    }
+
+    every from in known_addresses(live, batch) {
+      every to: Address {
+        if without.leads(from, to) { result.next.sends(from, to) and not result.caught.has(from) }
+      }
+    }
+  }
+
+  // A line of the table is a caught address's just if no exact or prefix rule gives it.
+  claim if succeeds {
+    accepted = Routing {
+      rules: rules_after(live, batch.remove, result.sound),
+      pages: result.next.pages,
+    }
+
+    every from, to in result.next.redirects {
+      result.caught.has(from) == not accepted.leads(from, to)
+    }
+  }
+
+  claim if succeeds {
+    every problem in result.problems { not result.next.pages.has(problem.address) }
+  }
+
+  // A caught address reaches an uploaded page in one hop, so it can't be retired.
+  claim if succeeds {
+    every address, how in result.caught {
+      result.next.redirects.get(address) == how.page
+        and batch.pages.has(how.page)
+        and not result.broken.has(address)
+    }
   }
 
   claim if succeeds { result.next.follows_its_rules() }
@@ -153,7 +197,23 @@ pub fn review(live: Live, batch: Batch) -> Review {
   trial = trial_of(live, batch, combined, found, pages)
   (sound, findings) = judge(batch.rules, combined, found, trial, known)
   accepted = rules_after(live, batch.remove, sound)
+  spec routing = Routing { rules: accepted, pages }
+  prove lists_what_helps(sound, batch.rules, proposed, known)
   proof sound_rules_are_enough(live, batch, sound, proposed, accepted, known)
+  proof sound_hops_go_live(live, batch, combined, found, trial, sound, accepted)
+  prove trial.is_of(routing, combined.fallback, addresses_of(found.problems))
+  proof sound_fallbacks_are_enough(live, batch, proposed, found, trial, sound, routing, known)
+  proof routing.fallbacks_are_ignored(RuleSet { ..accepted, fallback: Map() })
+  prove every address, how in trial.caught {
+    not routing.arrives(address) and not pages.has(address) and routing.sends(address, how.page)
+  } by {
+    caught_ones_are_the_rest(trial.caught, routing, known)
+  }
+
+  proof caught_ones_are_the_rest(trial.caught, routing, known)
+  prove every page in pages { proposed.leads(page, page) } by {
+    proposed.arrives_by_hop(Visitor { address: page })
+  }
 
   next = Live.flatten(accepted, pages, known, trial.caught)
   var problems = take found.problems
@@ -163,7 +223,8 @@ pub fn review(live: Live, batch: Batch) -> Review {
   Review { sound, findings, problems, unknown_removals, next, broken, caught: trial.caught }
 }
 
-// `sound` has just those of the batch's rules that are in force and help a known address to a page.
+// `sound` has just those of the batch's exact and prefix rules that are in force and help a known
+// address to a page.
 pub spec fn lists_what_helps(
   sound: [Rule],
   rules: [Rule],
@@ -171,8 +232,27 @@ pub spec fn lists_what_helps(
   known: [Address],
 ) -> Bool {
   every rule: Rule {
-    sound.has(rule)
-      == (is_first(rule, rules) and any address in known { routing.helps(rule.source(), address) })
+    rule.kind is :fallback
+      or sound.has(rule)
+        == (is_first(rule, rules)
+          and any address in known { routing.helps(rule.source(), address) })
+  }
+}
+
+// `sound` has just those of the batch's fallbacks that come first, reach a page, and are over a
+// known address's dead end with no longer fallback in `routing`.
+pub spec fn lists_what_catches(
+  sound: [Rule],
+  rules: [Rule],
+  routing: Routing,
+  known: [Address],
+) -> Bool {
+  every rule: Rule {
+    rule.kind is not :fallback
+      or sound.has(rule)
+        == (is_first(rule, rules)
+          and routing.arrives(rule.to)
+          and any address in known { routing.falls_to(address, rule.from, routing.rules.fallback) })
   }
 }
 
@@ -224,12 +304,48 @@ fn trial_of(
   found: Survey,
   pages: Set<Address>,
 ) -> Trial {
+  proved require is_merge(combined, live.rules, batch.remove, batch.rules)
+  claim if succeeds { has_usable_fallbacks(result, live, batch, combined) }
+  claim if succeeds {
+    every rules: RuleSet {
+      if has_sound_hops(rules, live, batch, combined, found) {
+        result.is_of(Routing { rules, pages }, combined.fallback, addresses_of(found.problems))
+      }
+    }
+  }
+
+  proof merge_by_source(combined, live, batch, batch.rules)
+  prove every from: Address {
+    if kept(live, batch, Source { kind: :fallback, from }) is not none {
+      combined.fallback.has(from)
+    }
+  }
+
   if combined.fallback.is_empty() { return Trial {} }
 
-  sound =
-    batch.rules.filter(rule => combined.holds(rule) and found.usage.get(rule.source()) == :arrived)
+  sound = batch.rules.filter(
+    rule => rule.kind is not :fallback
+      and combined.holds(rule)
+      and found.usage.get(rule.source()) == :arrived
+  )
+  settled = rules_after(live, batch.remove, sound)
+  proof merge_of_some(live, batch, combined, sound, settled)
+  prove has_sound_hops(settled, live, batch, combined, found)
+  prove every from: Address {
+    settled.fallback.get(from) == kept(live, batch, Source { kind: :fallback, from })
+  }
+
   failing = found.problems.map(problem => problem.address)
-  catching.try_fallbacks(rules_after(live, batch.remove, sound), combined.fallback, pages, failing)
+  trial = catching.try_fallbacks(settled, combined.fallback, pages, failing)
+  prove every rules: RuleSet {
+    if has_sound_hops(rules, live, batch, combined, found) {
+      trial.is_of(Routing { rules, pages }, combined.fallback, addresses_of(found.problems))
+    }
+  } by {
+    trial.holds_for_same_hops(Routing { rules: settled, pages }, rules, combined.fallback, failing)
+  }
+
+  trial
 }
 
 // Returns the batch's sound rules, and the findings on its others and then on the live ones.
@@ -241,7 +357,7 @@ fn judge(
   known: [Address],
 ) -> (List<Rule>, List<Finding>) {
   claim every rule: Rule {
-    result.0.has(rule) == (is_first(rule, rules) and found.usage.get(rule.source()) == :arrived)
+    result.0.has(rule) == (is_first(rule, rules) and use_of(rule, found, trial) == :arrived)
   }
 
   var sound = List<Rule>(), findings = List<Finding>(), in_batch = Set<Source>()
@@ -252,7 +368,7 @@ fn judge(
 
     invariant every other: Rule {
       sound.has(other)
-        == (is_first(other, rules[..index]) and found.usage.get(other.source()) == :arrived)
+        == (is_first(other, rules[..index]) and use_of(other, found, trial) == :arrived)
     }
 
     flaw: Flaw? = if in_batch.has(rule.source()) {

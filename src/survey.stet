@@ -132,15 +132,18 @@ pub fn End.use(self) -> Use {
   }
 }
 
-// The end is a page if the rules lead the address to one, and then it's that page.
-spec fn is_true(end: End, address: Address, routing: Routing) -> Bool {
-  (if end is :page(page) { routing.pages.has(page) and routing.leads(address, page) })
-    and every page: Address {
-      if routing.leads(address, page) { end == :page(page) }
+// The end is a page or a missing one just if the address stops somewhere, and then it's that stop.
+pub spec fn is_true(end: End, address: Address, routing: Routing) -> Bool {
+  (if end is :page(page) { routing.leads(address, page) })
+    and (if end is :missing(dead_end) { routing.strands(address, dead_end) })
+    and every stop: Address {
+      if routing.takes(Visitor { address }, stop) {
+        if routing.pages.has(stop) { end == :page(stop) } else { end == :missing(stop) }
+      }
     }
 }
 
-spec fn are_true(ends: Map<Address, Frozen<End>>, routing: Routing) -> Bool {
+pub spec fn are_true(ends: Map<Address, Frozen<End>>, routing: Routing) -> Bool {
   every address, end in ends {
     routing.rules.exact.has(address) and is_true(end.value, address, routing)
   }
@@ -152,7 +155,9 @@ spec fn is_cached(source: Source, ends: Map<Address, Frozen<End>>, routing: Rout
 }
 
 spec fn ends_alike(address: Address, visitor: Visitor, routing: Routing) -> Bool {
-  every page: Address { routing.leads(address, page) == routing.takes(visitor, page) }
+  every stop: Address {
+    routing.takes(Visitor { address }, stop) == routing.takes(visitor, stop)
+  }
 }
 
 // `ends` has the end of each exact rule that has been followed, so that a long chain is only walked
@@ -168,6 +173,7 @@ pub fn follow(
   proved require are_true(ends, routing)
   proved require fired.is_empty()
   claim are_true(ends, routing) and is_true(result, start, routing)
+  claim every source in fired { source.kind is not :fallback }
   claim if result is :page(_) {
     every source in fired { routing.helps(source, start) }
   }
@@ -188,6 +194,7 @@ pub fn follow(
     spec visitor = Visitor { address: at, run: prefix_hops.size }
 
     invariant end is :runaway and prefix_hops.size <= max_prefix_hops
+    invariant every source in fired { source.kind is not :fallback }
     invariant ends_alike(start, visitor, routing)
     invariant every hop in prefix_hops { routing.is_behind(hop, at) }
     invariant every hop in exact_hops {

@@ -3,7 +3,7 @@
 part lemmas/arriving, lemmas/meeting, lemmas/dropping
 
 import ./address { Address }
-import ./rule_set { Rule, RuleSet, Source }
+import ./rule_set { is_under, Rule, RuleSet, Source }
 
 pub spec data Routing { rules: RuleSet, pages: Set<Address> }
 
@@ -21,24 +21,34 @@ pub spec fn Routing.hop(self, visitor: Visitor) -> Visitor? {
   Visitor { address: try rule.apply(visitor.address), run }
 }
 
-// The page that the visitor reaches in at most `hops`.
-pub spec fn Routing.page_within(self, visitor: Visitor, hops: Int) -> Address? {
+// A trip stops at a page, or at a dead end, which has no page and no exact or prefix rule.
+pub spec fn Routing.is_stop(self, address: Address) -> Bool {
+  @pages.has(address) or @rules.best_for(address) is none
+}
+
+// The stop that the visitor reaches in at most `hops`.
+pub spec fn Routing.stop_within(self, visitor: Visitor, hops: Int) -> Address? {
   decreases hops
-  claim if result is some(page) { @pages.has(page) }
+  claim if result is some(stop) { @is_stop(stop) }
 
   if hops < 0 { return none }
-  if @pages.has(visitor.address) { return visitor.address }
-  @page_within(try @hop(visitor), hops - 1)
+  if @is_stop(visitor.address) { return visitor.address }
+  @stop_within(try @hop(visitor), hops - 1)
 }
 
-// The visitor ends up at this page, however many hops it takes.
-pub spec fn Routing.takes(self, visitor: Visitor, page: Address) -> Bool {
+// The visitor ends up at this stop, however many hops it takes.
+pub spec fn Routing.takes(self, visitor: Visitor, stop: Address) -> Bool {
   opaque
-  any hops: Hops { @page_within(visitor, hops.count) == page }
+  any hops: Hops { @stop_within(visitor, hops.count) == stop }
 }
 
+// Exact and prefix rules alone take the address to this page.
 pub spec fn Routing.leads(self, address: Address, page: Address) -> Bool {
-  @takes(Visitor { address }, page)
+  @pages.has(page) and @takes(Visitor { address }, page)
+}
+
+pub spec fn Routing.strands(self, address: Address, dead_end: Address) -> Bool {
+  not @pages.has(dead_end) and @takes(Visitor { address }, dead_end)
 }
 
 pub spec fn Routing.arrives(self, address: Address) -> Bool {
@@ -48,6 +58,7 @@ pub spec fn Routing.arrives(self, address: Address) -> Bool {
 // One of the visitor's first `hops` is by the rule with this source.
 pub spec fn Routing.meets_within(self, visitor: Visitor, source: Source, hops: Int) -> Bool {
   decreases hops
+  claim if result { source.kind is not :fallback }
 
   if hops <= 0 { return false }
   next = @hop(visitor) else return false
@@ -62,4 +73,48 @@ pub spec fn Routing.meets(self, visitor: Visitor, source: Source) -> Bool {
 // The address reaches a page, and the rule with this source is on its way.
 pub spec fn Routing.helps(self, source: Source, address: Address) -> Bool {
   @arrives(address) and @meets(Visitor { address }, source)
+}
+
+// The address has a dead end under `folder`, and none of the fallbacks over that is longer.
+pub spec fn Routing.falls_to(
+  self,
+  address: Address,
+  folder: Address,
+  fallbacks: Map<Address, Address>,
+) -> Bool {
+  opaque
+  any dead_end: Address {
+    @strands(address, dead_end) and is_longest_over(dead_end, folder, fallbacks)
+  }
+}
+
+pub spec fn is_longest_over(
+  dead_end: Address,
+  folder: Address,
+  fallbacks: Map<Address, Address>,
+) -> Bool {
+  is_under(dead_end, folder) and every other, _ in fallbacks {
+    if is_under(dead_end, other) { other.size <= folder.size }
+  }
+}
+
+// Of these fallbacks, the one from `folder` applies to the address, and its `to` leads to the page.
+pub spec fn Routing.catches_by(
+  self,
+  fallbacks: Map<Address, Address>,
+  address: Address,
+  folder: Address,
+  page: Address,
+) -> Bool {
+  fallbacks.get(folder) is some(to) and @falls_to(address, folder, fallbacks) and @leads(to, page)
+}
+
+// The rules of all three kinds give the address this page.
+pub spec fn Routing.sends(self, address: Address, page: Address) -> Bool {
+  @leads(address, page)
+    or any folder: Address { @catches_by(@rules.fallback, address, folder, page) }
+}
+
+pub spec fn Routing.serves(self, address: Address) -> Bool {
+  any page: Address { @sends(address, page) }
 }

@@ -1,12 +1,12 @@
-// Lemmas on which page a visitor reaches, and on why a loop reaches none.
+// Lemmas on where a visitor stops, and on why a loop never does.
 part of trip
 
-// A visitor reaches the page that they're on, or else whichever they reach after their next hop.
+// A visitor reaches the stop that they're at, or else whichever they reach after their next hop.
 pub proof fn Routing.arrives_by_hop(self, visitor: Visitor) {
-  claim every page: Address {
-    @takes(visitor, page) == match @hop(visitor) {
-      some(next) => @takes(next, page)
-      none => @pages.has(page) and page == visitor.address
+  claim every stop: Address {
+    @takes(visitor, stop) == match @hop(visitor) {
+      some(next) => @takes(next, stop)
+      none => @is_stop(stop) and stop == visitor.address
     }
   }
 }
@@ -15,8 +15,8 @@ pub proof fn Routing.arrives_by_hop(self, visitor: Visitor) {
 proof fn Routing.slack_is_harmless(self, visitor: Visitor, hops: Int, run: Int, more: Int) {
   require run <= visitor.run, hops <= more
   decreases hops
-  claim if @page_within(visitor, hops) is some(page) {
-    @page_within(Visitor { ..visitor, run }, more) == page
+  claim if @stop_within(visitor, hops) is some(stop) {
+    @stop_within(Visitor { ..visitor, run }, more) == stop
   }
 
   if hops >= 0 and @hop(visitor) is some(next) and @hop(Visitor { ..visitor, run }) is some(other) {
@@ -24,15 +24,34 @@ proof fn Routing.slack_is_harmless(self, visitor: Visitor, hops: Int, run: Int, 
   }
 }
 
-// If `earlier` reaches a page, `later` reaches one in fewer hops.
+// A visitor has at most one stop.
+pub proof fn Routing.stops_once(self, visitor: Visitor, one: Address, other: Address) {
+  require @takes(visitor, one), @takes(visitor, other)
+  claim one == other
+
+  prove every first: Hops {
+    every second: Hops {
+      if @stop_within(visitor, first.count) == one
+          and @stop_within(visitor, second.count) == other {
+        one == other
+      }
+    }
+  } by {
+    spec most = max(first.count, second.count)
+    @slack_is_harmless(visitor, first.count, visitor.run, most)
+    @slack_is_harmless(visitor, second.count, visitor.run, most)
+  }
+}
+
+// If `earlier` reaches a stop, `later` reaches one in fewer hops.
 pub spec fn Routing.is_behind(self, earlier: Address, later: Address) -> Bool {
   opaque
   every hops: Hops { @is_behind_at(earlier, later, hops.count) }
 }
 
 spec fn Routing.is_behind_at(self, earlier: Address, later: Address, hops: Int) -> Bool {
-  if @page_within(Visitor { address: earlier }, hops) is not none {
-    @page_within(Visitor { address: later }, hops - 1) is not none
+  if @stop_within(Visitor { address: earlier }, hops) is not none {
+    @stop_within(Visitor { address: later }, hops - 1) is not none
   }
 }
 
@@ -57,12 +76,12 @@ pub proof fn Routing.hop_leaves_behind(self, visitor: Visitor, next: Visitor) {
   }
 }
 
-// A visitor who comes back to an address never reaches a page.
+// A visitor who comes back to an address never reaches a stop.
 pub proof fn Routing.loop_never_arrives(self, visitor: Visitor) {
   require visitor.run >= 0, @is_behind(visitor.address, visitor.address)
-  claim every page: Address { not @takes(visitor, page) }
+  claim every stop: Address { not @takes(visitor, stop) }
 
-  prove every hops: Hops { @page_within(visitor, hops.count) is none } by {
+  prove every hops: Hops { @stop_within(visitor, hops.count) is none } by {
     @loop_outlasts(visitor.address, hops.count)
     @slack_is_harmless(visitor, hops.count, 0, hops.count)
   }
@@ -71,7 +90,26 @@ pub proof fn Routing.loop_never_arrives(self, visitor: Visitor) {
 proof fn Routing.loop_outlasts(self, address: Address, hops: Int) {
   require @is_behind(address, address)
   decreases hops
-  claim @page_within(Visitor { address }, hops) is none
+  claim @stop_within(Visitor { address }, hops) is none
 
   if hops >= 0 { @loop_outlasts(address, hops - 1) }
+}
+
+// An address that reaches a page has no dead end, so no fallback applies to it.
+pub proof fn Routing.arrival_never_falls(
+  self,
+  address: Address,
+  folder: Address,
+  fallbacks: Map<Address, Address>,
+) {
+  require @arrives(address)
+  claim not @falls_to(address, folder, fallbacks)
+
+  prove every page: Address {
+    every dead_end: Address {
+      if @leads(address, page) and @takes(Visitor { address }, dead_end) { page == dead_end }
+    }
+  } by {
+    @stops_once(Visitor { address }, page, dead_end)
+  }
 }

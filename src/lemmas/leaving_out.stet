@@ -12,6 +12,7 @@ proof fn sound_rules_are_enough(
   require is_merge(proposed.rules, live.rules, batch.remove, batch.rules)
   require is_merge(accepted, live.rules, batch.remove, sound)
   require lists_what_helps(sound, batch.rules, proposed, known)
+  require every rule in sound { is_first(rule, batch.rules) }
   claim every rule in sound {
     accepted.holds(rule) and (if rule.kind is :exact { proposed.arrives(rule.from) })
   }
@@ -30,7 +31,7 @@ proof fn sound_rules_are_enough(
     prove every address in known {
       if proposed.helps(rule.source(), address) { proposed.arrives(rule.from) }
     } by {
-      proposed.exact_rule_arrives(rule.from, address)
+      proposed.exact_rule_stops(rule.from, address)
     }
   }
 
@@ -53,6 +54,7 @@ proof fn sound_rules_are_enough(
       accepted.target(source) == proposed.rules.target(source)
     }
   } by {
+    prove source.kind is not :fallback
     if proposed.rules.target(source) is some(to) {
       spec rule = Rule { kind: source.kind, from: source.from, to }
       prove proposed.rules.holds(rule)

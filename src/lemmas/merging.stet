@@ -1,0 +1,194 @@
+// Why the trial of a batch's fallbacks describes what goes live.
+part of review
+
+// Where the live rule with this source points, unless the batch removes it.
+spec fn kept(live: Live, batch: Batch, source: Source) -> Address? {
+  if batch.remove.has(source) { none } else { live.rules.target(source) }
+}
+
+spec fn has_source(rules: [Rule], source: Source) -> Bool {
+  rules.any(rule => rule.source() == source)
+}
+
+spec fn addresses_of(problems: [Problem]) -> [Address] { problems.map(problem => problem.address) }
+
+// `rules` has the batch's sound exact and prefix rules, on top of the live ones.
+spec fn has_sound_hops(
+  rules: RuleSet,
+  live: Live,
+  batch: Batch,
+  combined: RuleSet,
+  found: Survey,
+) -> Bool {
+  every source: Source {
+    is_new = has_source(batch.rules, source) and found.usage.get(source) == :arrived
+    source.kind is :fallback
+      or rules.target(source)
+        == if is_new { combined.target(source) } else { kept(live, batch, source) }
+  }
+}
+
+// The trial has the batch's fallbacks that reach a page, on top of the live ones.
+spec fn has_usable_fallbacks(trial: Trial, live: Live, batch: Batch, combined: RuleSet) -> Bool {
+  every from: Address {
+    trial.fallbacks.get(from)
+      == (trial.usable(combined.fallback, from)
+        else kept(live, batch, Source { kind: :fallback, from }))
+  }
+}
+
+spec fn is_judged(sound: [Rule], rules: [Rule], found: Survey, trial: Trial) -> Bool {
+  every rule: Rule {
+    sound.has(rule) == (is_first(rule, rules) and use_of(rule, found, trial) == :arrived)
+  }
+}
+
+spec fn comes_from(merged: RuleSet, live: Live, batch: Batch, add: [Rule], source: Source) -> Bool {
+  if has_source(add, source) {
+    merged.target(source) is some(to)
+      and is_first(Rule { kind: source.kind, from: source.from, to }, add)
+  } else {
+    merged.target(source) == kept(live, batch, source)
+  }
+}
+
+proof fn merge_by_source(merged: RuleSet, live: Live, batch: Batch, add: [Rule]) {
+  require is_merge(merged, live.rules, batch.remove, add)
+  claim every source: Source { comes_from(merged, live, batch, add, source) } by {
+    if add.find_where(rule => rule.source() == source) is some(at) {
+      prove is_first(add[at], add)
+      prove merged.holds(add[at])
+    } else {
+      if merged.target(source) is some(to) {
+        prove merged.holds(Rule { kind: source.kind, from: source.from, to })
+      }
+
+      if kept(live, batch, source) is some(to) {
+        prove merged.holds(Rule { kind: source.kind, from: source.from, to })
+      }
+    }
+  }
+}
+
+proof fn merge_of_some(live: Live, batch: Batch, combined: RuleSet, add: [Rule], merged: RuleSet) {
+  require is_merge(merged, live.rules, batch.remove, add)
+  require every rule in add { combined.holds(rule) }
+  claim every source: Source {
+    merged.target(source)
+      == if has_source(add, source) { combined.target(source) } else { kept(live, batch, source) }
+  } by {
+    merge_by_source(merged, live, batch, add)
+    prove comes_from(merged, live, batch, add, source)
+  }
+}
+
+// A source goes live with the batch's rule if that's sound, and otherwise keeps its live one.
+spec fn is_settled(
+  accepted: RuleSet,
+  live: Live,
+  batch: Batch,
+  combined: RuleSet,
+  found: Survey,
+  trial: Trial,
+  source: Source,
+) -> Bool {
+  is_new = has_source(batch.rules, source)
+    and combined.target(source) is some(to)
+    and use_of(Rule { kind: source.kind, from: source.from, to }, found, trial) == :arrived
+  accepted.target(source)
+    == if is_new { combined.target(source) } else { kept(live, batch, source) }
+}
+
+proof fn sound_hops_go_live(
+  live: Live,
+  batch: Batch,
+  combined: RuleSet,
+  found: Survey,
+  trial: Trial,
+  sound: [Rule],
+  accepted: RuleSet,
+) {
+  require is_merge(combined, live.rules, batch.remove, batch.rules),
+    is_merge(accepted, live.rules, batch.remove, sound)
+  require is_judged(sound, batch.rules, found, trial)
+  claim every source: Source {
+    is_settled(accepted, live, batch, combined, found, trial, source)
+  }
+
+  claim has_sound_hops(accepted, live, batch, combined, found)
+
+  merge_by_source(combined, live, batch, batch.rules)
+  prove every rule in sound { is_first(rule, batch.rules) and combined.holds(rule) }
+  merge_of_some(live, batch, combined, sound, accepted)
+  prove every source: Source {
+    is_settled(accepted, live, batch, combined, found, trial, source)
+  } by {
+    prove comes_from(combined, live, batch, batch.rules, source)
+    if combined.target(source) is some(to) {
+      spec rule = Rule { kind: source.kind, from: source.from, to }
+      prove has_source(sound, source) == sound.has(rule)
+      prove has_source(batch.rules, source) == is_first(rule, batch.rules)
+    }
+  }
+
+  prove has_sound_hops(accepted, live, batch, combined, found)
+}
+
+proof fn sound_fallbacks_are_enough(
+  live: Live,
+  batch: Batch,
+  proposed: Routing,
+  found: Survey,
+  trial: Trial,
+  sound: [Rule],
+  accepted: Routing,
+  known: [Address],
+) {
+  spec combined = proposed.rules
+  spec failing = addresses_of(found.problems)
+
+  require is_merge(combined, live.rules, batch.remove, batch.rules),
+    is_judged(sound, batch.rules, found, trial)
+  require every source: Source {
+    is_settled(accepted.rules, live, batch, combined, found, trial, source)
+  }
+
+  require has_usable_fallbacks(trial, live, batch, combined),
+    trial.is_of(accepted, combined.fallback, failing)
+  require lists_what_fails(found.problems, proposed, known)
+  require every from in known {
+    every to: Address {
+      if proposed.leads(from, to) { accepted.leads(from, to) }
+    }
+  }
+
+  claim lists_what_is_caught(trial.caught, accepted, accepted.rules.fallback, known)
+  claim lists_what_catches(sound, batch.rules, accepted, known)
+
+  merge_by_source(combined, live, batch, batch.rules)
+  prove every from: Address {
+    trial.is_kept_or_idle(accepted.rules.fallback, accepted, from)
+  } by {
+    spec source = Source { kind: :fallback, from }
+    prove comes_from(combined, live, batch, batch.rules, source)
+    prove is_settled(accepted.rules, live, batch, combined, found, trial, source)
+  }
+
+  prove every address: Address {
+    failing.has(address) == found.problems.any(problem => problem.address == address)
+  }
+
+  trial.idle_ones_can_go(accepted, combined.fallback, failing, known)
+  prove every rule: Rule {
+    if rule.kind is :fallback and is_first(rule, batch.rules) {
+      sound.has(rule)
+        == (accepted.arrives(rule.to) and any address in known {
+          accepted.falls_to(address, rule.from, accepted.rules.fallback)
+        })
+    }
+  } by {
+    prove combined.holds(rule)
+    prove trial.faults.has(rule.to) == not accepted.arrives(rule.to)
+    prove if accepted.arrives(rule.to) { trial.fallbacks.get(rule.from) == rule.to }
+  }
+}
