@@ -5,7 +5,7 @@ import ./address { Address }
 import ./rule_index { RuleIndex }
 import ./rule_set { Rule, RuleSet, Source }
 import ./survey { are_true, End, Fault, follow, is_true, max_destination_bytes, TooLarge, Use }
-import ./trip { have_same_hops, is_longest_over, Routing, Visitor }
+import ./trip { have_same_hops, is_longest_over, Routing }
 
 // `fallback` is the `from` of the rule that catches an address.
 pub data Catch { fallback: Address, page: Address }
@@ -107,7 +107,6 @@ fn faults_of(index: RuleIndex, pages: Set<Address>, targets: [Address]) -> Map<A
 
   var faults = Map<Address, Fault>(), ends = Map<Address, Frozen<End>>()
   for done, to in targets {
-    invariant are_true(ends, routing)
     invariant every other: Address {
       faults.has(other) == (targets[..done].has(other) and not routing.arrives(other))
     }

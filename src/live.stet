@@ -3,7 +3,7 @@ part lemmas/flattening
 
 import server/store
 import ./address { Address, is_one_word }
-import ./catching { Catch, has_catch, lists_what_is_caught }
+import ./catching { Catch, lists_what_is_caught }
 import ./rule_set { RuleSet, Source }
 import ./survey { is_one_hop, TooLarge }
 import ./trip { is_longest_over, Routing, Visitor }
@@ -64,7 +64,6 @@ pub fn Live.flatten(
   }
 
   spec led = found.destinations
-  prove drops_what_fails(rules, routing, addresses)
   var redirects = take found.destinations
   for address, how in caught { redirects[address] = how.page }
   prove every address: Address {

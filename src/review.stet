@@ -193,10 +193,10 @@ pub fn review(live: Live, batch: Batch) -> Review {
   pages = Set.of(batch.pages)
   known = known_addresses(live, batch)
   found = survey.survey(combined, pages, known)
-
   trial = trial_of(live, batch, combined, found, pages)
   (sound, findings) = judge(batch.rules, combined, found, trial, known)
   accepted = rules_after(live, batch.remove, sound)
+
   spec routing = Routing { rules: accepted, pages }
   prove lists_what_helps(sound, batch.rules, proposed, known)
   proof sound_rules_are_enough(live, batch, sound, proposed, accepted, known)
@@ -204,12 +204,6 @@ pub fn review(live: Live, batch: Batch) -> Review {
   prove trial.is_of(routing, combined.fallback, addresses_of(found.problems))
   proof sound_fallbacks_are_enough(live, batch, proposed, found, trial, sound, routing, known)
   proof routing.fallbacks_are_ignored(RuleSet { ..accepted, fallback: Map() })
-  prove every address, how in trial.caught {
-    not routing.arrives(address) and not pages.has(address) and routing.sends(address, how.page)
-  } by {
-    caught_ones_are_the_rest(trial.caught, routing, known)
-  }
-
   proof caught_ones_are_the_rest(trial.caught, routing, known)
   prove every page in pages { proposed.leads(page, page) } by {
     proposed.arrives_by_hop(Visitor { address: page })

@@ -89,7 +89,6 @@ pub fn survey(rules: RuleSet, pages: Set<Address>, addresses: [Address]) -> Surv
     }
 
     proof routing.arrives_by_hop(Visitor { address })
-    proof routing.meets_by_hop(Visitor { address })
     prove if pages.has(address) { routing.leads(address, address) }
     if pages.has(address) { continue }
 

@@ -101,6 +101,7 @@ pub proof fn Routing.fallbacks_are_ignored(self, rules: RuleSet) {
       @takes(Visitor { address }, stop) == other.takes(Visitor { address }, stop)
     }
   } by {
+    // Each set is enough for the other's trips.
     if @takes(Visitor { address }, stop) { @others_can_go(rules, address, stop) }
     if other.takes(Visitor { address }, stop) { other.others_can_go(@rules, address, stop) }
   }

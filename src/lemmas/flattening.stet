@@ -15,9 +15,6 @@ pub proof fn caught_ones_are_the_rest(
       and not routing.arrives(address)
       and not routing.pages.has(address)
   } by {
-    prove routing.catches_by(routing.rules.fallback, address, how.fallback, how.page)
-    routing.arrives_by_hop(Visitor { address })
-    prove if routing.pages.has(address) { routing.leads(address, address) }
     if routing.arrives(address) {
       routing.arrival_never_falls(address, how.fallback, routing.rules.fallback)
     }
@@ -27,17 +24,6 @@ pub proof fn caught_ones_are_the_rest(
     every page: Address {
       routing.sends(address, page)
         == (routing.leads(address, page) or caught.get(address)?.page == page)
-    }
-  } by {
-    prove every folder: Address {
-      if routing.catches_by(routing.rules.fallback, address, folder, page) {
-        caught.get(address)?.page == page
-      }
-    } by {
-      has_catch(caught, routing, routing.rules.fallback, addresses, address, Catch {
-        fallback: folder,
-        page,
-      })
     }
   }
 
@@ -58,7 +44,6 @@ proof fn dropping_is_harmless(
   spec after = Routing { ..routing, rules: left }
   claim after.sends(from, to)
 
-  prove routing.serves(from)
   prove every folder: Address {
     left.fallback.get(folder) == routing.rules.fallback.get(folder)
   } by {
@@ -66,14 +51,15 @@ proof fn dropping_is_harmless(
       == routing.rules.target(Source { kind: :fallback, from: folder })
   }
 
+  // An address that's led to its page takes one trip.
   if routing.leads(from, to) { trip_survives(left, routing, addresses, from, to) }
   prove every folder: Address {
     if routing.catches_by(routing.rules.fallback, from, folder, to) {
       after.catches_by(left.fallback, from, folder, to)
     }
   } by {
+    // One that's caught takes two: on from the fallback's `to`, and before that to its dead end.
     if left.fallback.get(folder) is some(onward) {
-      prove routing.sends(onward, to)
       trip_survives(left, routing, addresses, onward, to)
     }
 
@@ -107,15 +93,6 @@ proof fn trip_survives(
     }
   } by {
     routing.exact_rule_stops(source.from, address)
-    prove every folder: Address {
-      if routing.falls_to(address, folder, routing.rules.fallback) {
-        routing.falls_to(source.from, folder, routing.rules.fallback)
-      }
-    }
-
-    prove every page: Address {
-      if routing.sends(address, page) { routing.sends(source.from, page) }
-    }
   }
 
   routing.others_can_go(left, address, stop)

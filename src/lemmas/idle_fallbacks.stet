@@ -14,7 +14,6 @@ pub proof fn Trial.holds_for_same_hops(
   claim @is_of(other, offered, addresses)
 
   routing.fallbacks_are_ignored(rules)
-  prove every address: Address { routing.arrives(address) == other.arrives(address) }
   prove every address: Address {
     every folder: Address {
       routing.falls_to(address, folder, @fallbacks) == other.falls_to(address, folder, @fallbacks)
@@ -76,13 +75,6 @@ pub proof fn Trial.idle_ones_can_go(
     @same_fallback_applies(left, routing, failing, address, folder)
   }
 
-  prove every address: Address {
-    every how: Catch {
-      (failing.has(address) and routing.catches_by(@fallbacks, address, how.fallback, how.page))
-        == (known.has(address) and routing.catches_by(left, address, how.fallback, how.page))
-    }
-  }
-
   prove every from, to in @fallbacks {
     every address in known {
       if routing.arrives(to) and routing.falls_to(address, from, left) {
@@ -90,7 +82,6 @@ pub proof fn Trial.idle_ones_can_go(
       }
     }
   } by {
-    prove @applies_alike(left, routing, address, from)
     @catcher_helps(routing, failing, address, from, to)
   }
 
@@ -124,7 +115,6 @@ proof fn Trial.same_fallback_applies(
   require marks_what_catches(@helpers, @caught), @only_loses_idle(left, routing)
   claim @applies_alike(left, routing, address, folder)
 
-  prove every other, _ in left { @fallbacks.has(other) }
   prove every dead_end: Address {
     if routing.strands(address, dead_end) {
       is_longest_over(dead_end, folder, left) == is_longest_over(dead_end, folder, @fallbacks)
@@ -134,10 +124,7 @@ proof fn Trial.same_fallback_applies(
     }
   } by {
     if RuleSet { prefix: @fallbacks }.prefix_for(dead_end) is some(longest) {
-      prove is_longest_over(dead_end, longest.from, @fallbacks)
-      prove routing.falls_to(address, longest.from, @fallbacks)
       @catcher_helps(routing, failing, address, longest.from, longest.to)
-      prove left.get(longest.from) == longest.to
     }
   }
 }
@@ -162,7 +149,7 @@ proof fn Trial.catcher_helps(
   }
 }
 
-pub proof fn has_catch(
+proof fn has_catch(
   caught: Map<Address, Catch>,
   routing: Routing,
   fallbacks: Map<Address, Address>,

@@ -55,10 +55,7 @@ spec fn comes_from(merged: RuleSet, live: Live, batch: Batch, add: [Rule], sourc
 proof fn merge_by_source(merged: RuleSet, live: Live, batch: Batch, add: [Rule]) {
   require is_merge(merged, live.rules, batch.remove, add)
   claim every source: Source { comes_from(merged, live, batch, add, source) } by {
-    if add.find_where(rule => rule.source() == source) is some(at) {
-      prove is_first(add[at], add)
-      prove merged.holds(add[at])
-    } else {
+    if add.find_where(rule => rule.source() == source) is none {
       if merged.target(source) is some(to) {
         prove merged.holds(Rule { kind: source.kind, from: source.from, to })
       }
@@ -78,7 +75,6 @@ proof fn merge_of_some(live: Live, batch: Batch, combined: RuleSet, add: [Rule],
       == if has_source(add, source) { combined.target(source) } else { kept(live, batch, source) }
   } by {
     merge_by_source(merged, live, batch, add)
-    prove comes_from(merged, live, batch, add, source)
   }
 }
 
@@ -118,20 +114,7 @@ proof fn sound_hops_go_live(
   claim has_sound_hops(accepted, live, batch, combined, found)
 
   merge_by_source(combined, live, batch, batch.rules)
-  prove every rule in sound { is_first(rule, batch.rules) and combined.holds(rule) }
   merge_of_some(live, batch, combined, sound, accepted)
-  prove every source: Source {
-    is_settled(accepted, live, batch, combined, found, trial, source)
-  } by {
-    prove comes_from(combined, live, batch, batch.rules, source)
-    if combined.target(source) is some(to) {
-      spec rule = Rule { kind: source.kind, from: source.from, to }
-      prove has_source(sound, source) == sound.has(rule)
-      prove has_source(batch.rules, source) == is_first(rule, batch.rules)
-    }
-  }
-
-  prove has_sound_hops(accepted, live, batch, combined, found)
 }
 
 proof fn sound_fallbacks_are_enough(
@@ -168,10 +151,6 @@ proof fn sound_fallbacks_are_enough(
   merge_by_source(combined, live, batch, batch.rules)
   prove every from: Address {
     trial.is_kept_or_idle(accepted.rules.fallback, accepted, from)
-  } by {
-    spec source = Source { kind: :fallback, from }
-    prove comes_from(combined, live, batch, batch.rules, source)
-    prove is_settled(accepted.rules, live, batch, combined, found, trial, source)
   }
 
   prove every address: Address {
@@ -187,8 +166,6 @@ proof fn sound_fallbacks_are_enough(
         })
     }
   } by {
-    prove combined.holds(rule)
-    prove trial.faults.has(rule.to) == not accepted.arrives(rule.to)
     prove if accepted.arrives(rule.to) { trial.fallbacks.get(rule.from) == rule.to }
   }
 }
