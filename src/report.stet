@@ -116,6 +116,16 @@ pub fn report_on(release: Release, id: Str, batch: Batch) -> Report {
       or caught.has(Caught { address, fallback: how.fallback, goes_to: how.page })
   }
 
+  // The list is the caught addresses' new lines of the table. Saying so keeps the proof quick.
+  prove every address: Address {
+    every page: Address {
+      caught.any(item => item.address == address and item.goes_to == page)
+        == (checked.caught.has(address)
+          and checked.next.redirects.get(address) == page
+          and live.redirects.get(address) != page)
+    }
+  }
+
   Report {
     version: release.version,
     outdated: release.outdates(id, batch),

@@ -317,11 +317,7 @@ fn trial_of(
 
   if combined.fallback.is_empty() { return Trial {} }
 
-  sound = batch.rules.filter(
-    rule => rule.kind is not :fallback
-      and combined.holds(rule)
-      and found.usage.get(rule.source()) == :arrived
-  )
+  sound = sound_hops(batch.rules, found)
   settled = rules_after(live, batch.remove, sound)
   proof merge_of_some(live, batch, combined, sound, settled)
   prove has_sound_hops(settled, live, batch, combined, found)
@@ -340,6 +336,40 @@ fn trial_of(
   }
 
   trial
+}
+
+// Returns the batch's sound exact and prefix rules.
+fn sound_hops(rules: [Rule], found: Survey) -> List<Rule> {
+  claim every rule: Rule {
+    result.has(rule)
+      == (is_first(rule, rules)
+        and rule.kind is not :fallback
+        and found.usage.get(rule.source()) == :arrived)
+  }
+
+  var sound = List<Rule>(), seen = Set<Source>()
+  for index, rule in rules {
+    invariant every source: Source {
+      seen.has(source) == any at in 0..index { rules[at].source() == source }
+    }
+
+    invariant every other: Rule {
+      sound.has(other)
+        == (is_first(other, rules[..index])
+          and other.kind is not :fallback
+          and found.usage.get(other.source()) == :arrived)
+    }
+
+    if rule.kind is not :fallback
+        and not seen.has(rule.source())
+        and found.usage.get(rule.source()) == :arrived {
+      sound.push(rule)
+    }
+
+    seen.add(rule.source())
+  }
+
+  sound
 }
 
 // Returns the batch's sound rules, and the findings on its others and then on the live ones.

@@ -45,7 +45,7 @@ pub fn RuleSet.has(self, source: Source) -> Bool {
 }
 
 // Where the set's rule with this source points, if it has one.
-pub fn RuleSet.target(self, source: Source) -> Address? {
+pub spec fn RuleSet.target(self, source: Source) -> Address? {
   match source.kind {
     :exact => @exact.get(source.from)
     :prefix => @prefix.get(source.from)
@@ -53,7 +53,7 @@ pub fn RuleSet.target(self, source: Source) -> Address? {
   }
 }
 
-pub fn RuleSet.holds(self, rule: Rule) -> Bool { @target(rule.source()) == rule.to }
+pub spec fn RuleSet.holds(self, rule: Rule) -> Bool { @target(rule.source()) == rule.to }
 
 // Adds the rule, in place of any that has the same source.
 pub fn RuleSet.put(edit self, rule: Rule) {
