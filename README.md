@@ -1,9 +1,9 @@
 # Redirect Table Staging
 
-An HTTP service that checks bulk website redirects against those already live. Editors upload exact
-and prefix rules with the list of pages that now exist. The service follows every known address, and
-reports loops, dead ends and rules that can never fire. The owner accepts the sound rules, and
-downloads a flat table for the web server.
+An HTTP service that checks bulk website redirects against those already live. Editors upload exact,
+prefix and fallback rules with the list of pages that now exist. The service follows every known
+address, and reports loops, dead ends and rules that can never fire. The owner accepts the sound
+rules, and downloads a flat table for the web server.
 
 ## Running it
 
@@ -58,7 +58,7 @@ request's escapes are spelled as the table's are (see NOTES.md).
 | `POST /sites/:site/batches/:batch/accept` | Owner | Puts its sound rules and its pages live |
 | `DELETE /sites/:site/batches/:batch` | Owner | Deletes it. An editor may delete their own staged one |
 | `GET /sites/:site/table` | Owner, editors | The flat table, with a `site-version` header |
-| `GET /sites/:site/rules` | Owner, editors | The live rules, as they were written |
+| `GET /sites/:site/rules` | Owner, editors | The live rules as they were written: exact, prefix, then fallback |
 | `GET /healthz` | Anyone | Says that the server is up |
 
 A refusal has an `error` code, a `message`, and the `field` if one is at fault. A write can be retried
@@ -69,19 +69,37 @@ safely with an `idempotency-key` header.
 rules by `kind` and `from`. A prefix rule's `from` and `to` end in `/`, and it keeps the rest of the
 address. The known addresses are the live pages and table, each exact rule's `from`, and `addresses`.
 
+**A fallback** sends a folder's lost addresses to one page, as when you close a section:
+`{"kind": "fallback", "from": "/shop/", "to": "/products"}`. Its `from` ends in `/`, and its `to` is
+any address.
+- Exact and prefix rules are judged first, and the unsound ones are left out. A known address is then
+  followed through the rest. Its *dead end* is where it stops with no page and no such rule, which may
+  be the address itself. A loop or a runaway has none.
+- The longest fallback that the dead end is under applies. **Only the dead end counts:** once /blog/
+  has moved to /news/, the fallback belongs on /news/.
+- The fallback's `to` is followed through the same exact and prefix rules, and never through a
+  fallback. If it reaches a page, the address is *caught*, and the table gives it that page.
+  Otherwise the address fails.
+
 **A report** is made when you ask for it, against the live `version` that it names.
 - `flawed_rules` has each rule that helps no known address to a page, with its `index` in the batch
   if it's new. Its `flaw` is `loop`, `missing_destination`, `runaway` (prefix rules keep firing), or
   a way of being hidden: `duplicate`, `hidden_by_page`, `shadowed` (by pages or better rules) or
-  `unused` (no known address is under it). The batch's other rules are sound.
-- `problems` has each known address that fails with all of the batch's rules in place. Its `fault`
-  is `loop`, `missing_destination`, `runaway` or `no_rule`. Another rule may still serve it once the
-  unsound ones are left out. Just then, it also has `goes_to`, the page that the table would give it.
+  `unused` (no known address is under it). A fallback has one of the first three if its `to` ends
+  that way, and one of the last two if it catches nothing. The batch's other rules are sound.
+- `problems` has each known address that fails with all of the batch's exact and prefix rules in
+  place, and isn't caught. Its `fault` is `loop`, `missing_destination`, `runaway` or `no_rule`.
+  Another exact or prefix rule may still serve it once the unsound ones are left out. Just then, it
+  also has `goes_to`, the page that the table would give it.
 - `broken` has the addresses that work now, and wouldn't once the batch is accepted.
 - `repointed` has the live redirects that would still work, but be parted from their page, in the
   table's order. Each has its `address`, its page now (`before`), and the page that it would reach
   (`after`), which is itself if it becomes a page. One isn't listed if a visitor to `before` would
   reach `after` too, as when a page moves. The list doesn't stop an acceptance.
+- `caught` has each caught address that the live table doesn't already send to the same page, in the
+  table's order. Each has its `address`, the `from` of its `fallback`, and the page that it `goes_to`.
+  Read it for a page that was dropped by mistake, since that isn't in `broken`, and the list doesn't
+  stop an acceptance.
 - `unknown_removals` has the items of `remove` that aren't live, and `outdated` says that a newer
   batch has changed the page list.
 
@@ -96,21 +114,28 @@ Proved, for every input:
 - **The right page.** At each step an exact rule beats a prefix, and a longer prefix beats a shorter
   one. Each address in the table has the page that the live rules lead it to, step by step.
   src/trip.stet says what following the rules means.
+- **Fallbacks.** A known address is caught just if the longest fallback over its dead end has a `to`
+  that exact and prefix rules lead to a page. The table gives it that page, and it isn't `broken`.
+  An address that would work with no fallbacks keeps its page. A report's `caught` has just the caught
+  addresses that the live table doesn't send to that page, each once, in order, with its fallback
+  and its page.
 - **Nothing missing.** The table has each known address that the sound rules and the kept live ones
-  lead to a page. `problems` has just the known addresses that fail with the whole batch in place,
-  and each of the others reaches the same page once the unsound rules are left out. Which `fault` or
-  `flaw` is named, and which rules `flawed_rules` lists, are only tested.
+  lead to a page. `problems` has just the known addresses that fail with the whole batch's exact and
+  prefix rules in place, and aren't caught. One that arrives with those reaches the same page once
+  the unsound rules are left out. Which `fault` or `flaw` is named, and which rules `flawed_rules`
+  lists, are only tested. That includes leaving off a live rule that helps a caught address.
 - **Only sound rules.** A rule is sound just if it's the batch's first for its source, and helps a
-  known address to a page. Each of those goes live, and no other new rule does. A live rule goes
-  only if it's removed or replaced, or it's an exact one whose address fails.
+  known address to a page: an exact or prefix rule with no fallback's help, and a fallback by
+  catching it. Each of those goes live, and no other new rule does. A live rule goes only if it's
+  removed or replaced, or it's an exact one whose address fails.
 - **Nothing breaks unless it's retired.** `broken` is just the addresses that stop working. A batch
   that isn't outdated or too large passes its review just if `retire` names those and no others.
   Which batches are too large, and that the route passes on the owner's list and answers 200, are
   only tested.
 - **What goes live is what was reviewed.** One function saves releases, and it saves the review of
   the staged batch against what was live. The review is made earlier, so it checks on every call
-  that neither has changed since. A report's `problems`, `broken` and `repointed` come from that same
-  review. That the rest of the report and the preview do is only tested.
+  that neither has changed since. A report's `problems`, `broken`, `repointed` and `caught` come from
+  that same review. That the rest of the report and the preview do is only tested.
 - **The report says where visitors will go.** Each live redirect that a batch parts from its page is
   in `broken` or in `repointed`, never both. `repointed` has no other address, and has each once, in
   order. Each `after` and `goes_to` is the page that the address reaches once the batch is accepted,
@@ -142,5 +167,7 @@ that any new member can be made an editor; the limits on size; the work that dee
 races, crashes and retries. The table hasn't been loaded into a real web server.
 
 At the largest size (100,000 pages and 200,000 redirects), a report or an acceptance takes up to about
-a second, and the server peaks at 420 MB. If every address runs away, it takes 2 to 4 s. A batch that
-was built to be slow, with every address near 2,000 bytes for 50 hops, took about a minute.
+a second, and the server peaks at 420 MB. A report with every redirect caught takes about a quarter
+longer than one with none. If every address runs away, it takes 2 to 4 s. A batch that was built to be
+slow, with every address near 2,000 bytes for 50 hops, took about a minute. With a fallback on the
+site, each address that fails is followed once more, which adds to those two.

@@ -14,6 +14,10 @@
 // - A working redirect is sent elsewhere with a clean report. `report.report_on` claims to list it.
 // - An address that the report says fails goes live unannounced. `report.report_on` claims to name
 //   its page.
+// - A fallback takes over a working address, or hides a typo in another rule. `review.review`
+//   claims that neither happens, and that a caught address goes by the longest fallback over its
+//   dead end.
+// - A page that was dropped by mistake is caught quietly. `report.report_on` claims to list it.
 // - The owner accepts something other than the report showed. Accepting names the report's version,
 //   `State.rules` keeps a staged batch fixed, and `releases.put_live` claims to save its review.
 // - Someone sees a site that isn't theirs. `access.viewer_for` is the only way to its rows, and
