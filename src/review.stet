@@ -198,10 +198,8 @@ pub fn review(live: Live, batch: Batch) -> Review {
   accepted = rules_after(live, batch.remove, sound)
 
   spec routing = Routing { rules: accepted, pages }
-  prove lists_what_helps(sound, batch.rules, proposed, known)
   proof sound_rules_are_enough(live, batch, sound, proposed, accepted, known)
   proof sound_hops_go_live(live, batch, combined, found, trial, sound, accepted)
-  prove trial.is_of(routing, combined.fallback, addresses_of(found.problems))
   proof sound_fallbacks_are_enough(live, batch, proposed, found, trial, sound, routing, known)
   proof routing.fallbacks_are_ignored(RuleSet { ..accepted, fallback: Map() })
   proof caught_ones_are_the_rest(trial.caught, routing, known)
@@ -309,11 +307,6 @@ fn trial_of(
   }
 
   proof merge_by_source(combined, live, batch, batch.rules)
-  prove every from: Address {
-    if kept(live, batch, Source { kind: :fallback, from }) is not none {
-      combined.fallback.has(from)
-    }
-  }
 
   if combined.fallback.is_empty() { return Trial {} }
 
@@ -321,9 +314,6 @@ fn trial_of(
   settled = rules_after(live, batch.remove, sound)
   proof merge_of_some(live, batch, combined, sound, settled)
   prove has_sound_hops(settled, live, batch, combined, found)
-  prove every from: Address {
-    settled.fallback.get(from) == kept(live, batch, Source { kind: :fallback, from })
-  }
 
   failing = found.problems.map(problem => problem.address)
   trial = catching.try_fallbacks(settled, combined.fallback, pages, failing)

@@ -81,6 +81,8 @@ pub fn survey(rules: RuleSet, pages: Set<Address>, addresses: [Address]) -> Surv
   var usage = Map<Source, Use>(), ends = Map<Address, Frozen<End>>(), destination_bytes = 0
   for done, address in addresses {
     invariant are_true(ends, routing) and is_one_hop(destinations, pages)
+
+    // Each of the survey's claims holds for the addresses so far.
     invariant is_table_for(destinations, routing, addresses[..done])
     invariant lists_what_fails(problems, routing, addresses[..done])
     invariant marks_what_helps(usage, routing, addresses[..done])

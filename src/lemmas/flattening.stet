@@ -70,7 +70,6 @@ proof fn dropping_is_harmless(
       }
     } by {
       trip_survives(left, routing, addresses, from, dead_end)
-      prove after.strands(from, dead_end) and is_longest_over(dead_end, folder, left.fallback)
     }
   }
 }

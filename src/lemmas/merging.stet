@@ -165,7 +165,5 @@ proof fn sound_fallbacks_are_enough(
           accepted.falls_to(address, rule.from, accepted.rules.fallback)
         })
     }
-  } by {
-    prove if accepted.arrives(rule.to) { trial.fallbacks.get(rule.from) == rule.to }
   }
 }
