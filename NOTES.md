@@ -1,9 +1,9 @@
 # Notes
 
 ## Open questions about the spec
-1. Is a flawed live fallback reported when the batch has an unsound one with the same `from`? Today
-   it is if the new one's `to` reaches no page, since the live one then applies. If the new one is
-   `shadowed` or `unused`, only that is reported, as with a prefix rule.
+1. Should ignoring an address that works now also retire it? Today it doesn't, because of rule 3: any
+   editor can write `ignore`, and one item can cover the whole table. The address loses its line, so
+   it's in `broken`, and the owner has to name it in `retire`.
 
 ## Rules that must always hold
 1. Every address in my table reaches an existing page in one hop.
@@ -23,6 +23,8 @@
     end.
 11. Each address that a fallback newly sends to a page is in `caught` with that page, and `caught`
     has no other.
+12. An ignored address has no line in the table that its batch makes.
+13. A page on the batch's list, or the `from` of a new or kept exact rule, is never ignored.
 
 ## Other rules
 - An address is a path on one site, with no query.
@@ -46,12 +48,16 @@
 - A new fallback whose `to` reaches no page is left out before any address is caught, so a live one
   with its `from`, or a shorter one, may serve. A live one whose `to` reaches no page still applies,
   and its addresses fail.
+- A flawed live fallback is reported beside the batch's unsound one with its `from` just when the new
+  one's `to` reaches no page.
 - A live rule that helps a caught address to its page, before or after the fallback, isn't flawed.
 - A live rule stays until it's replaced or removed, even if it's flawed. But an exact rule goes when
   its address is retired.
 - A retired address is forgotten. It can come back in a later batch as a page, a rule or an address.
 - Only an address that the batch breaks can be retired. To end a working redirect, `remove` its rule.
-  An address can't be retired while a fallback catches it.
+  An address can't be retired while a fallback catches it, so `ignore` it too.
+- A live redirect that's ignored is `broken`, and so is an ignored live page that the batch drops, even
+  if a rule would serve it. A redirect that follows such a page to its new address is `repointed`.
 - A batch can't be accepted after one that was uploaded later, unless it has the live page list.
 - An address runs away if over 50 prefix rules fire in a row, or it grows past 2,000 bytes. A chain
   of exact rules can be any length.
@@ -59,7 +65,7 @@
   A stored account that has one can log in and own sites, but can't be made an editor.
 - A removed editor's batches stay. Deleting an accepted batch deletes only its record.
 - An address may have 2,000 bytes. A batch may have 10 MB, 50,000 rules, 50,000 removals, 100,000
-  pages and 100,000 other addresses.
+  pages, 100,000 other addresses and 100,000 items to ignore.
 - A site may have 100,000 rules, 200,000 redirects and 25 MB of addresses. A batch that would pass
   that, or whose addresses end at 25 MB of destinations, gets 422 for its report and can't be accepted.
   Fallbacks count as rules, and caught addresses as redirects. A dead end counts as a destination,
