@@ -32,7 +32,8 @@ test "a series of batches does what the plain model does" (uploads: [model.Uploa
     // Leaving out the unsound rules takes nothing from an address that the report showed as fine.
     failing = checked.problems.map(problem => problem.address)
     sources = batch.rules.filter(rule => rule.kind is :exact).map(rule => rule.from)
-    known = site.working + sources + batch.pages + batch.addresses
+    heard_of = site.working + sources + batch.pages + batch.addresses
+    known = heard_of.filter(address => not site.is_ignored(address, batch))
     expect known.all(address => failing.has(address) or checked.next.serves(address))
 
     // Each rule in the batch is either accepted or reported.

@@ -1,6 +1,11 @@
 // Which addresses a batch's `ignore` list covers. Each takes one lookup and one binary search,
 // however long the list is, and however many folders deep the address is.
 import ./address { Address }
+import ./rule_set { is_under }
+
+pub spec fn covers(items: [Address], address: Address) -> Bool {
+  any item in items { item == address or is_under(address, item) }
+}
 
 // `folders` is in order, and leaves out any that's under another. So only the last one that doesn't
 // come after an address can be over it.

@@ -34,7 +34,8 @@ pub data Expected {
 pub fn Site.expected_for(self, batch: Batch) -> Expected {
   kept = @rules.filter(rule => not batch.remove.has(source_of(rule)))
   sources = (batch.rules + @rules).filter(rule => rule.kind is :exact).map(rule => rule.from)
-  known = Set.of(@working + sources + batch.pages + batch.addresses).keys().sorted()
+  heard_of = Set.of(@working + sources + batch.pages + batch.addresses).keys().sorted()
+  known = heard_of.filter(address => not @is_ignored(address, batch))
   trips = known.map(address => trip_from(address, batch.rules + kept, batch.pages))
 
   // Exact and prefix rules are judged first, and the unsound ones are left out.
@@ -93,6 +94,15 @@ pub fn Site.expected_for(self, batch: Batch) -> Expected {
     }),
     next,
   }
+}
+
+pub fn Site.is_ignored(self, address: Address, batch: Batch) -> Bool {
+  rules = batch.rules + @rules.filter(rule => not batch.remove.has(source_of(rule)))
+  on_purpose = batch.pages + rules.filter(rule => rule.kind is :exact).map(rule => rule.from)
+  not on_purpose.has(address)
+    and batch.ignore.any(
+      item => item == address or (item.ends_with("/") and address.starts_with(item))
+    )
 }
 
 fn Site.repointed(self, address: Address, next: Site) -> Repointed? {
@@ -234,11 +244,15 @@ table Name | text: Str {
 data Place { folder: Folder, name: Name }
 type Move = page(Place, Place) | folder(Folder, Folder) | lost(Folder, Place)
 
+// A longer list would usually cover every address, and leave the rules little to do.
+type Junk = List<Place> where it.size <= 2
+
 pub type Upload {
   moves: List<Move>,
   pages: List<Place>,
   addresses: List<Place>,
   remove: List<Move>,
+  ignore: Junk?,
 }
 
 fn Place.address(self) -> Address { "{@folder.path}{@name.text}" }
@@ -257,5 +271,6 @@ pub fn Upload.batch(self) -> Batch {
     pages: @pages.map(place => place.address()),
     addresses: @addresses.map(place => place.address()),
     remove: @remove.map(move => source_of(move.rule())),
+    ignore: (@ignore else []).map(place => place.address()),
   }
 }

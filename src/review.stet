@@ -4,6 +4,7 @@ part lemmas/leaving_out, lemmas/merging
 import json { Json }
 import ./address { Address, is_one_word }
 import ./catching { Catch, lists_what_is_caught, Trial }
+import ./cover { Cover, covers }
 import ./live { caught_ones_are_the_rest, drops_what_fails, is_whole_table, Live }
 import ./rule_set { Rule, RuleSet, Source }
 import ./survey { lists_what_fails, Problem, Survey, Use }
@@ -12,18 +13,29 @@ import ./trip { have_same_hops, Routing, Visitor }
 // - `pages` is every page that now exists, and replaces the live list.
 // - `addresses` are old ones that the service wouldn't otherwise know, as from an access log.
 // - `remove` names live rules to take away, before `rules` are added.
+// - `ignore` covers junk addresses, which this batch doesn't follow.
 pub data Batch {
   rules: List<Rule>,
   pages: List<Address>,
   addresses: List<Address> = [],
   remove: List<Source> = [],
+  ignore: List<Address> = [],
 }
 
-// The addresses that the batch makes known.
+// The addresses that the batch makes known, unless it ignores them.
 pub spec fn Batch.names(self, address: Address) -> Bool {
   @pages.has(address)
     or @addresses.has(address)
     or any rule in @rules { rule.kind is :exact and rule.from == address }
+}
+
+// The list covers the address, and nobody wrote it on purpose.
+pub spec fn Batch.ignores(self, address: Address, live: Live) -> Bool {
+  source = Source { kind: :exact, from: address }
+  covers(@ignore, address)
+    and not @pages.has(address)
+    and not @rules.any(rule => rule.source() == source)
+    and (@remove.has(source) or not live.rules.has(source))
 }
 
 pub spec fn Batch.has_only_words(self) -> Bool {
@@ -418,10 +430,17 @@ fn judge(
 // pages are included, so that a prefix that covers only pages counts as shadowed.
 pub fn known_addresses(live: Live, batch: Batch) -> List<Address> {
   claim every address: Address {
-    result.has(address) == (live.serves(address) or batch.names(address))
+    result.has(address)
+      == ((live.serves(address) or batch.names(address)) and not batch.ignores(address, live))
   }
 
-  var known = live.pages.keys() + live.redirects.keys() + batch.pages + batch.addresses
+  var known = live.pages.keys() + live.redirects.keys() + batch.addresses
+  if not batch.ignore.is_empty() {
+    (junk, removed) = (Cover(batch.ignore), Set.of(batch.remove))
+    known.retain(address => not junk.has(address) or keeps_exact_rule(live, removed, address))
+  }
+
+  known.extend(batch.pages)
   for rule in batch.rules {
     if rule.kind is :exact { known.push(rule.from) }
   }
@@ -429,6 +448,10 @@ pub fn known_addresses(live: Live, batch: Batch) -> List<Address> {
   known.sort()
   known.dedup()
   known
+}
+
+fn keeps_exact_rule(live: Live, removed: Set<Source>, from: Address) -> Bool {
+  live.rules.exact.has(from) and not removed.has(Source { kind: :exact, from })
 }
 
 fn use_of(rule: Rule, found: Survey, trial: Trial) -> Use? {

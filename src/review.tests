@@ -127,3 +127,37 @@ test "a fallback replaces a live one only if it's sound" {
   expect idle.flaws() == [(0, :shadowed)]
   for checked in [bad, both, idle] { expect checked.next.rules.list() == live.rules.list() }
 }
+
+test "an ignored address can still be a dead end, or a fallback's `to`" {
+  live = live_after(Batch {
+    rules: [exact("/promo", "/shop/a"), prefix("/old/", "/new/")],
+    pages: ["/shop/a", "/new/home"],
+    addresses: ["/old/home"],
+  })
+
+  rules: List<Rule> = [fallback("/shop/", "/old/home")]
+  checked = review(live, Batch { rules, pages: ["/new/home"], ignore: ["/shop/", "/old/"] })
+  expect checked.next.table_text() == "/promo /new/home\n" and checked.findings.is_empty()
+  expect checked.broken == ["/old/home", "/shop/a"] and checked.problems.is_empty()
+}
+
+test "a live exact rule's address is only ignored once that rule is removed" {
+  rule = exact("/a/", "/page")
+  live = live_with(["/page"], [rule])
+  batch = Batch { rules: [], pages: ["/page"], remove: [rule.source()], ignore: ["/"] }
+  removed = review(live, batch)
+  expect removed.broken == ["/a/"] and removed.problems.is_empty()
+
+  spared = each(
+    Batch { ..batch, remove: [Source { kind: :prefix, from: "/a/" }] },
+    Batch { ..batch, rules: [rule] },
+  )
+  expect review(live, spared).next.table_text() == "/a/ /page\n"
+}
+
+test "ignoring everything hides no typo, and a page still shadows a rule" {
+  rules: List<Rule> = [exact("/a", "/typo"), prefix("/new/", "/newer/")]
+  checked = review(Live.empty(), Batch { rules, pages: ["/new/a"], ignore: ["/"] })
+  expect checked.flaws() == [(0, :missing_destination), (1, :shadowed)]
+  expect checked.problems.map(problem => problem.address) == ["/a"]
+}

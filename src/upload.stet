@@ -19,6 +19,7 @@ pub data Upload is Json {
   pages: Addresses,
   addresses: Addresses = [],
   remove: Rules<SentSource> = [],
+  ignore: Addresses = [],
 }
 
 // Fails with a 400 that names the first bad field.
@@ -45,7 +46,8 @@ pub fn Upload.to_batch(self) -> Batch {
 
   pages = read_addresses(@pages, "pages")
   addresses = read_addresses(@addresses, "addresses")
-  batch = Batch { rules, pages, addresses, remove }
+  ignore = read_addresses(@ignore, "ignore")
+  batch = Batch { rules, pages, addresses, remove, ignore }
 
   // Escapes can make it three times the size of the request.
   if text_size(batch) > max_bytes { fail error.new(413, "the batch is too large", "too_large") }
@@ -85,4 +87,5 @@ fn text_size(batch: Batch) -> Int {
     + batch.remove.sum(source => source.from.size)
     + batch.pages.sum(page => page.size)
     + batch.addresses.sum(known => known.size)
+    + batch.ignore.sum(item => item.size)
 }

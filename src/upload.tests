@@ -13,13 +13,15 @@ test "every address in an upload gets its one spelling" {
   batch = read_batch("""
     \{"rules": [\{"kind": "exact", "from": "/%61", "to": "/%62"},
                \{"kind": "prefix", "from": "/%63/", "to": "/%64/"}],
-     "pages": ["/%65"], "addresses": ["/%66"], "remove": [\{"kind": "exact", "from": "/%67"}]}
+     "pages": ["/%65"], "addresses": ["/%66"], "remove": [\{"kind": "exact", "from": "/%67"}],
+     "ignore": ["/%68/"]}
     """)
   expect batch == Batch {
     rules: [exact("/a", "/b"), prefix("/c/", "/d/")],
     pages: ["/e"],
     addresses: ["/f"],
     remove: [Source { kind: :exact, from: "/g" }],
+    ignore: ["/h/"],
   }
 }
 
@@ -62,6 +64,20 @@ test "a batch's size counts its escapes" {
     status: 413,
     ..,
   }
+}
+
+test "a batch may ignore 100,000 items, which count toward its size" {
+  items = List.filled(100_001, "/a")
+  body = `{"rules":[],"pages":[],"ignore":ITEMS}`
+  expect read_batch(body.replace("ITEMS", json.encode(items[1..]))).ignore.size == 100_000
+  expect read_batch(body.replace("ITEMS", json.encode(items))) fails json.Error {
+    path: "ignore",
+    ..,
+  }
+
+  ignore = List.filled(5_000, "/" + "\\".repeat(666) + "a")
+  expect Upload { rules: [], pages: [], ignore }.to_batch().ignore.size == 5_000
+  expect Upload { rules: [], pages: ["/"], ignore }.to_batch() fails error.Error { status: 413, .. }
 }
 
 // A piece of an address as an editor might write it. Random text seldom has an escape.
