@@ -29,6 +29,14 @@ test "an address with a dead live rule goes nowhere, even if a prefix would serv
   expect report.broken == ["/about", "/blog/a"] and report.repointed.is_empty()
 }
 
+test "an ignored page breaks as it moves, so a redirect that follows it is repointed" {
+  first = Batch { rules: [exact("/hello", "/blog/a")], pages: ["/blog/a"] }
+  batch = Batch { rules: [prefix("/blog/", "/news/")], pages: ["/news/a"], ignore: ["/blog/"] }
+  report = report_after(first, batch)
+  expect report.broken == ["/blog/a"] and report.problems.is_empty()
+  expect report.repointed == [Repointed { address: "/hello", before: "/blog/a", after: "/news/a" }]
+}
+
 test "each report in a series of batches says what the plain model does" (
   uploads: [model.Upload; 4],
 ) {

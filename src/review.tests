@@ -161,3 +161,14 @@ test "ignoring everything hides no typo, and a page still shadows a rule" {
   expect checked.flaws() == [(0, :missing_destination), (1, :shadowed)]
   expect checked.problems.map(problem => problem.address) == ["/a"]
 }
+
+test "a flawed live fallback is reported beside a new one just if that one's `to` fails" {
+  first = Batch { rules: [fallback("/a/", "/one")], pages: ["/one", "/two"], addresses: ["/a/x"] }
+  live = live_after(first)
+  idle = Batch { rules: [fallback("/a/", "/two")], pages: ["/two"], ignore: ["/a/"] }
+  expect review(live, idle).flaws() == [(0, :unused)]
+  expect review(live, Batch { ..idle, pages: ["/two", "/a/x"] }).flaws() == [(0, :shadowed)]
+
+  typo = Batch { ..idle, rules: [fallback("/a/", "/typo")], pages: first.pages }
+  expect review(live, typo).flaws() == [(0, :missing_destination), (none, :unused)]
+}
