@@ -92,6 +92,20 @@ try:
     assert {problem["address"]: problem["goes_to"] for problem in report["problems"]} == expected
     assert report["broken"] == report["repointed"] == []
 
+    # The longest list to ignore changes nothing if it covers nothing, and nor does the deepest.
+    plain = call(upload(site, rules=[], pages=news))
+    for ignore in [f"{page}/" for page in blog], [f"/blog/{n}" + "/a" * 990 + "/" for n in range(3_000)]:
+        assert call(upload(site, rules=[], pages=news, ignore=ignore)) == plain
+
+    # Ignoring the old blog breaks just that, since the other redirects have exact rules.
+    for ignore in blog, ["/"]:
+        batch = upload(site, rules=[], pages=news, ignore=ignore)
+        report = call(batch)
+        assert report["broken"] == sorted(blog) and report["problems"] == []
+        assert call(f"{batch}/preview").splitlines() == [
+            line for line in table.splitlines() if not line.startswith("/blog/")
+        ]
+
     # Caught addresses count as redirects, so catching the old pages too would be too many. One rule
     # makes way for the fallback.
     closing = {"rules": [rule("fallback", "/news/", "/home")], "remove": [{"kind": "exact", "from": short[1]}]}
@@ -130,6 +144,10 @@ try:
     assert call(f"{site}/table") == table
     assert len(call(f"{site}/rules")["rules"]) == 2 * RULES
     assert call(upload(site, rules=[], pages=["/home"]))["caught"] == []
+
+    # Ignored addresses take no room in that full table, and retiring some makes more.
+    batch = upload(site, rules=[], pages=["/home"], addresses=pages_in("/blog/x/"), ignore=blog[1:] + ["/blog/x/"])
+    assert call(f"{batch}/accept", {"version": 3, "retire": blog[1:]})["redirects"] == PAGES + 1
 
     # Each of the most fallbacks that a batch can have leads into a long chain, and catches an address.
     site = "/sites/" + call("/sites", {"name": "folders.example"}, 201)["id"]
