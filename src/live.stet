@@ -112,6 +112,11 @@ pub spec fn Live.follows_its_rules(self) -> Bool {
   every from, to in @redirects { Routing { rules: @rules, pages: @pages }.sends(from, to) }
 }
 
+// Each exact rule's `from` is a page or a redirect, which is how a later batch knows of it.
+pub spec fn Live.serves_its_sources(self) -> Bool {
+  every from, _ in @rules.exact { @serves(from) }
+}
+
 fn Live.is_too_large(self) -> Bool {
   bytes = @pages.map(page => page.size).sum()
     + text_size(@redirects)

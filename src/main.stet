@@ -18,6 +18,8 @@
 //   claims that neither happens, and that a caught address goes by the longest fallback over its
 //   dead end.
 // - A page that was dropped by mistake is caught quietly. `report.report_on` claims to list it.
+// - An ignored address gets a line, or `ignore` hides a page or an exact rule's address.
+//   `review.review` claims that neither happens, and that an ignored address that worked is broken.
 // - The owner accepts something other than the report showed. Accepting names the report's version,
 //   `State.rules` keeps a staged batch fixed, and `releases.put_live` claims to save its review.
 // - Someone sees a site that isn't theirs. `access.viewer_for` is the only way to its rows, and

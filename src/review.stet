@@ -34,7 +34,7 @@ pub spec fn Batch.ignores(self, address: Address, live: Live) -> Bool {
   source = Source { kind: :exact, from: address }
   covers(@ignore, address)
     and not @pages.has(address)
-    and not @rules.any(rule => rule.source() == source)
+    and not has_source(@rules, source)
     and (@remove.has(source) or not live.rules.has(source))
 }
 
@@ -197,6 +197,25 @@ pub fn review(live: Live, batch: Batch) -> Review {
     }
   }
 
+  // An ignored address isn't in the table, `problems` or `caught`. If it works now, it's broken.
+  claim if succeeds {
+    every address: Address {
+      if batch.ignores(address, live) {
+        not result.next.redirects.has(address)
+          and not result.caught.has(address)
+          and not result.problems.any(problem => problem.address == address)
+          and result.broken.has(address) == live.serves(address)
+      }
+    }
+  }
+
+  // The harm: an exact rule's address is lost without a word, whatever `ignore` covers.
+  claim if succeeds and live.serves_its_sources() {
+    result.next.serves_its_sources() and every from, _ in proposed.rules.exact {
+      result.next.serves(from) or result.problems.any(problem => problem.address == from)
+    }
+  }
+
   claim if succeeds and live.has_only_words() and batch.has_only_words() {
     result.next.has_only_words()
   }
@@ -214,12 +233,22 @@ pub fn review(live: Live, batch: Batch) -> Review {
   proof sound_hops_go_live(live, batch, combined, found, trial, sound, accepted)
   proof sound_fallbacks_are_enough(live, batch, proposed, found, trial, sound, routing, known)
   proof routing.fallbacks_are_ignored(RuleSet { ..accepted, fallback: Map() })
+  proof if live.serves_its_sources() { sources_are_known(live, batch, combined, known) }
   proof caught_ones_are_the_rest(trial.caught, routing, known)
   prove every page in pages { proposed.leads(page, page) } by {
     proposed.arrives_by_hop(Visitor { address: page })
   }
 
   next = Live.flatten(accepted, pages, known, trial.caught)
+  prove every from, _ in next.rules.exact {
+    combined.exact.has(from) and (next.serves(from) or not known.has(from))
+  } by {
+    spec source = Source { kind: :exact, from }
+    merge_by_source(combined, live, batch, batch.rules)
+    prove next.rules.target(source) is not none
+    prove combined.target(source) is not none
+  }
+
   var problems = take found.problems
   problems.retain(problem => not trial.caught.has(problem.address))
   unknown_removals = batch.remove.filter(source => not live.rules.has(source))
@@ -426,13 +455,17 @@ fn judge(
   (sound, findings)
 }
 
+pub spec fn lists_what_is_known(known: [Address], live: Live, batch: Batch) -> Bool {
+  every address: Address {
+    known.has(address)
+      == ((live.serves(address) or batch.names(address)) and not batch.ignores(address, live))
+  }
+}
+
 // Returns them in order. The source of each live exact rule is a live page or redirect. The batch's
 // pages are included, so that a prefix that covers only pages counts as shadowed.
 pub fn known_addresses(live: Live, batch: Batch) -> List<Address> {
-  claim every address: Address {
-    result.has(address)
-      == ((live.serves(address) or batch.names(address)) and not batch.ignores(address, live))
-  }
+  claim lists_what_is_known(result, live, batch)
 
   var known = live.pages.keys() + live.redirects.keys() + batch.addresses
   if not batch.ignore.is_empty() {
@@ -440,8 +473,17 @@ pub fn known_addresses(live: Live, batch: Batch) -> List<Address> {
     known.retain(address => not junk.has(address) or keeps_exact_rule(live, removed, address))
   }
 
+  prove every address in known { live.serves(address) or batch.addresses.has(address) }
   known.extend(batch.pages)
-  for rule in batch.rules {
+  spec others = known
+  prove every address in others { live.serves(address) or batch.names(address) }
+  for done, rule in batch.rules {
+    invariant every address: Address {
+      known.has(address)
+        == (others.has(address)
+          or has_source(batch.rules[..done], Source { kind: :exact, from: address }))
+    }
+
     if rule.kind is :exact { known.push(rule.from) }
   }
 

@@ -167,3 +167,12 @@ proof fn sound_fallbacks_are_enough(
     }
   }
 }
+
+proof fn sources_are_known(live: Live, batch: Batch, combined: RuleSet, known: [Address]) {
+  require live.serves_its_sources(), is_merge(combined, live.rules, batch.remove, batch.rules)
+  require lists_what_is_known(known, live, batch)
+  claim every from, _ in combined.exact { known.has(from) } by {
+    merge_by_source(combined, live, batch, batch.rules)
+    prove comes_from(combined, live, batch, batch.rules, Source { kind: :exact, from })
+  }
+}
