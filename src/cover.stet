@@ -1,9 +1,6 @@
 // Which addresses a batch's `ignore` list covers. Each takes one lookup and one binary search,
 // however long the list is, and however many folders deep the address is.
-part lemmas/nesting
-
 import ./address { Address }
-import ./rule_index { under_is_between }
 import ./rule_set { is_under }
 
 pub spec fn covers(items: [Address], address: Address) -> Bool {
@@ -50,10 +47,6 @@ fn outermost(folders: [Address]) -> List<Address> {
     invariant are_outermost(outer, folders[..done])
 
     if outer.last() is some(last) and folder.starts_with(last) { continue }
-    prove every earlier in outer { not folder.starts_with(earlier) } by {
-      between_is_under(earlier, outer[outer.size - 1], folder)
-    }
-
     outer.push(folder)
   }
 
@@ -65,12 +58,5 @@ pub fn Cover.has(self, address: Address) -> Bool {
 
   if @items.has(address) { return true }
   passed = @folders.partition_point(folder => folder <= address)
-  prove every at, folder in @folders {
-    if is_under(address, folder) { at == passed - 1 }
-  } by {
-    under_is_between(address, folder)
-    if at < passed { between_is_under(folder, @folders[passed - 1], address) }
-  }
-
   passed > 0 and address.starts_with(@folders[passed - 1])
 }

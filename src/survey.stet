@@ -80,6 +80,7 @@ pub fn survey(rules: RuleSet, pages: Set<Address>, addresses: [Address]) -> Surv
   var destinations = Map<Address, Address>(), problems = List<Problem>()
   var usage = Map<Source, Use>(), ends = Map<Address, Frozen<End>>(), destination_bytes = 0
   for done, address in addresses {
+    // `follow` relies on the ends that it remembers from earlier addresses.
     invariant are_true(ends, routing) and is_one_hop(destinations, pages)
 
     // Each of the survey's claims holds for the addresses so far.

@@ -10,7 +10,7 @@ proof fn same_as_last_edge(edges: [Address], passed: Int, address: Address, fold
   if passed > 0 { under_is_between(edges[passed - 1], folder) }
 }
 
-pub proof fn under_is_between(address: [u8], folder: [u8]) {
+proof fn under_is_between(address: [u8], folder: [u8]) {
   require folder.ends_with("/")
   claim address.starts_with(folder) == (not address.less(folder) and address.less(end_of(folder)))
 
