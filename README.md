@@ -67,7 +67,21 @@ safely with an `idempotency-key` header.
 **A batch** has `rules` and `pages`, which is the whole list and replaces the last one. It may have
 `addresses`, which are more old ones to follow, as from an access log, and `remove`, which names live
 rules by `kind` and `from`. A prefix rule's `from` and `to` end in `/`, and it keeps the rest of the
-address. The known addresses are the live pages and table, each exact rule's `from`, and `addresses`.
+address. The known addresses are the live pages and table, each exact rule's `from`, and `addresses`,
+apart from those that the batch ignores.
+
+**To leave out junk,** give the batch a list such as `"ignore": ["/.env", "/wp-admin/"]`.
+- An item covers that address. One that ends in `/` also covers every address under it, so /wp-admin/
+  covers /wp-admin/x, but not /wp-admin. An item that covers nothing is fine.
+- A covered address is *ignored*. It isn't followed, isn't in `problems` or `caught`, gets no line in
+  the preview or the table, and makes no rule sound or `shadowed`. Another address may still pass
+  through it, or have its dead end there.
+- A page on the batch's list is never ignored. Nor is the `from` of an exact rule that's in the batch,
+  or is live and not removed.
+- **An ignored address that works now is in `broken`.** So to take junk out of the live table, ignore
+  it, and `retire` it as you accept.
+- The list holds for its own batch alone. Its items are spelled and checked as `addresses` are. There
+  may be 100,000, and they count toward the batch's 10 MB.
 
 **A fallback** sends a folder's lost addresses to one page, as when you close a section:
 `{"kind": "fallback", "from": "/shop/", "to": "/products"}`. Its `from` ends in `/`, and its `to` is
@@ -119,6 +133,10 @@ Proved, for every input:
   An address that would work with no fallbacks keeps its page. A report's `caught` has just the caught
   addresses that the live table doesn't send to that page, each once, in order, with its fallback
   and its page.
+- **Ignoring.** Just the addresses described above are ignored, so never a page on the batch's list,
+  or the `from` of a new or kept exact rule. An ignored address isn't known, and isn't in the table,
+  `problems` or `caught`. It's in `broken` just if it works now. That it makes no rule `shadowed` is
+  only tested.
 - **Nothing missing.** The table has each known address that the sound rules and the kept live ones
   lead to a page. `problems` has just the known addresses that fail with the whole batch's exact and
   prefix rules in place, and aren't caught. One that arrives with those reaches the same page once
@@ -170,4 +188,5 @@ At the largest size (100,000 pages and 200,000 redirects), a report or an accept
 a second, and the server peaks at 420 MB. A report with every redirect caught takes about a quarter
 longer than one with none. If every address runs away, it takes 2 to 4 s. A batch that was built to be
 slow, with every address near 2,000 bytes for 50 hops, took about a minute. With a fallback on the
-site, each address that fails is followed once more, which adds to those two.
+site, each address that fails is followed once more, which adds to those two. An `ignore` list of
+100,000 items adds up to about 30% to the time of the largest site's report.
