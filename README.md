@@ -128,61 +128,62 @@ Proved, for every input:
 - **The right page.** At each step an exact rule beats a prefix, and a longer prefix beats a shorter
   one. Each address in the table has the page that the live rules lead it to, step by step.
   src/trip.stet says what following the rules means.
-- **Fallbacks.** A known address is caught just if the longest fallback over its dead end has a `to`
-  that exact and prefix rules lead to a page. The table gives it that page, and it isn't `broken`.
-  An address that would work with no fallbacks keeps its page. A report's `caught` has just the caught
-  addresses that the live table doesn't send to that page, each once, in order, with its fallback
-  and its page.
-- **Ignoring.** Just the addresses described above are ignored, so never a page on the batch's list,
-  or the `from` of a new or kept exact rule. An ignored address isn't known, and isn't in the table,
-  `problems` or `caught`. It's in `broken` just if it works now. That it makes no rule `shadowed` is
-  only tested.
+- **Only sound rules.** A new rule is sound just if it's the batch's first with its `kind` and `from`,
+  and helps a known address to a page. An exact or prefix rule has to do that with no fallback's help,
+  and a fallback has to catch the address. Each sound rule goes live, and no other new one does. A
+  live rule goes only if it's removed or replaced, or it's an exact one whose address fails.
 - **Nothing missing.** The table has each known address that the sound rules and the kept live ones
-  lead to a page. `problems` has just the known addresses that fail with the whole batch's exact and
-  prefix rules in place, and aren't caught. One that arrives with those reaches the same page once
-  the unsound rules are left out. Which `fault` or `flaw` is named, and which rules `flawed_rules`
-  lists, are only tested. That includes leaving off a live rule that helps a caught address.
-- **Only sound rules.** A rule is sound just if it's the batch's first for its source, and helps a
-  known address to a page: an exact or prefix rule with no fallback's help, and a fallback by
-  catching it. Each of those goes live, and no other new rule does. A live rule goes only if it's
-  removed or replaced, or it's an exact one whose address fails.
+  redirect to a page. If an address reaches a page with all of the batch's exact and prefix rules in
+  place, leaving out the unsound ones doesn't change that page. `problems` has just the known
+  addresses that don't reach one that way, and aren't caught.
+- **Fallbacks.** Once the unsound rules are left out, a known address is caught just if the longest
+  fallback over its dead end has a `to` that reaches a page. The table gives it that page, and it
+  isn't `broken`. An address that would work with no fallbacks keeps its page. A report's `caught` has
+  just the caught addresses that the live table doesn't already send to that page. Each is there once,
+  in order, with its fallback and its page.
+- **Ignoring.** An address is ignored just if `ignore` covers it, and it's neither a page on the
+  batch's list nor the `from` of a new or kept exact rule. An ignored address makes no rule sound, and
+  isn't in the table, `problems` or `caught`. It's in `broken` just if it works now.
 - **Nothing breaks unless it's retired.** `broken` is just the addresses that stop working. A batch
   that isn't outdated or too large passes its review just if `retire` names those and no others.
-  Which batches are too large, and that the route passes on the owner's list and answers 200, are
-  only tested.
-- **What goes live is what was reviewed.** One function saves releases, and it saves the review of
-  the staged batch against what was live. The review is made earlier, so it checks on every call
-  that neither has changed since. A report's `problems`, `broken`, `repointed` and `caught` come from
-  that same review. That the rest of the report and the preview do is only tested.
+- **What goes live is what was reviewed.** Accepting saves the review of the staged batch against
+  what was live, and a report's `problems`, `broken`, `repointed` and `caught` come from that same
+  review. That neither the batch nor the site changes between reviewing and saving is checked on
+  every call.
 - **The report says where visitors will go.** Each live redirect that a batch parts from its page is
   in `broken` or in `repointed`, never both. `repointed` has no other address, and has each once, in
   order. Each `after` and `goes_to` is the page that the address reaches once the batch is accepted,
   and a problem without `goes_to` reaches none.
-- **The text.** A parsed address has only visible ASCII, and a review adds no other kind. For such
-  addresses, splitting the table's text at newlines and spaces gives each pair once, and nothing
-  else. That each address has just one spelling is only tested.
+- **The text.** An uploaded address is spelled in visible ASCII alone, so it can't break a line of the
+  table. Splitting the table's text at newlines and spaces gives each pair once, and nothing else.
 - **Who may change what,** for every route. Only the owner changes a site or what's live, though an
-  editor may leave, and only a site's people change its batches. A batch is never edited, except to
-  mark it as live. A new version follows the last, has its batch's pages, and breaks just what it
+  editor may leave. Only the owner and the editors change its batches. A batch is never edited, except
+  to mark it as live. A new version follows the last, has its batch's pages, and breaks just what it
   retires. These are also checked on every write.
-- **Who may see what.** A site's stored rows are opened to a handler only for its owner or an
-  editor. Anyone else gets the same reply for a batch, a preview, the table or the rules, whatever
-  the site holds and whether or not it exists. The other routes' replies, and that each route names
-  the real caller, are only tested. How long a reply takes isn't looked at.
+- **Who may see what.** A route can read a site's data only on behalf of its owner or an editor.
+  Anyone else gets the same reply for a batch, a preview, the table or the rules, whatever the site
+  holds and whether or not it exists. The other routes' replies are only tested, and how long a reply
+  takes isn't looked at.
 
-The proofs begin at the stored batch, and end at the report's lists, the saved table and its text.
-That the batch has just what was uploaded, that its route sends its report against what's live as
-JSON, and that a download sends that text, are only tested. The proofs are about calls that finish,
-so they don't rule out a panic or a request that runs out of time. They take the store's word for
-what it saves.
+The proofs begin at the stored batch, and end at the report's four lists of addresses, the saved table
+and its text. They don't rule out a panic or a request that runs out of time, and they take the store's
+word for what it saves. The rules above also rely on these, which are only tested:
+- **Reading a request.** The stored batch has just what was uploaded, and each address has just one
+  spelling. Each route acts for its real caller, and accepting uses the `retire` list that was sent.
+- **Refusing a batch.** Which batches are outdated or too large. So it isn't proved that a good batch
+  gets a report or can be accepted, or that an old page list is kept from replacing a newer one.
+- **The rest of the report.** That includes all of `flawed_rules`, such as that an ignored address
+  makes no rule `shadowed`, and each problem's `fault`, `rule` and `destination`.
+- **Sending the reply.** The routes send that report and that text, and the preview is the table that
+  accepting would make.
 
 Only checked on every write, whichever route makes it: the limits on sites, editors and batches, and
 that a stored batch's known addresses have only visible ASCII.
 
-Only tested: whole reports, previews, tables and live rules against a plain model (src/model.tests),
-both directly and through the server; how addresses are spelled; which batches an editor may delete;
-that any new member can be made an editor; the limits on size; the work that deep addresses take; and
-races, crashes and retries. The table hasn't been loaded into a real web server.
+The tests compare whole reports, previews, tables and live rules with a plain model (src/model.tests),
+both directly and through the server. Also only tested: which batches an editor may delete; that any
+new member can be made an editor; the limits on size; the work that deep addresses take; and races,
+crashes and retries. The table hasn't been loaded into a real web server.
 
 At the largest size (100,000 pages and 200,000 redirects), a report or an acceptance takes up to about
 a second, and the server peaks at 420 MB. A report with every redirect caught takes about a quarter
