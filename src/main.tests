@@ -324,7 +324,7 @@ test "a problem says where its address goes if its live rule stays" with scenari
 
 // Checks each of a report's lists, as JSON. Those that aren't given have to be empty.
 fn expect_lists(report: Reply, lists: [(Text, Text)]) {
-  for name in ["flawed_rules", "problems", "unknown_removals", "broken", "repointed", "caught"] {
+  for name in "flawed_rules problems unknown_removals broken repointed caught taken_over".words() {
     expect report.json_at(name) == (lists.first_where(list => list.0 == name)?.1 else "[]")
   }
 }
@@ -628,6 +628,45 @@ test "junk that's already live leaves the table once the owner retires it" with 
     expect accept(ann, batch, 1, ["/.env"]).status() == 200
     expect ann.get("{site}/table").body == "/old /home\n"
     expect_lists(report_for(ann, site, Batch { rules: [], pages: ["/home"] }), [])
+  })
+}
+
+test "a dropped page is named if its old redirect takes it over, even when that's repeated"
+    with scenarios {
+  with_server(() => {
+    ann = sign_up("ann")
+    old_rule = exact("/pricing", "/")
+    site = add_site_with(ann, Batch { rules: [old_rule], pages: ["/"] })
+    back = upload(ann, site, body_of(Batch { rules: [], pages: ["/", "/pricing"] }))
+    expect accept(ann, back, 1).status() == 200
+
+    listed = `[{"address":"/pricing","rule":{"kind":"exact","from":"/pricing"},"goes_to":"/"}]`
+    dropping = upload(ann, site, body_of(Batch { rules: [], pages: ["/"] }))
+    expect_lists(ann.get(dropping), [("taken_over", listed)])
+    repeating = Batch { rules: [old_rule], pages: ["/"] }
+    expect_lists(report_for(ann, site, repeating), [("taken_over", listed)])
+    moving = Batch { rules: [exact("/pricing", "/plans")], pages: ["/", "/plans"] }
+    expect_lists(report_for(ann, site, moving), [])
+    expect ann.post("{dropping}/accept", `{"version":2}`).status() == 200
+  })
+}
+
+test "a dropped page is named if a live prefix takes it over, but not if it's moved or caught"
+    with scenarios {
+  with_server(() => {
+    ann = sign_up("ann")
+    site = add_site_with(ann, Batch {
+      rules: [prefix("/uk/", "/")],
+      pages: ["/a", "/blog/a", "/terms", "/uk/terms", "/uk/x"],
+      addresses: ["/uk/a"],
+    })
+
+    rules: List<Rule> = [prefix("/blog/", "/news/"), fallback("/", "/a")]
+    terms = `{"address":"/uk/terms","rule":{"kind":"prefix","from":"/uk/"},"goes_to":"/terms"}`
+    expect_lists(report_for(ann, site, Batch { rules, pages: ["/a", "/news/a", "/terms"] }), [
+      ("taken_over", "[{terms}]"),
+      caught([("/uk/x", "/", "/a")]),
+    ])
   })
 }
 
