@@ -98,6 +98,20 @@ pub fn report_on(release: Release, id: Str, batch: Batch) -> Report {
     }
   }
 
+  // The harm: a page is dropped without a word. Either the report names it, or the batch says where
+  // it has moved, by a rule that isn't live yet.
+  claim if succeeds and review.review(live, batch) returns accepted {
+    rules = review.rules_after(live, batch.remove, accepted.sound)
+    every page in live.pages {
+      batch.pages.has(page)
+        or result.broken.has(page)
+        or result.caught.any(item => item.address == page)
+        or (rules.best_for(page) is some(rule)
+          and batch.rules.has(rule)
+          and not live.rules.holds(rule))
+    }
+  }
+
   checked = review.review(release.live.value, batch)
   problems = checked.problems.map(problem => {
     ReportedProblem { problem: Flat(problem), goes_to: checked.next.redirects.get(problem.address) }
