@@ -25,6 +25,8 @@
     has no other.
 12. An ignored address has no line in the table that its batch makes.
 13. A page on the batch's list, or the `from` of a new or kept exact rule, is never ignored.
+14. `taken_over` has each dropped page that a live rule takes over, with the page that it really
+    reaches, and no other address.
 
 ## Other rules
 - An address is a path on one site, with no query.
@@ -58,6 +60,7 @@
   An address can't be retired while a fallback catches it, so `ignore` it too.
 - A live redirect that's ignored is `broken`, and so is an ignored live page that the batch drops, even
   if a rule would serve it. A redirect that follows such a page to its new address is `repointed`.
+- A rule that a batch removes and adds again, with the same `to`, counts as live for `taken_over`.
 - A batch can't be accepted after one that was uploaded later, unless it has the live page list.
 - An address runs away if over 50 prefix rules fire in a row, or it grows past 2,000 bytes. A chain
   of exact rules can be any length.

@@ -114,6 +114,11 @@ any address.
   table's order. Each has its `address`, the `from` of its `fallback`, and the page that it `goes_to`.
   Read it for a page that was dropped by mistake, since that isn't in `broken`, and the list doesn't
   stop an acceptance.
+- `taken_over` has each live page that the batch drops and an old rule would redirect, in the table's
+  order. It would be in the table without being caught, and once the unsound rules are left out, the
+  first rule to fire on it is already live with the same `to`, even if the batch repeats it. Each has
+  its `address`, that `rule`'s `kind` and `from`, and the page that it `goes_to`. Read it as you do
+  `caught`, since it doesn't stop an acceptance either.
 - `unknown_removals` has the items of `remove` that aren't live, and `outdated` says that a newer
   batch has changed the page list.
 

@@ -17,7 +17,8 @@
 // - A fallback takes over a working address, or hides a typo in another rule. `review.review`
 //   claims that neither happens, and that a caught address goes by the longest fallback over its
 //   dead end.
-// - A page that was dropped by mistake is caught quietly. `report.report_on` claims to list it.
+// - A page that was dropped by mistake is quietly caught, or taken over by an old rule.
+//   `report.report_on` claims to list it.
 // - An ignored address gets a line, or `ignore` hides a page or an exact rule's address.
 //   `review.review` claims that neither happens, and that an ignored address that worked is broken.
 // - The owner accepts something other than the report showed. Accepting names the report's version,

@@ -703,6 +703,7 @@ test "a report, its preview and what goes live all agree with the model" (
       expect report.json_at("broken") == json.encode(expected.broken)
       expect report.json_at("repointed") == json.encode(expected.repointed)
       expect report.json_at("caught") == json.encode(expected.caught)
+      expect report.json_at("taken_over") == json.encode(expected.taken_over)
       expect ann.get("{path}/preview").body == expected.next.table_text
 
       reply = accept(ann, path, version, expected.broken.map(address => "{address}"))

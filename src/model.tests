@@ -3,7 +3,7 @@
 import format { Flat }
 import ./address { Address }
 import ./examples { exact, fallback, prefix }
-import ./report { Caught, Repointed, ReportedProblem }
+import ./report { Caught, Repointed, ReportedProblem, TakenOver }
 import ./review { Batch, Finding, Flaw }
 import ./rule_set { Rule, Source }
 import ./survey { Fault, Problem }
@@ -28,6 +28,7 @@ pub data Expected {
   broken: List<Address>,
   repointed: List<Repointed>,
   caught: List<Caught>,
+  taken_over: List<TakenOver>,
   next: Site,
 }
 
@@ -92,6 +93,7 @@ pub fn Site.expected_for(self, batch: Batch) -> Expected {
     caught: rescues.filter(rescue => @visit(rescue.address) != rescue.page).map(rescue => {
       Caught { address: rescue.address, fallback: rescue.fallback.from, goes_to: rescue.page }
     }),
+    taken_over: known.filter_map(address => @taken_over(address, standing, batch.pages)),
     next,
   }
 }
@@ -113,6 +115,15 @@ fn Site.repointed(self, address: Address, next: Site) -> Repointed? {
   } else {
     none
   }
+}
+
+// `rules` leaves out the unsound ones. An address that they lead to a page is never caught.
+fn Site.taken_over(self, address: Address, rules: [Rule], pages: [Address]) -> TakenOver? {
+  trip = trip_from(address, rules, pages)
+  first = try trip.used.first()
+  is_live_page = @visit(address) == address
+  if not is_live_page or trip.fault is not none or not @rules.has(first) { return none }
+  TakenOver { address, rule: source_of(first), goes_to: trip.end }
 }
 
 fn site_with(rules: [Rule], pages: [Address], known: [Address]) -> Site {

@@ -4,7 +4,8 @@ import json { Json }
 import ./address { Address }
 import ./catching { Catch }
 import ./live { Live }
-import ./review { Batch, Finding }
+import ./review { Batch, Finding, Review }
+import ./rule_index { RuleIndex }
 import ./rule_set { Source }
 import ./state { Release }
 import ./survey { Problem }
@@ -20,6 +21,9 @@ pub data Repointed is Json { address: Address, before: Address, after: Address }
 // An address that a fallback would newly send to a page. `fallback` is that rule's `from`.
 pub data Caught is Json { address: Address, fallback: Address, goes_to: Address }
 
+// A live page that the batch drops, and that a live rule would redirect.
+pub data TakenOver is Json { address: Address, rule: Source, goes_to: Address }
+
 // `version` is the live one that the batch was checked against.
 pub data Report {
   version: Size,
@@ -32,6 +36,7 @@ pub data Report {
   broken: List<Address>,
   repointed: List<Repointed>,
   caught: List<Caught>,
+  taken_over: List<TakenOver>,
 }
 
 pub fn report_on(release: Release, id: Str, batch: Batch) -> Report {
@@ -98,6 +103,10 @@ pub fn report_on(release: Release, id: Str, batch: Batch) -> Report {
     }
   }
 
+  claim if succeeds and review.review(live, batch) returns accepted {
+    lists_what_is_taken_over(result.taken_over, live, accepted)
+  }
+
   // The harm: a page is dropped without a word. Either the report names it, or the batch says where
   // it has moved, by a rule that isn't live yet.
   claim if succeeds and review.review(live, batch) returns accepted {
@@ -106,6 +115,7 @@ pub fn report_on(release: Release, id: Str, batch: Batch) -> Report {
       batch.pages.has(page)
         or result.broken.has(page)
         or result.caught.any(item => item.address == page)
+        or result.taken_over.any(item => item.address == page)
         or (rules.best_for(page) is some(rule)
           and batch.rules.has(rule)
           and not live.rules.holds(rule))
@@ -151,6 +161,7 @@ pub fn report_on(release: Release, id: Str, batch: Batch) -> Report {
     broken: checked.broken,
     repointed,
     caught,
+    taken_over: pages_taken_over(release.live.value, checked),
   }
 }
 
@@ -217,6 +228,46 @@ fn newly_caught(live: Live, caught: Map<Address, Catch>) -> List<Caught> {
     Catch { fallback, page } = caught[address]
     if live.redirects.get(address) != page {
       items.push(Caught { address, fallback, goes_to: page })
+    }
+  }
+
+  items
+}
+
+spec fn lists_what_is_taken_over(items: [TakenOver], live: Live, checked: Review) -> Bool {
+  (every at in 1..items.size { items[at - 1].address < items[at].address })
+    and every item: TakenOver { items.has(item) == item.is_true(live, checked) }
+}
+
+// It's a live page that would be in the table without being caught, and its first rule is live.
+spec fn TakenOver.is_true(self, live: Live, checked: Review) -> Bool {
+  live.pages.has(@address)
+    and checked.next.redirects.get(@address) == @goes_to
+    and not checked.caught.has(@address)
+    and checked.next.rules.best_for(@address) is some(first)
+    and first.source() == @rule
+    and live.rules.holds(first)
+}
+
+fn pages_taken_over(live: Live, checked: Review) -> List<TakenOver> {
+  claim lists_what_is_taken_over(result, live, checked)
+
+  var items = List<TakenOver>()
+  redirected = live.pages.keys().filter(page => checked.next.redirects.has(page)).sorted()
+  if redirected.is_empty() { return items }
+
+  index = RuleIndex(checked.next.rules)
+  for done, address in redirected {
+    invariant every at in 1..items.size { items[at - 1].address < items[at].address }
+    invariant every item: TakenOver {
+      items.has(item) == (redirected[..done].has(item.address) and item.is_true(live, checked))
+    }
+
+    if not checked.caught.has(address)
+        and index.best_for(address) is some(rule)
+        and live.rules.has_rule(rule) {
+      goes_to = checked.next.redirects[address]
+      items.push(TakenOver { address, rule: rule.source(), goes_to })
     }
   }
 

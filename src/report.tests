@@ -37,6 +37,24 @@ test "an ignored page breaks as it moves, so a redirect that follows it is repoi
   expect report.repointed == [Repointed { address: "/hello", before: "/blog/a", after: "/news/a" }]
 }
 
+test "a dropped page is taken over by its first sound rule, unless it's ignored" {
+  uk = prefix("/uk/", "/")
+  pages: List<Address> = ["/a", "/terms"]
+  first = Batch { rules: [uk], pages: pages + ["/uk/terms"], addresses: ["/uk/a"] }
+  (batch, goes_to): (Batch, Address?) = each(
+    (Batch { rules: [exact("/uk/terms", "/typo")], pages }, "/terms"),
+    (Batch { rules: [uk], pages, remove: [uk.source()] }, "/terms"),
+    (Batch { rules: [exact("/terms", "/a")], pages: ["/a"] }, "/a"),
+    (Batch { rules: [exact("/uk/terms", "/terms")], pages }, none),
+    (Batch { rules: [prefix("/uk/", "/gb/")], pages: pages + ["/gb/terms"] }, none),
+    (Batch { rules: [], pages, ignore: ["/uk/terms"] }, none),
+  )
+  expect report_after(first, batch).taken_over == match goes_to {
+    some(page) => [TakenOver { address: "/uk/terms", rule: uk.source(), goes_to: page }]
+    none => []
+  }
+}
+
 test "each report in a series of batches says what the plain model does" (
   uploads: [model.Upload; 4],
 ) {
@@ -47,6 +65,7 @@ test "each report in a series of batches says what the plain model does" (
     report = report_on(release, "batch", batch)
     expect report.broken == expected.broken and report.repointed == expected.repointed
     expect report.problems == expected.problems and report.caught == expected.caught
+    expect report.taken_over == expected.taken_over
 
     release.live = Frozen.of(review.review(release.live.value, batch).next)
     site = expected.next

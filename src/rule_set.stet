@@ -55,6 +55,16 @@ pub spec fn RuleSet.target(self, source: Source) -> Address? {
 
 pub spec fn RuleSet.holds(self, rule: Rule) -> Bool { @target(rule.source()) == rule.to }
 
+pub fn RuleSet.has_rule(self, rule: Rule) -> Bool {
+  claim result == @holds(rule)
+
+  match rule.kind {
+    :exact => @exact.get(rule.from) == rule.to
+    :prefix => @prefix.get(rule.from) == rule.to
+    :fallback => @fallback.get(rule.from) == rule.to
+  }
+}
+
 // Adds the rule, in place of any that has the same source.
 pub fn RuleSet.put(edit self, rule: Rule) {
   match rule.kind {
