@@ -670,6 +670,43 @@ test "a dropped page is named if a live prefix takes it over, but not if it's mo
   })
 }
 
+test "fallbacks catch what's lost when a site moves into a folder" with scenarios {
+  with_server(() => {
+    ann = sign_up("ann")
+    site = add_site_with(ann, Batch { rules: [], pages: ["/a", "/gone", "/shop/x"] })
+    rules: List<Rule> = [prefix("/", "/en/"), fallback("/en/", "/en/"), fallback("/en/shop/", "/a")]
+    pages: List<Address> = ["/en/", "/en/a"]
+    batch = upload(ann, site, body_of(Batch { rules, pages, addresses: ["/en/shop/y"] }))
+    expect ann.get(batch).int_at("sound_rules") == 3
+    expect_lists(ann.get(batch), [
+      caught([
+        ("/en/shop/y", "/en/shop/", "/en/a"),
+        ("/gone", "/en/", "/en/"),
+        ("/shop/x", "/en/shop/", "/en/a"),
+      ]),
+    ])
+    expect ann.get("{batch}/preview").body
+      == "/a /en/a\n/en/shop/y /en/a\n/gone /en/\n/shop/x /en/a\n"
+
+    gone = `{"address":"/gone","fault":"runaway","rule":{"kind":"prefix","from":"/"}}`
+    expect_lists(report_for(ann, site, Batch { rules: [rules[0]], pages }), [
+      ("problems", "[{gone},{gone.replace("/gone", "/shop/x")}]"),
+      ("broken", `["/gone","/shop/x"]`),
+    ])
+  })
+}
+
+test "a fallback leaves an address that an inward rule takes to a page in two hops" with scenarios {
+  with_server(() => {
+    ann = sign_up("ann")
+    rules: List<Rule> = [prefix("/a/", "/a/b/"), fallback("/", "/home")]
+    sent = Batch { rules, pages: ["/home", "/a/b/b/x"], addresses: ["/a/x"] }
+    batch = upload(ann, add_site(ann), body_of(sent))
+    expect ann.get("{batch}/preview").body == "/a/x /a/b/b/x\n"
+    expect_lists(ann.get(batch), [flawed([(1, rules[1], :shadowed)])])
+  })
+}
+
 // The batches are all staged first, so most are reviewed against a later version than they met.
 test "a report, its preview and what goes live all agree with the model" (
   uploads: [model.Upload; 4],
