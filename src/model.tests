@@ -165,29 +165,41 @@ fn rule_for(address: Str, rules: [Rule]) -> Rule? {
   best
 }
 
-// `fault` is none if `end` is a page.
-data Trip { start: Address, end: Address, used: List<Rule>, fault: Fault? }
+// `fault` is none if `end` is a page. Each rule in `used` fired at the same position in `seen`.
+data Trip { start: Address, end: Address, seen: List<Address>, used: List<Rule>, fault: Fault? }
 
 // The drawn addresses are too short to outgrow the limit on their size.
 fn trip_from(start: Address, rules: [Rule], pages: [Address]) -> Trip {
   var at = start, seen = List<Address>(), used = List<Rule>()
   while not pages.has(at) {
-    if seen.has(at) { return Trip { start, end: at, used, fault: :loops } }
+    if seen.has(at) { return Trip { start, end: at, seen, used, fault: :loops } }
     rule = rule_for(at, rules) else {
       fault: Fault = if used.is_empty() { :no_rule } else { :missing_destination }
-      return Trip { start, end: at, used, fault }
+      return Trip { start, end: at, seen, used, fault }
     }
 
     seen.push(at)
     used.push(rule)
     if used.size > 50 and used.last_items(51).all(last => last.kind is :prefix) {
-      return Trip { start, end: at, used, fault: :runaway }
+      return Trip { start, end: at, seen, used, fault: :runaway }
     }
 
     at = rule.to + at[rule.from.size..]
   }
 
-  Trip { start, end: at, used, fault: none }
+  Trip { start, end: at, seen, used, fault: none }
+}
+
+// Returns the dead end, and the rules that fired before it.
+fn Trip.dead_end(self) -> (Address, List<Rule>)? {
+  if @fault is some(:no_rule | :missing_destination) { return (@end, @used) }
+  if @fault is not some(:runaway) { return none }
+  for at, rule in @used {
+    points_inward = rule.kind is :prefix and rule.to != rule.from and rule.to.starts_with(rule.from)
+    if points_inward and @seen[at].starts_with(rule.to) { return (@seen[at], copy @used[..at]) }
+  }
+
+  none
 }
 
 fn Trip.problem(self, next: Site) -> ReportedProblem? {
@@ -216,14 +228,12 @@ data Rescue { address: Address, fallback: Rule, page: Address, used: List<Rule> 
 
 // Of several fallbacks with one `from`, the first counts.
 fn rescue_of(address: Address, rules: [Rule], pages: [Address]) -> Rescue? {
-  trip = trip_from(address, rules, pages)
-  if trip.fault is not some(:no_rule | :missing_destination) { return none }
-
-  over = rules.filter(rule => rule.kind is :fallback and trip.end.starts_with(rule.from))
+  (dead_end, before) = try trip_from(address, rules, pages).dead_end()
+  over = rules.filter(rule => rule.kind is :fallback and dead_end.starts_with(rule.from))
   longest = try over.first_where(rule => over.all(other => other.from.size <= rule.from.size))
   onward = trip_from(longest.to, rules, pages)
   if onward.fault is not none { return none }
-  Rescue { address, fallback: longest, page: onward.end, used: trip.used + onward.used }
+  Rescue { address, fallback: longest, page: onward.end, used: before + onward.used }
 }
 
 // `onward` is the trip from the fallback's `to`.
@@ -284,4 +294,25 @@ pub fn Upload.batch(self) -> Batch {
     remove: @remove.map(move => source_of(move.rule())),
     ignore: (@ignore else []).map(place => place.address()),
   }
+}
+
+// Few drawn batches have a sound rule that points inward, and a fallback that works.
+pub table Inward | from: Str | to: Str {
+  root_to_a      | "/"       | "/a/"
+  root_to_b      | "/"       | "/b/"
+  root_to_a_b    | "/"       | "/a/b/"
+  a_to_a_b       | "/a/"     | "/a/b/"
+}
+
+// The batch also moves a page into a folder, and has a fallback to it from each of `nets`.
+pub data MoveIn { upload: Upload, inward: Inward, nets: List<Folder> }
+
+pub fn MoveIn.batch(self) -> Batch {
+  (from, to) = (@inward.from, @inward.to)
+  var batch = @upload.batch()
+  batch.rules.push(prefix(from, to))
+  batch.rules.append(@nets.map(folder => fallback(folder.path, "{to}z")))
+  batch.pages.push("{to}z")
+  batch.addresses.push("{from}z")
+  batch
 }
