@@ -63,7 +63,10 @@
 - A rule that a batch removes and adds again, with the same `to`, counts as live for `taken_over`.
 - A batch can't be accepted after one that was uploaded later, unless it has the live page list.
 - An address runs away if over 50 prefix rules fire in a row, or it grows past 2,000 bytes. A chain
-  of exact rules can be any length.
+  of exact rules can be any length. The rule that passes either limit has fired, so it can give the
+  address a dead end.
+- A runaway is caught even if, past its dead end, it meets an exact rule whose own address is retired.
+  That rule then goes, so the next batch may report the runaway as `repointed` or `broken`.
 - A name can't be an email address, so one with an @ after its first character is refused at sign-up.
   A stored account that has one can log in and own sites, but can't be made an editor.
 - A removed editor's batches stay. Deleting an accepted batch deletes only its record.
@@ -72,6 +75,6 @@
 - A site may have 100,000 rules, 200,000 redirects and 25 MB of addresses. A batch that would pass
   that, or whose addresses end at 25 MB of destinations, gets 422 for its report and can't be accepted.
   Fallbacks count as rules, and caught addresses as redirects. A dead end counts as a destination,
-  even if it's caught.
+  even if it's caught, but a runaway's counts only if it's caught.
 - A member may own 20 sites. A site may have 100 editors, and 100 batches, counting accepted ones.
 - Anyone may sign up, and there are no further quotas. The service is for a team's own network.

@@ -88,7 +88,12 @@ apart from those that the batch ignores.
 any address.
 - Exact and prefix rules are judged first, and the unsound ones are left out. A known address is then
   followed through the rest. Its *dead end* is where it stops with no page and no such rule, which may
-  be the address itself. A loop or a runaway has none.
+  be the address itself.
+- A prefix rule *points inward* if its `to` is a longer folder under its `from`, as / to /en/ is. A lost
+  address then runs away: /gone, /en/gone, /en/en/gone and so on. A runaway's dead end is the first
+  place where such a rule fires although the place is already under its `to`, here /en/gone. Only the
+  rules that fired before that count as helping it. If it isn't caught, it's still a `runaway`. Loops
+  and other runaways have no dead end.
 - The longest fallback that the dead end is under applies. **Only the dead end counts:** once /blog/
   has moved to /news/, the fallback belongs on /news/.
 - The fallback's `to` is followed through the same exact and prefix rules, and never through a

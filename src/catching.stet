@@ -4,6 +4,7 @@ part lemmas/idle_fallbacks
 import ./address { Address }
 import ./rule_index { RuleIndex }
 import ./rule_set { Rule, RuleSet, Source }
+import ./runaway { first_overshoot }
 import ./survey { are_true, End, Fault, follow, is_true, max_destination_bytes, TooLarge, Use }
 import ./trip { have_same_hops, is_longest_over, Routing }
 
@@ -12,11 +13,13 @@ pub data Catch { fallback: Address, page: Address }
 
 // What happens with a batch's fallbacks in place. `faults` says why a fallback's `to` reaches no
 // page, and `helpers` has the rules of any kind that help a caught address to its page.
+// `runaway_bytes` is the size of the caught runaways' dead ends, which a survey doesn't count.
 pub data Trial {
   fallbacks: Map<Address, Address> = Map(),
   faults: Map<Address, Fault> = Map(),
   caught: Map<Address, Catch> = Map(),
   helpers: Set<Source> = Set(),
+  runaway_bytes: Int = 0,
 }
 
 // `caught` has just those of the addresses that these fallbacks catch, each with its rule and page.
@@ -95,8 +98,8 @@ pub fn try_fallbacks(
     if not faults.has(to) { fallbacks[from] = to }
   }
 
-  (caught, helpers) = catch_lost(index, fallbacks, pages, addresses)
-  Trial { fallbacks, faults, caught, helpers }
+  (caught, helpers, runaway_bytes) = catch_lost(index, fallbacks, pages, addresses)
+  Trial { fallbacks, faults, caught, helpers, runaway_bytes }
 }
 
 fn faults_of(index: RuleIndex, pages: Set<Address>, targets: [Address]) -> Map<Address, Fault> {
@@ -120,13 +123,13 @@ fn faults_of(index: RuleIndex, pages: Set<Address>, targets: [Address]) -> Map<A
   faults
 }
 
-// Returns the addresses that are caught, and the rules that help them.
+// Returns the addresses that are caught, the rules that help them, and the trial's `runaway_bytes`.
 fn catch_lost(
   index: RuleIndex,
   fallbacks: Map<Address, Address>,
   pages: Set<Address>,
   addresses: [Address],
-) -> (Map<Address, Catch>, Set<Source>) {
+) -> (Map<Address, Catch>, Set<Source>, Int) {
   spec routing = Routing { rules: index.rules, pages }
   claim if succeeds {
     lists_what_is_caught(result.0, routing, fallbacks, addresses)
@@ -138,12 +141,13 @@ fn catch_lost(
   as_prefixes = RuleSet { prefix: fallbacks }
   folders = RuleIndex(as_prefixes)
 
-  var caught = Map<Address, Catch>(), helpers = Set<Source>(), bytes = 0
+  var caught = Map<Address, Catch>(), helpers = Set<Source>(), bytes = 0, runaway_bytes = 0
   var landings = Map<Address, End>()  // Where each `to` ends, once an address has needed it.
 
   // `follow` only names a chain's rules the first time. If these were one Map, an address that
   // isn't caught could be the first through a chain that a fallback needs.
   var ends = Map<Address, Frozen<End>>(), onward_ends = Map<Address, Frozen<End>>()
+  var overshoots = Map<Address, Frozen<Address?>>()
   for done, address in addresses {
     invariant are_true(ends, routing) and are_true(onward_ends, routing)
     invariant every to, end in landings { is_true(end, to, routing) }
@@ -152,12 +156,21 @@ fn catch_lost(
 
     var fired = Set<Source>()
     end = follow(index, pages, address, edit ends, edit fired)
-    prove every folder: Address {
-      routing.falls_to(address, folder, fallbacks)
-        == (end is :missing(last) and is_longest_over(last, folder, fallbacks))
+    found: Address? = match end {
+      :missing(last) => last
+      :runaway => {
+        fired.clear()  // The rules after its dead end don't help it.
+        first_overshoot(index, address, edit overshoots, edit fired)
+      }
+      :page(_) | :loops => none
     }
 
-    :missing(dead_end) = end else continue
+    prove every folder: Address {
+      routing.falls_to(address, folder, fallbacks)
+        == (found is some(last) and is_longest_over(last, folder, fallbacks))
+    }
+
+    dead_end = found else continue
     rule = folders.best_for(dead_end) else continue
     prove every folder, _ in fallbacks {
       routing.falls_to(address, folder, fallbacks) == (folder == rule.from)
@@ -179,11 +192,12 @@ fn catch_lost(
     // The dead ends and the table's pages each have this limit. Stopping here saves the memory.
     bytes += dead_end.size + page.size
     if bytes > 2 * max_destination_bytes { fail TooLarge {} }
+    if end is :runaway { runaway_bytes += dead_end.size }
 
     caught[address] = Catch { fallback: rule.from, page }
     helpers.add_all(fired)
     helpers.add(Source { kind: :fallback, from: rule.from })
   }
 
-  (caught, helpers)
+  (caught, helpers, runaway_bytes)
 }

@@ -21,10 +21,53 @@ test "the longest fallback over the dead end applies, whatever the address was u
   expect trial.catches() == [("/blog/b", "/news/", "/news/"), ("/news", "/", "/home")]
 }
 
-test "a loop and a runaway have no dead end" {
-  rules = [exact("/a", "/a"), prefix("/b/", "/b/b/"), fallback("/", "/home")]
-  trial = trial_of(rules, ["/home"], ["/a", "/b/x"])
+test "a loop has no dead end, and nor has a runaway that no inward rule overshoots" {
+  rules = [
+    exact("/a", "/a"),
+    prefix("/b/", "/c/b/"),
+    prefix("/c/", "/b/"),
+    prefix("/d/", "/d/e/"),
+    prefix("/d/e/e/", "/d/"),
+    prefix("/f/", "/f/g/"),
+    prefix("/f/g/", "/f/h/"),
+    fallback("/", "/home"),
+  ]
+
+  // /d/x overshoots on its loop. The inward rule keeps moving /f/x, but never from under /f/g/.
+  addresses: List<Address> = ["/a", "/b/x", "/d/x", "/f/x"]
+  found = survey.survey(set_of(rules), Set(), addresses)
+  expect found.problems.map(problem => problem.fault) == [:loops, :runaway, :loops, :runaway]
+
+  trial = trial_of(rules, ["/home"], addresses)
   expect trial.caught.is_empty() and trial.helpers.is_empty()
+}
+
+test "a runaway's dead end is its own first overshoot, and only the rules before that help" {
+  helping = [
+    exact("/in", "/old/x"),
+    prefix("/old/", "/a/b/"),
+    fallback("/a/", "/one"),
+    exact("/a/b/b/x", "/c/d/x"),
+    fallback("/c/", "/two"),
+  ]
+  late = [prefix("/a/", "/a/b/"), exact("/a/b/b/y", "/c/y"), prefix("/c/", "/c/d/")]
+
+  // /in overshoots at /a/b/x, and then runs on through /a/b/b/x, which has a later dead end.
+  addresses: List<Address> = ["/a/b/b/x", "/in", "/old/y"]
+  in_order = each(addresses, addresses.reversed())
+  trial = trial_of(helping[..] + late, ["/one", "/two"], in_order)
+  expect trial.catches().sorted()
+    == [("/a/b/b/x", "/c/", "/two"), ("/in", "/a/", "/one"), ("/old/y", "/a/", "/one")]
+  expect trial.helpers == Set.of(helping.map(rule => rule.source()))
+}
+
+test "the rule that takes an address past a limit still gives it a dead end" {
+  rules = List.filled_by(51, i => prefix("/{i}/", "/{i + 1}/"))
+    + [prefix("/51/", "/51/in/"), prefix("/50/", "/51/in/"), fallback("/", "/home")]
+  long: Address = "/51/in/".pad_end(2_000, 'z')
+  too_long: Address = "/51/".pad_end(2_000, 'z')
+  trial = trial_of(rules, ["/home"], ["/0/x", "/1/x", long, too_long])
+  expect trial.caught.keys() == ["/1/x", long]
 }
 
 test "a fallback's destination is followed, but never through a fallback" {
@@ -90,6 +133,20 @@ test "long chains on both sides of many fallbacks are each walked a few times" {
   limits = tasks.Limits { cpu: :total(300ms) }
   count = tasks.isolated(limits, () => trial_of(rules, ["/out/2000"], addresses).caught.size)
   expect count == 4_000
+}
+
+test "so is a long chain that runs away, whether or not it's caught" {
+  (to, caught): (Address, Int) = each(("/a/x", 2_000), ("/b/x", 0))
+  rules = List.filled_by(2_000, i => exact("/in/{i}", "/in/{i + 1}")) + [
+    exact("/in/2000", to),
+    prefix("/a/", "/a/a/"),
+    prefix("/b/", "/c/b/"),
+    prefix("/c/", "/b/"),
+    fallback("/", "/home"),
+  ]
+  addresses = range_of("/in/", "")
+  limits = tasks.Limits { cpu: :total(300ms) }
+  expect tasks.isolated(limits, () => trial_of(rules, ["/home"], addresses).caught.size) == caught
 }
 
 fn range_of(before: Str, after: Str) -> List<Address> {

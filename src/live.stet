@@ -27,12 +27,13 @@ pub Live is store.Row
 pub fn Live.empty() -> Live { Live {} }
 
 // Returns the site whose table has each of the addresses that the rules lead to a page. `caught`
-// has those that the fallbacks catch.
+// has those that the fallbacks catch, and `runaway_bytes` is their `Trial`'s.
 pub fn Live.flatten(
   take rules: RuleSet,
   take pages: Set<Address>,
   addresses: [Address],
   caught: Map<Address, Catch> = Map(),
+  runaway_bytes: Int = 0,
 ) -> Live {
   spec routing = Routing { rules: old rules, pages: old pages }
   proved require lists_what_is_caught(caught, Routing { rules, pages }, rules.fallback, addresses)
@@ -43,9 +44,9 @@ pub fn Live.flatten(
   }
 
   claim if succeeds { drops_what_fails(result.rules, routing, addresses) }
-  claim if succeeds { result.follows_its_rules() }
+  claim if succeeds { result.follows_its_rules(routing) }
 
-  found = survey.survey(rules, pages, addresses)
+  found = survey.survey(rules, pages, addresses, runaway_bytes)
   proof caught_ones_are_the_rest(caught, routing, addresses)
 
   // An exact rule makes its source a known address. Without this, one that was retired would be
@@ -71,7 +72,9 @@ pub fn Live.flatten(
   }
 
   prove is_whole_table(redirects, routing, addresses)
-  prove every from, to in redirects { Routing { rules, pages }.sends(from, to) } by {
+  prove every from, to in redirects {
+    Routing { rules, pages }.sends(from, to) or runs_into_dropped_rule(from, routing, rules)
+  } by {
     dropping_is_harmless(rules, routing, addresses, from, to)
   }
 
@@ -107,9 +110,19 @@ pub spec fn drops_what_fails(left: RuleSet, routing: Routing, addresses: [Addres
   }
 }
 
-// Each address in the table has the page that the live rules send it to.
-pub spec fn Live.follows_its_rules(self) -> Bool {
-  every from, to in @redirects { Routing { rules: @rules, pages: @pages }.sends(from, to) }
+// Each address in the table has the page that the live rules send it to. `accepted` still has the
+// exact rules for addresses that fail, and only a runaway can be caught on a trip through one.
+pub spec fn Live.follows_its_rules(self, accepted: Routing) -> Bool {
+  every from, to in @redirects {
+    Routing { rules: @rules, pages: @pages }.sends(from, to)
+      or runs_into_dropped_rule(from, accepted, @rules)
+  }
+}
+
+pub spec fn runs_into_dropped_rule(address: Address, accepted: Routing, left: RuleSet) -> Bool {
+  accepted.runs_away(address, []) and any source: Source {
+    accepted.meets(Visitor { address }, source) and left.target(source) is none
+  }
 }
 
 // Each exact rule's `from` is a page or a redirect, which is how a later batch knows of it.

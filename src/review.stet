@@ -117,6 +117,7 @@ pub fn review(live: Live, batch: Batch) -> Review {
     known = known_addresses(live, batch)
     is_whole_table(result.next.redirects, accepted, known)
       and drops_what_fails(result.next.rules, accepted, known)
+      and result.next.follows_its_rules(accepted)
       and lists_what_is_caught(result.caught, accepted, accepted.rules.fallback, known)
       and lists_what_catches(result.sound, batch.rules, accepted, known)
   }
@@ -159,8 +160,6 @@ pub fn review(live: Live, batch: Batch) -> Review {
         and not result.broken.has(address)
     }
   }
-
-  claim if succeeds { result.next.follows_its_rules() }
 
   // The harm: leaving out a rule sends astray an address that the report showed as fine.
   claim if succeeds {
@@ -239,7 +238,7 @@ pub fn review(live: Live, batch: Batch) -> Review {
     proposed.arrives_by_hop(Visitor { address: page })
   }
 
-  next = Live.flatten(accepted, pages, known, trial.caught)
+  next = Live.flatten(accepted, pages, known, trial.caught, trial.runaway_bytes)
   prove every from, _ in next.rules.exact {
     combined.exact.has(from) and (next.serves(from) or not known.has(from))
   } by {

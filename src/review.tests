@@ -1,4 +1,5 @@
 import ./examples { exact, fallback, prefix, set_of }
+import ./survey { TooLarge }
 
 // A site with these pages and exact rules.
 fn live_with(pages: [Address], rules: [Rule] = []) -> Live {
@@ -171,4 +172,28 @@ test "a flawed live fallback is reported beside a new one just if that one's `to
 
   typo = Batch { ..idle, rules: [fallback("/a/", "/typo")], pages: first.pages }
   expect review(live, typo).flaws() == [(0, :missing_destination), (none, :unused)]
+}
+
+test "a runaway is caught though it runs on into an exact rule that's retired" {
+  rules: List<Rule> = [prefix("/a/", "/a/b/"), prefix("/c/", "/c/d/"), exact("/a/b/b/x", "/c/x")]
+  live = live_with(["/c/x"], rules)
+  pages: List<Address> = ["/home", "/a/b/b/b/x"]
+  checked = review(live, Batch { rules: [fallback("/a/", "/home")], pages, addresses: ["/a/x"] })
+  expect checked.next.redirects.get("/a/x") == "/home" and checked.broken.has("/a/b/b/x")
+
+  // With that rule gone, the next batch finds the page beyond it.
+  expect review(checked.next, Batch { rules: [], pages }).next.redirects.get("/a/x") == pages[1]
+}
+
+test "a runaway's dead end counts as a destination just if it's caught" {
+  folder: Address = "/a/" + "z".repeat(1_989) + "/"
+  live = live_with([], [prefix("/a/", folder)])
+  lost = List.filled_by(12_500, i => Address("/a/{i.zero_pad(7)}"))
+  batch = Batch { rules: [fallback("/a/", "/home")], pages: ["/home"], addresses: lost }
+  expect review(live, batch).caught.size == 12_500
+
+  one_more = Batch { ..batch, addresses: lost + ["/x"] }
+  expect review(live, one_more) fails TooLarge {}
+  expect review(live, Batch { ..one_more, rules: [fallback("/x/", "/home")] }).problems.size
+    == 12_501
 }

@@ -7,7 +7,7 @@ import ./trip { Routing, Visitor }
 
 // A rule from /a/ to /a/b/ makes new addresses forever, so prefix rules need a limit on how many
 // may fire in a row. A chain of exact rules can be any length.
-const max_prefix_hops = 50
+pub const max_prefix_hops = 50
 
 // Many short addresses can lead to one long one, so a small batch can have a huge table or report.
 pub const max_destination_bytes = 25_000_000
@@ -69,7 +69,13 @@ pub spec fn marks_what_helps(
 }
 
 // Follows each of the addresses. A page is never redirected, even if a rule matches it.
-pub fn survey(rules: RuleSet, pages: Set<Address>, addresses: [Address]) -> Survey {
+// `counted` is the bytes of destinations that the caller has found already.
+pub fn survey(
+  rules: RuleSet,
+  pages: Set<Address>,
+  addresses: [Address],
+  counted: Int = 0,
+) -> Survey {
   spec routing = Routing { rules, pages }
   claim if succeeds { is_one_hop(result.destinations, pages) }
   claim if succeeds { is_table_for(result.destinations, routing, addresses) }
@@ -78,7 +84,7 @@ pub fn survey(rules: RuleSet, pages: Set<Address>, addresses: [Address]) -> Surv
 
   index = RuleIndex(rules)
   var destinations = Map<Address, Address>(), problems = List<Problem>()
-  var usage = Map<Source, Use>(), ends = Map<Address, Frozen<End>>(), destination_bytes = 0
+  var usage = Map<Source, Use>(), ends = Map<Address, Frozen<End>>(), destination_bytes = counted
   for done, address in addresses {
     // `follow` relies on the ends that it remembers from earlier addresses.
     invariant are_true(ends, routing) and is_one_hop(destinations, pages)
@@ -135,9 +141,11 @@ pub fn End.use(self) -> Use {
 }
 
 // The end is a page or a missing one just if the address stops somewhere, and then it's that stop.
+// Otherwise it tells a runaway from a loop.
 pub spec fn is_true(end: End, address: Address, routing: Routing) -> Bool {
   (if end is :page(page) { routing.leads(address, page) })
-    and (if end is :missing(dead_end) { routing.strands(address, dead_end) })
+    and (if end is :missing(last) { routing.takes(Visitor { address }, last) })
+    and (end is :runaway) == routing.runs_away(address, [])
     and every stop: Address {
       if routing.takes(Visitor { address }, stop) {
         if routing.pages.has(stop) { end == :page(stop) } else { end == :missing(stop) }

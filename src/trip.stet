@@ -21,7 +21,7 @@ pub spec fn Routing.hop(self, visitor: Visitor) -> Visitor? {
   Visitor { address: try rule.apply(visitor.address), run }
 }
 
-// A trip stops at a page, or at a dead end, which has no page and no exact or prefix rule.
+// A trip stops at a page, or where there's no exact or prefix rule.
 pub spec fn Routing.is_stop(self, address: Address) -> Bool {
   @pages.has(address) or @rules.best_for(address) is none
 }
@@ -47,8 +47,55 @@ pub spec fn Routing.leads(self, address: Address, page: Address) -> Bool {
   @pages.has(page) and @takes(Visitor { address }, page)
 }
 
+// The visitor passes a limit in at most `hops`, without coming back to a place in `run`, which has
+// those that prefix rules have just moved them from. To come back is to loop.
+pub spec fn Routing.runs_away_within(self, address: Address, run: [Address], hops: Int) -> Bool {
+  decreases hops
+
+  if hops < 0 or @is_stop(address) or run.has(address) { return false }
+  next = @hop(Visitor { address, run: run.size }) else return true
+  @runs_away_within(next.address, @run_after(address, run), hops - 1)
+}
+
+pub spec fn Routing.run_after(self, address: Address, run: [Address]) -> [Address] {
+  if @rules.exact.has(address) { [] } else { run + [address] }
+}
+
+pub spec fn Routing.runs_away(self, address: Address, run: [Address]) -> Bool {
+  opaque
+  any hops: Hops { @runs_away_within(address, run, hops.count) }
+}
+
+// A rule that points inward fires here, at a place that's already under its `to`.
+pub spec fn Routing.is_overshoot(self, place: Address) -> Bool {
+  not @pages.has(place)
+    and @rules.best_for(place) is some(rule)
+    and rule.kind is :prefix
+    and rule.to.size > rule.from.size
+    and rule.to.starts_with(rule.from)
+    and place.starts_with(rule.to)
+}
+
+// The first such place that the visitor reaches, in at most `hops`.
+pub spec fn Routing.overshoot_within(self, visitor: Visitor, hops: Int) -> Address? {
+  decreases hops
+  claim if result is some(place) { @is_overshoot(place) }
+
+  if hops < 0 { return none }
+  if @is_overshoot(visitor.address) { return visitor.address }
+  @overshoot_within(try @hop(visitor), hops - 1)
+}
+
+pub spec fn Routing.first_overshoots(self, visitor: Visitor, place: Address) -> Bool {
+  opaque
+  any hops: Hops { @overshoot_within(visitor, hops.count) == place }
+}
+
+// An address's dead end is where it stops with no page, or if it runs away, its first overshoot.
 pub spec fn Routing.strands(self, address: Address, dead_end: Address) -> Bool {
-  not @pages.has(dead_end) and @takes(Visitor { address }, dead_end)
+  not @pages.has(dead_end)
+    and (@takes(Visitor { address }, dead_end)
+      or (@runs_away(address, []) and @first_overshoots(Visitor { address }, dead_end)))
 }
 
 pub spec fn Routing.arrives(self, address: Address) -> Bool {
