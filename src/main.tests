@@ -707,6 +707,35 @@ test "a fallback leaves an address that an inward rule takes to a page in two ho
   })
 }
 
+test "a live rule that keeps working isn't flawed for a typo further along" with scenarios {
+  with_server(() => {
+    ann = sign_up("ann")
+    first = Batch { rules: [exact("/a", "/b"), exact("/b", "/p")], pages: ["/p"] }
+    typo = exact("/b", "/typo")
+    a = `{"address":"/a","fault":"missing_destination","rule":{"kind":"exact","from":"/a"},"destination":"/typo","goes_to":"/p"}`
+    expect_lists(report_for(ann, add_site_with(ann, first), Batch { ..first, rules: [typo] }), [
+      flawed([(0, typo, :missing_destination)]),
+      ("problems", "[{a},{a.replace("/a", "/b")}]"),
+    ])
+  })
+}
+
+test "a live prefix that keeps working isn't shadowed by a typo" with scenarios {
+  with_server(() => {
+    ann = sign_up("ann")
+    first = Batch { rules: [prefix("/old/", "/new/")], pages: ["/new/a"], addresses: ["/old/a"] }
+    typo = exact("/old/a", "/typo")
+    batch = Batch { rules: [typo], pages: first.pages }
+    expect_lists(report_for(ann, add_site_with(ann, first), batch), [
+      flawed([(0, typo, :missing_destination)]),
+      (
+        "problems",
+        `[{"address":"/old/a","fault":"missing_destination","rule":{"kind":"exact","from":"/old/a"},"destination":"/typo","goes_to":"/new/a"}]`,
+      ),
+    ])
+  })
+}
+
 // The batches are all staged first, so most are reviewed against a later version than they met.
 test "a report, its preview and what goes live all agree with the model" (
   uploads: [model.Upload; 4],
