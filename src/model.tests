@@ -50,6 +50,7 @@ pub fn Site.expected_for(self, batch: Batch) -> Expected {
   })
 
   standing = moves + offered + kept
+  settled = known.map(address => trip_from(address, standing, batch.pages))
   rescues = known.filter_map(address => rescue_of(address, standing, batch.pages))
 
   var sound = List<Rule>(), findings = List<Finding>()
@@ -75,6 +76,7 @@ pub fn Site.expected_for(self, batch: Batch) -> Expected {
       fallback_flaw(rule, trip_from(rule.to, standing, batch.pages), rescues, known)
     } else {
       if has_source(batch.rules, rule) or rescues.any(rescue => rescue.used.has(rule)) { continue }
+      if settled.any(trip => trip.fault is none and trip.used.has(rule)) { continue }
       flaw_of(rule, trips)
     }
 

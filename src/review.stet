@@ -196,6 +196,20 @@ pub fn review(live: Live, batch: Batch) -> Review {
     }
   }
 
+  // The harm: a live rule is called flawed, though an address in the new table relies on it.
+  claim if succeeds {
+    accepted = Routing {
+      rules: rules_after(live, batch.remove, result.sound),
+      pages: result.next.pages,
+    }
+
+    every finding in result.findings {
+      finding.index is not none or every address, _ in result.next.redirects {
+        not accepted.relies_on(address, finding.rule.source())
+      }
+    }
+  }
+
   // An ignored address isn't in the table, `problems` or `caught`. If it works now, it's broken.
   claim if succeeds {
     every address: Address {

@@ -165,3 +165,47 @@ pub spec fn Routing.sends(self, address: Address, page: Address) -> Bool {
 pub spec fn Routing.serves(self, address: Address) -> Bool {
   any page: Address { @sends(address, page) }
 }
+
+// One of the visitor's first `hops` is by the rule with this source, and comes before any overshoot.
+pub spec fn Routing.meets_early_within(self, visitor: Visitor, source: Source, hops: Int) -> Bool {
+  decreases hops
+
+  if hops <= 0 or @is_overshoot(visitor.address) { return false }
+  next = @hop(visitor) else return false
+  @rules.best_for(visitor.address)?.source() == source or @meets_early_within(next, source, hops - 1)
+}
+
+pub spec fn Routing.meets_early(self, visitor: Visitor, source: Source) -> Bool {
+  opaque
+  any hops: Hops { @meets_early_within(visitor, source, hops.count) }
+}
+
+// The rule with this source fires before the address's dead end, if it has one.
+pub spec fn Routing.meets_before_dead_end(self, address: Address, source: Source) -> Bool {
+  if @runs_away(address, []) {
+    @meets_early(Visitor { address }, source)
+  } else {
+    @meets(Visitor { address }, source)
+  }
+}
+
+// The rule with this source is the fallback from `folder`, or is on the way to it or on from it.
+pub spec fn Routing.helps_to_catch(
+  self,
+  fallbacks: Map<Address, Address>,
+  address: Address,
+  folder: Address,
+  source: Source,
+) -> Bool {
+  source == Source { kind: :fallback, from: folder }
+    or @meets_before_dead_end(address, source)
+    or (fallbacks.get(folder) is some(to) and @helps(source, to))
+}
+
+// The rule with this source helps the address to its page, whether or not it's caught.
+pub spec fn Routing.relies_on(self, address: Address, source: Source) -> Bool {
+  @helps(source, address) or any folder: Address {
+    @helps_to_catch(@rules.fallback, address, folder, source)
+      and any page: Address { @catches_by(@rules.fallback, address, folder, page) }
+  }
+}
