@@ -27,6 +27,7 @@
 13. A page on the batch's list, or the `from` of a new or kept exact rule, is never ignored.
 14. `taken_over` has each dropped page that a live rule takes over, with the page that it really
     reaches, and no other address.
+15. A live rule that helps an address in the new table to its page is never reported as flawed.
 
 ## Other rules
 - An address is a path on one site, with no query.
@@ -52,7 +53,10 @@
   and its addresses fail.
 - A flawed live fallback is reported beside the batch's unsound one with its `from` just when the new
   one's `to` reaches no page.
-- A live rule that helps a caught address to its page, before or after the fallback, isn't flawed.
+- A live rule that helps a caught address to its page, before its dead end or after the fallback,
+  isn't flawed.
+- A batch's copy of a live rule is judged as the batch's own, so another new rule's typo can make it
+  unsound. That finding has an `index`, and the live rule stays.
 - A live rule stays until it's replaced or removed, even if it's flawed. But an exact rule goes when
   its address is retired.
 - A retired address is forgotten. It can come back in a later batch as a page, a rule or an address.

@@ -106,6 +106,7 @@ any address.
   a way of being hidden: `duplicate`, `hidden_by_page`, `shadowed` (by pages or better rules) or
   `unused` (no known address is under it). A fallback has one of the first three if its `to` ends
   that way, and one of the last two if it catches nothing. The batch's other rules are sound.
+  A live rule isn't flawed if it helps a known address to a page once the unsound rules are left out.
 - `problems` has each known address that fails with all of the batch's exact and prefix rules in
   place, and isn't caught. Its `fault` is `loop`, `missing_destination`, `runaway` or `no_rule`.
   Another exact or prefix rule may still serve it once the unsound ones are left out. Just then, it

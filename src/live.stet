@@ -5,7 +5,7 @@ import server/store
 import ./address { Address, is_one_word }
 import ./catching { Catch, lists_what_is_caught }
 import ./rule_set { RuleSet, Source }
-import ./survey { is_one_hop, TooLarge }
+import ./survey { is_one_hop, marks_what_helps, TooLarge, Use }
 import ./trip { is_longest_over, Routing, Visitor }
 
 const max_rules = 100_000
@@ -26,25 +26,27 @@ pub Live is store.Row
 
 pub fn Live.empty() -> Live { Live {} }
 
-// Returns the site whose table has each of the addresses that the rules lead to a page. `caught`
-// has those that the fallbacks catch, and `runaway_bytes` is their `Trial`'s.
+// Returns the site whose table has each of the addresses that the rules lead to a page, and what
+// each exact and prefix rule did for them. `caught` has those that the fallbacks catch, and
+// `runaway_bytes` is their `Trial`'s.
 pub fn Live.flatten(
   take rules: RuleSet,
   take pages: Set<Address>,
   addresses: [Address],
   caught: Map<Address, Catch> = Map(),
   runaway_bytes: Int = 0,
-) -> Live {
+) -> (Live, Map<Source, Use>) {
   spec routing = Routing { rules: old rules, pages: old pages }
   proved require lists_what_is_caught(caught, Routing { rules, pages }, rules.fallback, addresses)
-  claim if succeeds { identical(result.pages, routing.pages) }
-  claim if succeeds { is_whole_table(result.redirects, routing, addresses) }
+  claim if succeeds { identical(result.0.pages, routing.pages) }
+  claim if succeeds { is_whole_table(result.0.redirects, routing, addresses) }
   claim if succeeds {
-    every address in addresses { result.serves(address) == routing.serves(address) }
+    every address in addresses { result.0.serves(address) == routing.serves(address) }
   }
 
-  claim if succeeds { drops_what_fails(result.rules, routing, addresses) }
-  claim if succeeds { result.follows_its_rules(routing) }
+  claim if succeeds { drops_what_fails(result.0.rules, routing, addresses) }
+  claim if succeeds { result.0.follows_its_rules(routing) }
+  claim if succeeds { marks_what_helps(result.1, routing, addresses) }
 
   found = survey.survey(rules, pages, addresses, runaway_bytes)
   proof caught_ones_are_the_rest(caught, routing, addresses)
@@ -84,7 +86,7 @@ pub fn Live.flatten(
 
   live = Live { pages, rules, redirects }
   if live.is_too_large() { fail TooLarge {} }
-  live
+  (live, found.usage)
 }
 
 // The table has just the addresses that rules of any kind send to a page, each with that page.

@@ -19,6 +19,8 @@
 //   dead end.
 // - A page that was dropped by mistake is quietly caught, or taken over by an old rule.
 //   `report.report_on` claims to list it.
+// - A live rule that the table needs is called flawed, so someone removes it. `review.review`
+//   claims that none is.
 // - An ignored address gets a line, or `ignore` hides a page or an exact rule's address.
 //   `review.review` claims that neither happens, and that an ignored address that worked is broken.
 // - The owner accepts something other than the report showed. Accepting names the report's version,

@@ -71,8 +71,8 @@ pub Flaw is Json { loops as "loop" }
 pub data Finding is Json { index: Size?, rule: Rule, flaw: Flaw }
 
 // `findings` and `problems` describe the whole batch on top of the live rules, apart from what the
-// fallbacks catch. `next`, `broken` and `caught` describe accepting it, which leaves out its
-// unsound rules.
+// fallbacks catch and the live rules that the table needs. `next`, `broken` and `caught` describe
+// accepting it, which leaves out its unsound rules.
 pub data Review {
   sound: List<Rule>,
   findings: List<Finding>,
@@ -238,7 +238,7 @@ pub fn review(live: Live, batch: Batch) -> Review {
   known = known_addresses(live, batch)
   found = survey.survey(combined, pages, known)
   trial = trial_of(live, batch, combined, found, pages)
-  (sound, findings) = judge(batch.rules, combined, found, trial, known)
+  (sound, on_new) = judge(batch.rules, found, trial, known)
   accepted = rules_after(live, batch.remove, sound)
 
   spec routing = Routing { rules: accepted, pages }
@@ -252,7 +252,7 @@ pub fn review(live: Live, batch: Batch) -> Review {
     proposed.arrives_by_hop(Visitor { address: page })
   }
 
-  next = Live.flatten(accepted, pages, known, trial.caught, trial.runaway_bytes)
+  (next, usage) = Live.flatten(accepted, pages, known, trial.caught, trial.runaway_bytes)
   prove every from, _ in next.rules.exact {
     combined.exact.has(from) and (next.serves(from) or not known.has(from))
   } by {
@@ -262,6 +262,7 @@ pub fn review(live: Live, batch: Batch) -> Review {
     prove combined.target(source) is not none
   }
 
+  findings = on_new + judge_live(batch.rules, combined, found, trial, usage, known)
   var problems = take found.problems
   problems.retain(problem => not trial.caught.has(problem.address))
   unknown_removals = batch.remove.filter(source => not live.rules.has(source))
@@ -416,10 +417,9 @@ fn sound_hops(rules: [Rule], found: Survey) -> List<Rule> {
   sound
 }
 
-// Returns the batch's sound rules, and the findings on its others and then on the live ones.
+// Returns the batch's sound rules, and the findings on its others.
 fn judge(
   rules: [Rule],
-  combined: RuleSet,
   found: Survey,
   trial: Trial,
   known: [Address],
@@ -427,6 +427,8 @@ fn judge(
   claim every rule: Rule {
     result.0.has(rule) == (is_first(rule, rules) and use_of(rule, found, trial) == :arrived)
   }
+
+  claim every finding in result.1 { finding.index is not none }
 
   var sound = List<Rule>(), findings = List<Finding>(), in_batch = Set<Source>()
   for index, rule in rules {
@@ -452,6 +454,25 @@ fn judge(
     }
   }
 
+  (sound, findings)
+}
+
+// Returns the findings on the live rules. `usage` is what each did once the batch's unsound rules
+// were left out, and one that helps an address then isn't flawed.
+fn judge_live(
+  rules: [Rule],
+  combined: RuleSet,
+  found: Survey,
+  trial: Trial,
+  usage: Map<Source, Use>,
+  known: [Address],
+) -> List<Finding> {
+  claim every finding in result {
+    not trial.helpers.has(finding.rule.source()) and usage.get(finding.rule.source()) != :arrived
+  }
+
+  in_batch = Set.of(rules.map(rule => rule.source()))
+  var findings = List<Finding>()
   for listed in combined.list() {
     rule = if in_batch.has(listed.source()) {
       trial.left_in_place_of(listed) else continue
@@ -459,13 +480,13 @@ fn judge(
       listed
     }
 
-    if trial.helpers.has(rule.source()) { continue }
+    if trial.helpers.has(rule.source()) or usage.get(rule.source()) == :arrived { continue }
     if flaw_of(rule, use_of(rule, found, trial), known) is some(flaw) {
       findings.push(Finding { index: none, rule, flaw })
     }
   }
 
-  (sound, findings)
+  findings
 }
 
 pub spec fn lists_what_is_known(known: [Address], live: Live, batch: Batch) -> Bool {

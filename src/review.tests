@@ -3,7 +3,7 @@ import ./survey { TooLarge }
 
 // A site with these pages and exact rules.
 fn live_with(pages: [Address], rules: [Rule] = []) -> Live {
-  Live.flatten(set_of(rules), Set.of(pages), rules.map(rule => rule.from))
+  Live.flatten(set_of(rules), Set.of(pages), rules.map(rule => rule.from)).0
 }
 
 fn Review.flaws(self) -> List<(Size?, Flaw)> { @findings.map(found => (found.index, found.flaw)) }
@@ -89,11 +89,11 @@ test "a new prefix that only a fallback would use is unused, but a live one stay
   expect checked.findings.is_empty() and checked.next.table_text() == "/shop/a /new/home\n"
 }
 
-test "a live rule that a typo cuts off isn't flawed if a fallback needs it" {
+test "a live rule that a typo cuts off isn't flawed, whether or not a fallback needs it" {
   rules: List<Rule> = [exact("/a", "/b"), exact("/b", "/page")]
   live = live_with(["/page"], rules)
   typo = Batch { rules: [exact("/b", "/typo")], pages: ["/page"], addresses: ["/shop/x"] }
-  expect review(live, typo).flaws() == [(0, :missing_destination), (none, :missing_destination)]
+  expect review(live, typo).flaws() == [(0, :missing_destination)]
 
   checked = review(live, Batch { ..typo, rules: typo.rules + [fallback("/shop/", "/a")] })
   expect checked.flaws() == [(0, :missing_destination)]
@@ -196,4 +196,18 @@ test "a runaway's dead end counts as a destination just if it's caught" {
   expect review(live, one_more) fails TooLarge {}
   expect review(live, Batch { ..one_more, rules: [fallback("/x/", "/home")] }).problems.size
     == 12_501
+}
+
+test "a live rule that fails either way has the flaw that the whole batch gives it" {
+  live = live_with(["/page"], [exact("/a", "/b"), exact("/b", "/page")])
+  checked = review(live, Batch { rules: [exact("/b", "/a")], pages: [] })
+  expect checked.flaws() == [(0, :loops), (none, :loops)]
+}
+
+test "a batch's copy of a live rule is judged as its own, and the live one stays" {
+  rules: List<Rule> = [exact("/a", "/b"), exact("/b", "/page")]
+  batch = Batch { rules: [rules[0], exact("/b", "/typo")], pages: ["/page"] }
+  checked = review(live_with(["/page"], rules), batch)
+  expect checked.flaws() == [(0, :missing_destination), (1, :missing_destination)]
+  expect checked.next.rules.list() == rules
 }

@@ -115,7 +115,7 @@ fn put_release(
   batch = StoredBatch { uploaded_by: "ann", uploaded_at: Moment.epoch(), stage }
   state.batches.put((site_id, batch_id), Private(site_id, batch))
 
-  live = Live.flatten(set_of(rules), Set.of(pages), rules.map(rule => rule.from)) catch _ {
+  (live, _) = Live.flatten(set_of(rules), Set.of(pages), rules.map(rule => rule.from)) catch _ {
     panic("the site is small")
   }
 

@@ -166,13 +166,15 @@ pub spec fn Routing.serves(self, address: Address) -> Bool {
   any page: Address { @sends(address, page) }
 }
 
-// One of the visitor's first `hops` is by the rule with this source, and comes before any overshoot.
+// One of the visitor's first `hops` is by the rule with this source, and comes before any
+// overshoot.
 pub spec fn Routing.meets_early_within(self, visitor: Visitor, source: Source, hops: Int) -> Bool {
   decreases hops
 
   if hops <= 0 or @is_overshoot(visitor.address) { return false }
   next = @hop(visitor) else return false
-  @rules.best_for(visitor.address)?.source() == source or @meets_early_within(next, source, hops - 1)
+  @rules.best_for(visitor.address)?.source() == source
+    or @meets_early_within(next, source, hops - 1)
 }
 
 pub spec fn Routing.meets_early(self, visitor: Visitor, source: Source) -> Bool {
