@@ -1,44 +1,8 @@
 #!/usr/bin/env python3
 """Takes a site of the largest size through the built server, and kills the server on the way."""
-import json
-import os
-import subprocess
-import time
-import urllib.error
-import urllib.request
+from client import call, rule, sign_up, start, upload
 
 PAGES, RULES = 100_000, 50_000
-token = None
-
-
-def start():
-    server = subprocess.Popen([os.environ["PROGRAM"]], stdout=subprocess.PIPE)
-    assert server.stdout.readline(), "the server didn't start"
-    return server
-
-
-def call(path, body=None, status=200):
-    headers = {"content-type": "application/json"}
-    if token:
-        headers["authorization"] = f"Bearer {token}"
-    data = None if body is None else json.dumps(body, separators=(",", ":")).encode()
-    began = time.monotonic()
-    try:
-        reply = urllib.request.urlopen(urllib.request.Request(os.environ["URL"] + path, data, headers))
-    except urllib.error.HTTPError as refusal:
-        reply = refusal
-    text = reply.read().decode()
-    print(f"{time.monotonic() - began:5.2f} s, {len(data or '')} bytes up, {len(text)} down: {path}")
-    assert reply.status == status, (path, reply.status, text[:300])
-    return json.loads(text) if reply.headers.get_content_type() == "application/json" else text
-
-
-def upload(site, **batch):
-    return f"{site}/batches/" + call(f"{site}/batches", batch, 201)["id"]
-
-
-def rule(kind, source, destination):
-    return {"kind": kind, "from": source, "to": destination}
 
 
 def pages_in(folder):
@@ -47,7 +11,7 @@ def pages_in(folder):
 
 server = start()
 try:
-    token = call("/join", {"name": "ann", "password": "a long password"})["token"]
+    sign_up()
     site = "/sites/" + call("/sites", {"name": "example.com"}, 201)["id"]
     blog, news = pages_in("/blog/"), pages_in("/news/")
 
