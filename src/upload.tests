@@ -66,6 +66,40 @@ test "a batch's size counts its escapes" {
   }
 }
 
+type Field = rule_from | rule_to | pages | addresses | remove | ignore
+
+fn upload_with(field: Field, texts: [Text]) -> Upload {
+  var sent = Upload { rules: [], pages: [] }
+  for text in texts {
+    match field {
+      :rule_from => sent.rules.push(SentRule { kind: :exact, from: text, to: "/" })
+      :rule_to => sent.rules.push(SentRule { kind: :exact, from: "/", to: text })
+      :pages => sent.pages.push(text)
+      :addresses => sent.addresses.push(text)
+      :remove => sent.remove.push(SentSource { kind: :exact, from: text })
+      :ignore => sent.ignore.push(text)
+    }
+  }
+
+  sent
+}
+
+test "whichever escapes take a batch past its limit, in any field, the refusal says so" {
+  set_time_limit(120s)
+  (field, letter) = (each(Field.all), each("|", "я", "語", "🙂"))
+
+  // Each byte is spelled with three. A rule's other address makes the item 2,000 bytes too.
+  escaped = "/" + letter.repeat(660 / letter.size)
+  text = escaped + "z".repeat(if field is :rule_from | :rule_to { 18 } else { 19 })
+  _ = upload_with(field, List.filled(5_000, text)).to_batch()
+  _ = upload_with(field, List.filled(5_001, text)).to_batch() catch error.Error(e) {
+    expect e.status == 413 and "{e}".contains("10 MB") and "{e}".contains("escapes")
+    return
+  }
+
+  expect false
+}
+
 test "a batch may ignore 100,000 items, which count toward its size" {
   items = List.filled(100_001, "/a")
   body = `{"rules":[],"pages":[],"ignore":ITEMS}`
