@@ -49,8 +49,15 @@ pub fn Upload.to_batch(self) -> Batch {
   ignore = read_addresses(@ignore, "ignore")
   batch = Batch { rules, pages, addresses, remove, ignore }
 
-  // Escapes can make it three times the size of the request.
-  if text_size(batch) > max_bytes { fail error.new(413, "the batch is too large", "too_large") }
+  // The request had the same limit, so only escapes can take it past here.
+  if text_size(batch) > max_bytes {
+    fail error.new(
+      413,
+      "the batch is over 10 MB once its addresses have their escapes, as in %C3%A9 for é",
+      "too_large",
+    )
+  }
+
   batch
 }
 
