@@ -74,11 +74,5 @@
 - A name can't be an email address, so one with an @ after its first character is refused at sign-up.
   A stored account that has one can log in and own sites, but can't be made an editor.
 - A removed editor's batches stay. Deleting an accepted batch deletes only its record.
-- An address may have 2,000 bytes. A batch may have 10 MB, 50,000 rules, 50,000 removals, 100,000
-  pages, 100,000 other addresses and 100,000 items to ignore.
-- A site may have 100,000 rules, 200,000 redirects and 25 MB of addresses. A batch that would pass
-  that, or whose addresses end at 25 MB of destinations, gets 422 for its report and can't be accepted.
-  Fallbacks count as rules, and caught addresses as redirects. A dead end counts as a destination,
-  even if it's caught, but a runaway's counts only if it's caught.
 - A member may own 20 sites. A site may have 100 editors, and 100 batches, counting accepted ones.
 - Anyone may sign up, and there are no further quotas. The service is for a team's own network.

@@ -131,6 +131,25 @@ any address.
 **To accept it,** send the report's `version`, and its `broken` list as `retire`. Otherwise you get
 409 with `wrong_version`, `not_retired`, `not_broken`, `outdated` or `already_accepted`.
 
+## Limits
+
+A MB is 1,000,000 bytes. An address's size is that of its spelling in the table, **with its escapes**,
+so each Cyrillic letter takes 6 bytes, as я is %D1%8F. An address may have 2,000 bytes.
+
+A batch may have 50,000 rules, 50,000 removals, 100,000 pages, 100,000 other addresses and 100,000
+items to ignore. It may have **10 MB**, both as the request's body and as the sum of the addresses in
+all of its lists, with their escapes. Past either, it gets 413 `too_large`.
+
+A batch that passes one of these gets 422 `site_too_large` for its report, its preview and an
+acceptance. The message names one limit that it passes, though there may be more.
+
+| Limit | What counts |
+|-|-|
+| 100,000 rules | The rules that would be live, including fallbacks |
+| 200,000 redirects | The lines of the new table, including caught addresses |
+| 25 MB of addresses | Each page, both addresses of each rule that would be live, and both addresses of each line of the new table. So **a page counts again for each redirect to it**, and a page that moves takes about three times its size |
+| 25 MB of destinations | For each known address that isn't a page, the page or the dead end where exact and prefix rules leave it, even if it's then caught. A loop counts nothing, and nor does a runaway unless it's caught. The sum is taken with all of the batch's rules in place, where no runaway counts, and again with the unsound ones left out |
+
 ## How sure it is
 
 Proved, for every input:

@@ -91,7 +91,7 @@ pub fn batch_reply(state: State, member: Str, site: Str, batch: Str) -> Response
   view: BatchView = match viewer.batch(state, batch).stage {
     :staged(contents) => {
       release = viewer.release(state)
-      :staged(report_on(release, batch, contents.value) catch TooLarge(_) { fail too_large() })
+      :staged(report_on(release, batch, contents.value) catch TooLarge(e) { fail too_large(e) })
     }
     :accepted(accepted_at, receipt) => {
       Receipt { version, left_out, retired } = receipt.value
@@ -111,7 +111,10 @@ pub fn preview_reply(state: State, member: Str, site: Str, batch: Str) -> Respon
   viewer = access.viewer_for(state, member, site)
   :staged(contents) = viewer.batch(state, batch).stage else fail already_accepted()
   release = viewer.release(state)
-  checked = review.review(release.live.value, contents.value) catch TooLarge(_) { fail too_large() }
+  checked = review.review(release.live.value, contents.value) catch TooLarge(e) {
+    fail too_large(e)
+  }
+
   http.text(200, checked.next.table_text())
 }
 
@@ -119,6 +122,6 @@ pub fn already_accepted() -> error.Error {
   error.conflict("this batch has been accepted", "already_accepted")
 }
 
-pub fn too_large() -> error.Error {
-  error.new(422, "this batch would make the site too large", "site_too_large")
+pub fn too_large(passed: TooLarge) -> error.Error {
+  error.new(422, "this batch would take the site past {passed.limit}", "site_too_large")
 }

@@ -2,6 +2,7 @@
 part lemmas/idle_fallbacks
 
 import ./address { Address }
+import ./live
 import ./rule_index { RuleIndex }
 import ./rule_set { Rule, RuleSet, Source }
 import ./runaway { first_overshoot }
@@ -141,7 +142,8 @@ fn catch_lost(
   as_prefixes = RuleSet { prefix: fallbacks }
   folders = RuleIndex(as_prefixes)
 
-  var caught = Map<Address, Catch>(), helpers = Set<Source>(), bytes = 0, runaway_bytes = 0
+  var caught = Map<Address, Catch>(), helpers = Set<Source>()
+  var dead_end_bytes = 0, page_bytes = 0, runaway_bytes = 0
   var landings = Map<Address, End>()  // Where each `to` ends, once an address has needed it.
 
   // `follow` only names a chain's rules the first time. If these were one Map, an address that
@@ -189,9 +191,11 @@ fn catch_lost(
 
     :page(page) = landings[rule.to] else continue
 
-    // The dead ends and the table's pages each have this limit. Stopping here saves the memory.
-    bytes += dead_end.size + page.size
-    if bytes > 2 * max_destination_bytes { fail TooLarge {} }
+    // `Live.flatten` would count these and more, but stopping here saves the memory.
+    dead_end_bytes += dead_end.size
+    page_bytes += page.size
+    if dead_end_bytes > max_destination_bytes { fail TooLarge.destinations }
+    if page_bytes > live.max_bytes { fail TooLarge.addresses }
     if end is :runaway { runaway_bytes += dead_end.size }
 
     caught[address] = Catch { fallback: rule.from, page }

@@ -120,7 +120,7 @@ test "catching stops once the table would be far too large" {
   long: Address = "/" + "z".repeat(1_999)
   addresses = List.filled_by(25_000, i => Address("/{i}"))
   expect trial_of([fallback("/", long)], [long], addresses[..12_500]).caught.size == 12_500
-  expect trial_of([fallback("/", long)], [long], addresses) fails TooLarge {}
+  expect trial_of([fallback("/", long)], [long], addresses) fails TooLarge.addresses
 }
 
 // In a test, CPU time is a count of calls and loop passes, so the limit means the same everywhere.

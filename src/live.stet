@@ -10,7 +10,7 @@ import ./trip { is_longest_over, Routing, Visitor }
 
 const max_rules = 100_000
 const max_redirects = 200_000
-const max_bytes = 25_000_000
+pub const max_bytes = 25_000_000
 
 // The rules are kept as they were written, and not flattened, so that a chain stops sooner once a
 // page in the middle of it comes back.
@@ -85,7 +85,7 @@ pub fn Live.flatten(
   }
 
   live = Live { pages, rules, redirects }
-  if live.is_too_large() { fail TooLarge {} }
+  if live.limit_passed() is some(too_large) { fail too_large }
   (live, found.usage)
 }
 
@@ -132,13 +132,16 @@ pub spec fn Live.serves_its_sources(self) -> Bool {
   every from, _ in @rules.exact { @serves(from) }
 }
 
-fn Live.is_too_large(self) -> Bool {
+fn Live.limit_passed(self) -> TooLarge? {
+  if @rules.size() > max_rules { return :rules }
+  if @redirects.size > max_redirects { return :redirects }
+
   bytes = @pages.map(page => page.size).sum()
     + text_size(@redirects)
     + text_size(@rules.exact)
     + text_size(@rules.prefix)
     + text_size(@rules.fallback)
-  @rules.size() > max_rules or @redirects.size > max_redirects or bytes > max_bytes
+  if bytes > max_bytes { :addresses } else { none }
 }
 
 fn text_size(pairs: Map<Address, Address>) -> Int {

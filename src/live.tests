@@ -21,20 +21,20 @@ test "an exact rule is dropped once its address fails" {
 test "a site's addresses may take 25 MB" {
   pages = List.filled_by(12_501, i => Address("/{i}".pad_end(2_000, 'z')))
   expect flat(RuleSet {}, Set.of(pages[1..]), []).pages.size == 12_500
-  expect flat(RuleSet {}, Set.of(pages), []) fails TooLarge {}
+  expect flat(RuleSet {}, Set.of(pages), []) fails TooLarge.addresses
 }
 
 test "a site may have 100,000 rules" {
   rules = List.filled_by(100_001, i => prefix("/{i}/", "/"))
   expect flat(set_of(rules[1..]), Set(), []).rules.size() == 100_000
-  expect flat(set_of(rules), Set(), []) fails TooLarge {}
+  expect flat(set_of(rules), Set(), []) fails TooLarge.rules
 }
 
 test "fallbacks count toward a site's rules and its bytes" {
   rules = List.filled_by(100_000, i => fallback("/{i}/", "/"))
   expect flat(set_of(rules), Set(), []).rules.size() == 100_000
-  expect flat(set_of(rules + [prefix("/a/", "/")]), Set(), []) fails TooLarge {}
+  expect flat(set_of(rules + [prefix("/a/", "/")]), Set(), []) fails TooLarge.rules
 
   pages = Set.of(List.filled_by(12_500, i => Address("/{i}".pad_end(2_000, 'z'))))
-  expect flat(set_of(rules[..1]), pages, []) fails TooLarge {}
+  expect flat(set_of(rules[..1]), pages, []) fails TooLarge.addresses
 }

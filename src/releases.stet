@@ -124,7 +124,7 @@ fn plan_for(current: Release, id: Str, batch: Frozen<Batch>, retire: [Address]) 
     fail match e {
       Outdated(_) =>
         error.conflict("a newer page list is live, so upload the batch again", "outdated")
-      TooLarge(_) => batches.too_large()
+      TooLarge(passed) => batches.too_large(passed)
       Refusal(:not_retired) => error.conflict(
         "redirect or retire each address that the report calls broken",
         "not_retired",

@@ -193,7 +193,7 @@ test "a runaway's dead end counts as a destination just if it's caught" {
   expect review(live, batch).caught.size == 12_500
 
   one_more = Batch { ..batch, addresses: lost + ["/x"] }
-  expect review(live, one_more) fails TooLarge {}
+  expect review(live, one_more) fails TooLarge.destinations
   expect review(live, Batch { ..one_more, rules: [fallback("/x/", "/home")] }).problems.size
     == 12_501
 }

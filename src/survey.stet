@@ -12,7 +12,13 @@ pub const max_prefix_hops = 50
 // Many short addresses can lead to one long one, so a small batch can have a huge table or report.
 pub const max_destination_bytes = 25_000_000
 
-pub data TooLarge {}
+// Each case is a limit that the batch passes. README.md says how they're counted.
+pub table TooLarge | limit: Literal {
+  rules            | "100,000 rules"
+  redirects        | "200,000 redirects"
+  addresses        | "25 MB of addresses, where a page counts again for each redirect to it"
+  destinations     | "25 MB of destinations, counting missing ones, once for each address that ends there"
+}
 
 // `runaway` means too many prefix rules in a row, or an address that grew too long.
 pub type Fault = no_rule | missing_destination | loops | runaway
@@ -111,7 +117,7 @@ pub fn survey(
     }
 
     if end is :page(last) | :missing(last) { destination_bytes += last.size }
-    if destination_bytes > max_destination_bytes { fail TooLarge {} }
+    if destination_bytes > max_destination_bytes { fail TooLarge.destinations }
 
     rule = index.best_for(address)?.source()
     match end {

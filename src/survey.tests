@@ -70,7 +70,7 @@ test "a table that would be huge is refused" {
   rules = List.filled_by(12_501, i => exact("/{i}", "/hub")) + [exact("/hub", long)]
   addresses = rules.map(rule => rule.from)
   expect survey_of(rules, [long], addresses[..12_500]).destinations.size == 12_500
-  expect survey_of(rules, [long], addresses[..12_501]) fails TooLarge {}
+  expect survey_of(rules, [long], addresses[..12_501]) fails TooLarge.destinations
 }
 
 type Depth = Int where 0 <= it <= 900
