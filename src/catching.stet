@@ -5,9 +5,11 @@ import ./address { Address }
 import ./live
 import ./rule_index { RuleIndex }
 import ./rule_set { Rule, RuleSet, Source }
-import ./runaway { first_overshoot }
-import ./survey { are_true, End, Fault, follow, is_true, max_destination_bytes, TooLarge, Use }
-import ./trip { have_same_hops, is_longest_over, Routing }
+import ./runaway { are_answers, first_overshoot, is_known }
+import ./survey {
+  are_true, End, Fault, follow, is_cached, is_true, max_destination_bytes, TooLarge, Use,
+}
+import ./trip { have_same_hops, is_longest_over, Routing, Visitor }
 
 // `fallback` is the `from` of the rule that catches an address.
 pub data Catch { fallback: Address, page: Address }
@@ -46,6 +48,21 @@ pub spec fn marks_what_catches(helpers: Set<Source>, caught: Map<Address, Catch>
   }
 }
 
+// So is each rule that helps a caught address, before its dead end or after its fallback.
+pub spec fn marks_every_helper(
+  helpers: Set<Source>,
+  caught: Map<Address, Catch>,
+  routing: Routing,
+  fallbacks: Map<Address, Address>,
+) -> Bool {
+  opaque
+  every address, how in caught {
+    every source: Source {
+      if routing.helps_to_catch(fallbacks, address, how.fallback, source) { helpers.has(source) }
+    }
+  }
+}
+
 // The trial says which of the offered fallbacks reach a page, and what its own fallbacks catch.
 pub spec fn Trial.is_of(
   self,
@@ -56,6 +73,7 @@ pub spec fn Trial.is_of(
   (every _, to in offered { @faults.has(to) == not routing.arrives(to) })
     and lists_what_is_caught(@caught, routing, @fallbacks, addresses)
     and marks_what_catches(@helpers, @caught)
+    and marks_every_helper(@helpers, @caught, routing, @fallbacks)
 }
 
 // The `to` of the offered fallback from this folder, if there is one and it reaches a page.
@@ -124,6 +142,13 @@ fn faults_of(index: RuleIndex, pages: Set<Address>, targets: [Address]) -> Map<A
   faults
 }
 
+// It's a missing page, and the longest of the folders over it has a `to` that reaches one.
+spec fn is_covered(dead_end: Address, folders: RuleSet, routing: Routing) -> Bool {
+  not routing.pages.has(dead_end)
+    and folders.best_for(dead_end) is some(rule)
+    and routing.arrives(rule.to)
+}
+
 // Returns the addresses that are caught, the rules that help them, and the trial's `runaway_bytes`.
 fn catch_lost(
   index: RuleIndex,
@@ -137,6 +162,7 @@ fn catch_lost(
   }
 
   claim if succeeds { marks_what_catches(result.1, result.0) }
+  claim if succeeds { marks_every_helper(result.1, result.0, routing, fallbacks) }
 
   // A dead end finds its fallback just as an address finds its prefix rule.
   as_prefixes = RuleSet { prefix: fallbacks }
@@ -155,6 +181,29 @@ fn catch_lost(
     invariant every to, end in landings { is_true(end, to, routing) }
     invariant lists_what_is_caught(caught, routing, fallbacks, addresses[..done])
     invariant marks_what_catches(helpers, caught)
+    invariant are_answers(overshoots, routing)
+    invariant marks_every_helper(helpers, caught, routing, fallbacks)
+
+    // A rule that a later walk may skip is already among the helpers, if that walk would need it.
+    invariant every source: Source {
+      every last: Address {
+        if is_cached(source, last, ends, routing) or is_known(source, last, overshoots, routing) {
+          helpers.has(source) or not is_covered(last, as_prefixes, routing)
+        }
+      }
+    }
+
+    invariant every source: Source {
+      every page in pages {
+        if is_cached(source, page, onward_ends, routing) { helpers.has(source) }
+      }
+    }
+
+    invariant every to, _ in landings {
+      every source: Source {
+        if routing.helps(source, to) { helpers.has(source) }
+      }
+    }
 
     var fired = Set<Source>()
     end = follow(index, pages, address, edit ends, edit fired)
@@ -162,11 +211,12 @@ fn catch_lost(
       :missing(last) => last
       :runaway => {
         fired.clear()  // The rules after its dead end don't help it.
-        first_overshoot(index, address, edit overshoots, edit fired)
+        first_overshoot(index, pages, address, edit overshoots, edit fired)
       }
       :page(_) | :loops => none
     }
 
+    prove every last: Address { (found == last) == routing.strands(address, last) }
     prove every folder: Address {
       routing.falls_to(address, folder, fallbacks)
         == (found is some(last) and is_longest_over(last, folder, fallbacks))

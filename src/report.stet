@@ -150,6 +150,22 @@ pub fn report_on(release: Release, id: Str, batch: Batch) -> Report {
     }
   }
 
+  taken_over = pages_taken_over(release.live.value, checked)
+  prove every page in live.pages {
+    if checked.next.redirects.get(page) is some(goes_to) and not checked.caught.has(page) {
+      checked.next.rules.best_for(page) is some(rule)
+        and if live.rules.holds(rule) {
+          taken_over.has(TakenOver { address: page, rule: rule.source(), goes_to })
+        } else {
+          batch.rules.has(rule)
+        }
+    }
+  }
+
+  prove every page in live.pages {
+    if checked.caught.has(page) { caught.any(item => item.address == page) }
+  }
+
   Report {
     version: release.version,
     outdated: release.outdates(id, batch),
@@ -161,7 +177,7 @@ pub fn report_on(release: Release, id: Str, batch: Batch) -> Report {
     broken: checked.broken,
     repointed,
     caught,
-    taken_over: pages_taken_over(release.live.value, checked),
+    taken_over,
   }
 }
 
@@ -253,8 +269,12 @@ fn pages_taken_over(live: Live, checked: Review) -> List<TakenOver> {
   claim lists_what_is_taken_over(result, live, checked)
 
   var items = List<TakenOver>()
-  redirected = live.pages.keys().filter(page => checked.next.redirects.has(page)).sorted()
+  redirected = live.pages.filter(page => checked.next.redirects.has(page)).keys().sorted()
   if redirected.is_empty() { return items }
+
+  prove every at, address in redirected {
+    every earlier in 0..at { redirected[earlier] < address }
+  }
 
   index = RuleIndex(checked.next.rules)
   for done, address in redirected {
@@ -263,6 +283,7 @@ fn pages_taken_over(live: Live, checked: Review) -> List<TakenOver> {
       items.has(item) == (redirected[..done].has(item.address) and item.is_true(live, checked))
     }
 
+    prove if items.last() is some(last) { items.has(last) and last.address < address }
     if not checked.caught.has(address)
         and index.best_for(address) is some(rule)
         and live.rules.has_rule(rule) {

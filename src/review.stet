@@ -3,9 +3,9 @@ part lemmas/leaving_out, lemmas/merging
 
 import json { Json }
 import ./address { Address, is_one_word }
-import ./catching { Catch, lists_what_is_caught, Trial }
+import ./catching { Catch, lists_what_is_caught, marks_every_helper, Trial }
 import ./cover { Cover, covers }
-import ./live { caught_ones_are_the_rest, drops_what_fails, is_whole_table, Live }
+import ./live { caught_ones_are_the_rest, drops_what_fails, first_rule_stays, is_whole_table, Live }
 import ./rule_set { Rule, RuleSet, Source }
 import ./survey { lists_what_fails, Problem, Survey, Use }
 import ./trip { have_same_hops, Routing, Visitor }
@@ -148,6 +148,15 @@ pub fn review(live: Live, batch: Batch) -> Review {
     }
   }
 
+  // An address in the table has the same first rule once it's live, and has one unless it's caught.
+  claim if succeeds {
+    every from, _ in result.next.redirects {
+      first = result.next.rules.best_for(from)
+      first == rules_after(live, batch.remove, result.sound).best_for(from)
+        and (first is not none or result.caught.has(from))
+    }
+  }
+
   claim if succeeds {
     every problem in result.problems { not result.next.pages.has(problem.address) }
   }
@@ -263,6 +272,22 @@ pub fn review(live: Live, batch: Batch) -> Review {
   }
 
   findings = on_new + judge_live(batch.rules, combined, found, trial, usage, known)
+  prove every from, _ in next.redirects {
+    next.rules.best_for(from) == routing.rules.best_for(from)
+      and (routing.rules.best_for(from) is not none or trial.caught.has(from))
+  } by {
+    first_rule_stays(next.rules, routing, known, from)
+    routing.arrives_by_hop(Visitor { address: from })
+  }
+
+  prove every finding in findings {
+    finding.index is not none or every address, _ in next.redirects {
+      not routing.relies_on(address, finding.rule.source())
+    }
+  } by {
+    trial.helpers_are_all(routing, known, finding.rule.source())
+  }
+
   var problems = take found.problems
   problems.retain(problem => not trial.caught.has(problem.address))
   unknown_removals = batch.remove.filter(source => not live.rules.has(source))

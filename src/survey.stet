@@ -100,7 +100,9 @@ pub fn survey(
     invariant lists_what_fails(problems, routing, addresses[..done])
     invariant marks_what_helps(usage, routing, addresses[..done])
     invariant every source: Source {
-      if is_cached(source, ends, routing) { usage.get(source) == :arrived }
+      every page in pages {
+        if is_cached(source, page, ends, routing) { usage.get(source) == :arrived }
+      }
     }
 
     proof routing.arrives_by_hop(Visitor { address })
@@ -165,9 +167,17 @@ pub spec fn are_true(ends: Map<Address, Frozen<End>>, routing: Routing) -> Bool 
   }
 }
 
-// The rule helps an address whose end is remembered, so `follow` may not walk through it again.
-spec fn is_cached(source: Source, ends: Map<Address, Frozen<End>>, routing: Routing) -> Bool {
-  any address, _ in ends { routing.helps(source, address) }
+// The rule takes an address whose end is remembered to this stop, so `follow` may not walk through
+// it again.
+pub spec fn is_cached(
+  source: Source,
+  stop: Address,
+  ends: Map<Address, Frozen<End>>,
+  routing: Routing,
+) -> Bool {
+  any address, _ in ends {
+    routing.takes(Visitor { address }, stop) and routing.meets(Visitor { address }, source)
+  }
 }
 
 spec fn ends_alike(address: Address, visitor: Visitor, routing: Routing) -> Bool {
@@ -194,13 +204,21 @@ pub fn follow(
     every source in fired { routing.helps(source, start) }
   }
 
-  claim every source: Source {
-    if routing.helps(source, start) { fired.has(source) or is_cached(source, old ends, routing) }
+  claim if result is :page(stop) | :missing(stop) {
+    every source: Source {
+      if routing.meets(Visitor { address: start }, source) {
+        fired.has(source) or is_cached(source, stop, old ends, routing)
+      }
+    }
   }
 
   claim every source: Source {
-    if is_cached(source, ends, routing) {
-      is_cached(source, old ends, routing) or routing.helps(source, start)
+    every stop: Address {
+      if is_cached(source, stop, ends, routing) {
+        is_cached(source, stop, old ends, routing)
+          or (routing.takes(Visitor { address: start }, stop)
+            and routing.meets(Visitor { address: start }, source))
+      }
     }
   }
 
@@ -218,6 +236,10 @@ pub fn follow(
         and routing.is_behind(hop, at)
         and ends_alike(hop, visitor, routing)
     }
+
+    invariant routing.runs_away(start, []) == routing.runs_away(at, prefix_hops)
+    invariant every hop in prefix_hops { not index.rules.exact.has(hop) }
+    invariant every hop in exact_hops { routing.runs_on(hop, at, prefix_hops) }
 
     invariant every source: Source {
       routing.meets(Visitor { address: start }, source)
@@ -237,6 +259,11 @@ pub fn follow(
     proof routing.arrives_by_hop(visitor)
     proof routing.arrives_by_hop(Visitor { address: at })
     proof if routing.hop(visitor) is some(next) { routing.hop_leaves_behind(visitor, next) }
+    proof routing.runs_away_by_hop(at, prefix_hops)
+    proof routing.runs_away_by_hop(at, [])
+    proof if routing.hop(visitor) is some(next) and not prefix_hops.has(at) {
+      routing.hop_runs_on(at, prefix_hops, next)
+    }
 
     if pages.has(at) {
       end = :page(at)
@@ -250,6 +277,7 @@ pub fn follow(
 
     if exact_hops.has(at) or prefix_hops.has(at) {
       proof routing.loop_never_arrives(visitor)
+      proof if exact_hops.has(at) { routing.loop_never_runs_away(at, prefix_hops) }
       end = :loops
       break
     }
@@ -273,6 +301,9 @@ pub fn follow(
     at = rule.apply(at) else break
   }
 
+  prove is_true(end, start, routing)
+  prove every hop in exact_hops { routing.runs_away(hop, []) == routing.runs_away(start, []) }
+  prove every hop in exact_hops { is_true(end, hop, routing) }
   shared_end = Frozen.of(end)
   for hop in exact_hops { ends[hop] = shared_end }
   end

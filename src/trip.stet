@@ -1,6 +1,6 @@
 // What it means for rules to lead an address to a page, for claims to use. A visitor takes one hop
 // at a time, and unlike survey.stet, remembers nothing.
-part lemmas/arriving, lemmas/meeting, lemmas/dropping
+part lemmas/arriving, lemmas/meeting, lemmas/dropping, lemmas/running, lemmas/same_hops
 
 import ./address { Address }
 import ./rule_set { is_under, Rule, RuleSet, Source }

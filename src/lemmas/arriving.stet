@@ -105,6 +105,7 @@ pub proof fn Routing.arrival_never_falls(
   require @arrives(address)
   claim not @falls_to(address, folder, fallbacks)
 
+  if @runs_away(address, []) { @runaway_never_stops(address) }
   prove every page: Address {
     every dead_end: Address {
       if @leads(address, page) and @takes(Visitor { address }, dead_end) { page == dead_end }

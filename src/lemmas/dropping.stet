@@ -105,4 +105,8 @@ pub proof fn Routing.fallbacks_are_ignored(self, rules: RuleSet) {
     if @takes(Visitor { address }, stop) { @others_can_go(rules, address, stop) }
     if other.takes(Visitor { address }, stop) { other.others_can_go(@rules, address, stop) }
   }
+
+  claim every address: Address { @goes_alike(other, address) } by {
+    @kept_trip_goes_alike(rules, address)
+  }
 }

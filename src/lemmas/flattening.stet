@@ -42,7 +42,7 @@ proof fn dropping_is_harmless(
   require drops_what_fails(left, routing, addresses), routing.sends(from, to)
 
   spec after = Routing { ..routing, rules: left }
-  claim after.sends(from, to)
+  claim after.sends(from, to) or runs_into_dropped_rule(from, routing, left)
 
   prove every folder: Address {
     left.fallback.get(folder) == routing.rules.fallback.get(folder)
@@ -56,6 +56,7 @@ proof fn dropping_is_harmless(
   prove every folder: Address {
     if routing.catches_by(routing.rules.fallback, from, folder, to) {
       after.catches_by(left.fallback, from, folder, to)
+        or runs_into_dropped_rule(from, routing, left)
     }
   } by {
     // One that's caught takes two: on from the fallback's `to`, and before that to its dead end.
@@ -66,10 +67,14 @@ proof fn dropping_is_harmless(
     prove every dead_end: Address {
       if routing.strands(from, dead_end)
           and is_longest_over(dead_end, folder, routing.rules.fallback) {
-        after.falls_to(from, folder, left.fallback)
+        after.falls_to(from, folder, left.fallback) or runs_into_dropped_rule(from, routing, left)
       }
     } by {
-      trip_survives(left, routing, addresses, from, dead_end)
+      if routing.takes(Visitor { address: from }, dead_end) {
+        trip_survives(left, routing, addresses, from, dead_end)
+      } else if not runs_into_dropped_rule(from, routing, left) {
+        routing.kept_trip_goes_alike(left, from)
+      }
     }
   }
 }
@@ -92,7 +97,21 @@ proof fn trip_survives(
     }
   } by {
     routing.exact_rule_stops(source.from, address)
+    if routing.runs_away(address, []) { routing.runaway_never_stops(address) }
   }
 
   routing.others_can_go(left, address, stop)
+}
+
+pub proof fn first_rule_stays(
+  left: RuleSet,
+  routing: Routing,
+  addresses: [Address],
+  from: Address,
+) {
+  require drops_what_fails(left, routing, addresses), routing.serves(from)
+  claim left.best_for(from) == routing.rules.best_for(from)
+
+  if left.best_for(from) is some(rule) { prove routing.rules.target(rule.source()) == rule.to }
+  if routing.rules.best_for(from) is some(rule) { prove left.target(rule.source()) == rule.to }
 }

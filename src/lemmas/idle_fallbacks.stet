@@ -54,6 +54,10 @@ pub proof fn Trial.idle_ones_can_go(
   require every address in known { failing.has(address) or routing.arrives(address) }
 
   claim lists_what_is_caught(@caught, routing, left, known)
+  claim marks_every_helper(@helpers, @caught, routing, left) by {
+    prove every _, how in @caught { left.get(how.fallback) == @fallbacks.get(how.fallback) }
+  }
+
   claim every from, to in @fallbacks {
     if routing.arrives(to) {
       @helpers.has(Source { kind: :fallback, from })
@@ -87,6 +91,29 @@ pub proof fn Trial.idle_ones_can_go(
 
   prove every address, how in @caught {
     known.has(address) and routing.falls_to(address, how.fallback, left)
+  }
+}
+
+// An address relies on a rule that isn't among the helpers only to arrive with no fallback.
+pub proof fn Trial.helpers_are_all(self, routing: Routing, known: [Address], source: Source) {
+  spec left = routing.rules.fallback
+
+  require lists_what_is_caught(@caught, routing, left, known)
+  require marks_every_helper(@helpers, @caught, routing, left)
+
+  claim every address in known {
+    if routing.relies_on(address, source) { routing.helps(source, address) or @helpers.has(source) }
+  } by {
+    prove every folder: Address {
+      every page: Address {
+        if routing.catches_by(left, address, folder, page)
+            and routing.helps_to_catch(left, address, folder, source) {
+          @helpers.has(source)
+        }
+      }
+    } by {
+      has_catch(@caught, routing, left, known, address, Catch { fallback: folder, page })
+    }
   }
 }
 

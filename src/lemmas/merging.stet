@@ -146,6 +146,7 @@ proof fn sound_fallbacks_are_enough(
   }
 
   claim lists_what_is_caught(trial.caught, accepted, accepted.rules.fallback, known)
+  claim marks_every_helper(trial.helpers, trial.caught, accepted, accepted.rules.fallback)
   claim lists_what_catches(sound, batch.rules, accepted, known)
 
   merge_by_source(combined, live, batch, batch.rules)
