@@ -1,9 +1,12 @@
 # Notes
 
 ## Open questions about the spec
-1. Should ignoring an address that works now also retire it? Today it doesn't, because of rule 3: any
-   editor can write `ignore`, and one item can cover the whole table. The address loses its line, so
-   it's in `broken`, and the owner has to name it in `retire`.
+1. Should a runaway be caught if, past its dead end, it meets an exact rule that the same acceptance
+   retires? Today it is, as its dead end says. But that rule then goes, so its trip changes, and the
+   next batch may report it as `repointed` or `broken` without touching it.
+2. Should a batch's copy of a working live rule be spared when another new rule's typo cuts it off?
+   Today it's judged as the batch's own, so it's in `flawed_rules` with its `index`. The live rule
+   isn't listed, and stays.
 
 ## Rules that must always hold
 1. Every address in my table reaches an existing page in one hop.
@@ -28,6 +31,7 @@
 14. `taken_over` has each dropped page that a live rule takes over, with the page that it really
     reaches, and no other address.
 15. A live rule that helps an address in the new table to its page is never reported as flawed.
+16. Ignoring an address never retires it. If it works now, it's `broken`, and I have to name it.
 
 ## Other rules
 - An address is a path on one site, with no query.
@@ -55,8 +59,6 @@
   one's `to` reaches no page.
 - A live rule that helps a caught address to its page, before its dead end or after the fallback,
   isn't flawed.
-- A batch's copy of a live rule is judged as the batch's own, so another new rule's typo can make it
-  unsound. That finding has an `index`, and the live rule stays.
 - A live rule stays until it's replaced or removed, even if it's flawed. But an exact rule goes when
   its address is retired.
 - A retired address is forgotten. It can come back in a later batch as a page, a rule or an address.
@@ -69,8 +71,6 @@
 - An address runs away if over 50 prefix rules fire in a row, or it grows past 2,000 bytes. A chain
   of exact rules can be any length. The rule that passes either limit has fired, so it can give the
   address a dead end.
-- A runaway is caught even if, past its dead end, it meets an exact rule whose own address is retired.
-  That rule then goes, so the next batch may report the runaway as `repointed` or `broken`.
 - A name can't be an email address, so one with an @ after its first character is refused at sign-up.
   A stored account that has one can log in and own sites, but can't be made an editor.
 - A removed editor's batches stay. Deleting an accepted batch deletes only its record.

@@ -125,8 +125,8 @@ any address.
   first rule to fire on it is already live with the same `to`, even if the batch repeats it. Each has
   its `address`, that `rule`'s `kind` and `from`, and the page that it `goes_to`. Read it as you do
   `caught`, since it doesn't stop an acceptance either.
-- `unknown_removals` has the items of `remove` that aren't live, and `outdated` says that a newer
-  batch has changed the page list.
+- `unknown_removals` has the items of `remove` that aren't live, and `outdated` says that a batch
+  that was uploaded later has been accepted, and this one's page list isn't the live one.
 
 **To accept it,** send the report's `version`, and its `broken` list as `retire`. Otherwise you get
 409 with `wrong_version`, `not_retired`, `not_broken`, `outdated` or `already_accepted`.
@@ -156,8 +156,9 @@ Proved, for every input:
 - **One hop.** Every address in the table leads to a page on the accepted batch's list, and none of
   those pages is redirected.
 - **The right page.** At each step an exact rule beats a prefix, and a longer prefix beats a shorter
-  one. Each address in the table has the page that the live rules lead it to, step by step.
-  src/trip.stet says what following the rules means.
+  one. Each address in the table has the page that the sound rules and the kept live ones lead it to,
+  step by step. That's still so once retired addresses' exact rules have gone, except for a caught
+  runaway whose trip goes through one. src/trip.stet says what following the rules means.
 - **Only sound rules.** A new rule is sound just if it's the batch's first with its `kind` and `from`,
   and helps a known address to a page. An exact or prefix rule has to do that with no fallback's help,
   and a fallback has to catch the address. Each sound rule goes live, and no other new one does. A
@@ -167,19 +168,25 @@ Proved, for every input:
   place, leaving out the unsound ones doesn't change that page. `problems` has just the known
   addresses that don't reach one that way, and aren't caught.
 - **Fallbacks.** Once the unsound rules are left out, a known address is caught just if the longest
-  fallback over its dead end has a `to` that reaches a page. The table gives it that page, and it
-  isn't `broken`. An address that would work with no fallbacks keeps its page. A report's `caught` has
-  just the caught addresses that the live table doesn't already send to that page. Each is there once,
-  in order, with its fallback and its page.
+  fallback over its dead end has a `to` that reaches a page. That includes a runaway's dead end, and a
+  loop has none. The table gives it that page, and it isn't `broken`. An address that would work with
+  no fallbacks keeps its page. A report's `caught` has just the caught addresses that the live table
+  doesn't already send to that page. Each is there once, in order, with its fallback and its page.
+- **No page is dropped without a word.** `taken_over` has just the live pages that would be in the
+  table, aren't caught, and whose first rule is already live. Each is there once, in order, with that
+  rule and the page that the table gives it. Any other live page that the batch drops is in `broken`
+  or `caught`, or its first rule is one of the batch's that isn't live yet.
+- **A live rule that's needed isn't flawed.** No finding without an `index` names a rule that helps an
+  address in the new table to its page. For a caught address, those are its fallback, the rules before
+  its dead end, and the rules that the fallback's `to` goes through.
 - **Ignoring.** An address is ignored just if `ignore` covers it, and it's neither a page on the
   batch's list nor the `from` of a new or kept exact rule. An ignored address makes no rule sound, and
   isn't in the table, `problems` or `caught`. It's in `broken` just if it works now.
 - **Nothing breaks unless it's retired.** `broken` is just the addresses that stop working. A batch
   that isn't outdated or too large passes its review just if `retire` names those and no others.
-- **What goes live is what was reviewed.** Accepting saves the review of the staged batch against
-  what was live, and a report's `problems`, `broken`, `repointed` and `caught` come from that same
-  review. That neither the batch nor the site changes between reviewing and saving is checked on
-  every call.
+- **What goes live is what was reviewed.** Accepting saves the review of the staged batch against what
+  was live, and a report's `flawed_rules` and its lists of addresses come from that same review. That
+  neither the batch nor the site changes between reviewing and saving is checked on every call.
 - **The report says where visitors will go.** Each live redirect that a batch parts from its page is
   in `broken` or in `repointed`, never both. `repointed` has no other address, and has each once, in
   order. Each `after` and `goes_to` is the page that the address reaches once the batch is accepted,
@@ -195,14 +202,15 @@ Proved, for every input:
   holds and whether or not it exists. The other routes' replies are only tested, and how long a reply
   takes isn't looked at.
 
-The proofs begin at the stored batch, and end at the report's four lists of addresses, the saved table
+The proofs begin at the stored batch, and end at the report's five lists of addresses, the saved table
 and its text. They don't rule out a panic or a request that runs out of time, and they take the store's
 word for what it saves. The rules above also rely on these, which are only tested:
 - **Reading a request.** The stored batch has just what was uploaded, and each address has just one
   spelling. Each route acts for its real caller, and accepting uses the `retire` list that was sent.
-- **Refusing a batch.** Which batches are outdated or too large. So it isn't proved that a good batch
-  gets a report or can be accepted, or that an old page list is kept from replacing a newer one.
-- **The rest of the report.** That includes all of `flawed_rules`, such as that an ignored address
+- **Refusing a batch.** Which batches are outdated or too large, and which limit a refusal names. So it
+  isn't proved that a good batch gets a report or can be accepted, or that an old page list is kept
+  from replacing a newer one.
+- **The rest of the report.** That includes the rest of `flawed_rules`, such as that an ignored address
   makes no rule `shadowed`, and each problem's `fault`, `rule` and `destination`.
 - **Sending the reply.** The routes send that report and that text, and the preview is the table that
   accepting would make.
@@ -219,5 +227,6 @@ At the largest size (100,000 pages and 200,000 redirects), a report or an accept
 a second, and the server peaks at 420 MB. A report with every redirect caught takes about a quarter
 longer than one with none. If every address runs away, it takes 2 to 4 s. A batch that was built to be
 slow, with every address near 2,000 bytes for 50 hops, took about a minute. With a fallback on the
-site, each address that fails is followed once more, which adds to those two. An `ignore` list of
-100,000 items adds up to about 30% to the time of the largest site's report.
+site, each address that fails is followed once more, and a runaway again as far as its dead end, which
+adds to those two. An `ignore` list of 100,000 items adds up to about 30% to the time of the largest
+site's report.

@@ -1,5 +1,8 @@
 # Reviews
 
+The owner has answered all ten questions below. 4, 5 and 7 were changed. For 6 and 9, the limits stay,
+and the refusals now name them. The others are settled as built.
+
 ## 2027-01-07, at 38759de: no bug found
 
 Everything was tried over HTTP, against the built server.

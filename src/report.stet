@@ -46,6 +46,7 @@ pub fn report_on(release: Release, id: Str, batch: Batch) -> Report {
   claim if succeeds {
     review.review(live, batch) returns accepted
       and result.broken == accepted.broken
+      and result.flawed_rules == accepted.findings
       and lists_what_is_repointed(result.repointed, live, accepted.next)
   }
 
