@@ -103,17 +103,6 @@ pub proof fn Trial.helpers_are_all(self, routing: Routing, known: [Address], sou
 
   claim every address in known {
     if routing.relies_on(address, source) { routing.helps(source, address) or @helpers.has(source) }
-  } by {
-    prove every folder: Address {
-      every page: Address {
-        if routing.catches_by(left, address, folder, page)
-            and routing.helps_to_catch(left, address, folder, source) {
-          @helpers.has(source)
-        }
-      }
-    } by {
-      has_catch(@caught, routing, left, known, address, Catch { fallback: folder, page })
-    }
   }
 }
 

@@ -10,30 +10,6 @@ pub proof fn Routing.runs_away_by_hop(self, address: Address, run: [Address]) {
         some(next) => @runs_away(next.address, @run_after(address, run))
         none => true
       })
-
-  @runs_away_in(address, run, 0)
-  if @hop(Visitor { address, run: run.size }) is some(next) {
-    prove every hops: Hops {
-      if @runs_away_within(address, run, hops.count) {
-        @runs_away(next.address, @run_after(address, run))
-      }
-    } by {
-      @runs_away_in(next.address, @run_after(address, run), hops.count - 1)
-    }
-
-    prove every hops: Hops {
-      if not run.has(address)
-          and @runs_away_within(next.address, @run_after(address, run), hops.count) {
-        @runs_away(address, run)
-      }
-    } by {
-      @runs_away_in(address, run, hops.count + 1)
-    }
-  }
-}
-
-proof fn Routing.runs_away_in(self, address: Address, run: [Address], count: Int) {
-  claim if @runs_away_within(address, run, count) { @runs_away(address, run) }
 }
 
 pub proof fn Routing.runaway_never_stops(self, address: Address) {
@@ -56,7 +32,6 @@ proof fn Routing.runaway_outlasts(self, address: Address, run: [Address], hops: 
   spec visitor = Visitor { address, run: run.size }
   claim every stop: Address { not @takes(visitor, stop) }
 
-  @arrives_by_hop(visitor)
   if @hop(visitor) is some(next) {
     @runaway_outlasts(next.address, @run_after(address, run), hops - 1)
   }
@@ -93,16 +68,12 @@ pub proof fn Routing.hop_runs_on(self, at: Address, run: [Address], next: Visito
   require @hop(Visitor { address: at, run: run.size }) == next, not run.has(at)
 
   spec after = @run_after(at, run)
-  claim if @rules.exact.has(at) { @runs_on(at, next.address, after) } by {
-    @runs_away_by_hop(at, [])
-  }
+  claim if @rules.exact.has(at) { @runs_on(at, next.address, after) }
 
   claim every earlier: Address {
     if @runs_on(earlier, at, run) { @runs_on(earlier, next.address, after) }
   } by {
-    @runs_away_by_hop(at, run)
     prove every hops: Hops { @runs_on_at(earlier, next.address, after, hops.count) } by {
-      prove @runs_on_at(earlier, at, run, hops.count)
       @more_hops_run_away(next.address, after, hops.count - 2)
     }
   }
@@ -123,10 +94,7 @@ proof fn Routing.loop_stays(self, address: Address, run: [Address], hops: Int) {
   decreases hops
   claim not @runs_away_within(address, [], hops)
 
-  if hops >= 0 {
-    @loop_stays(address, run, hops - 1)
-    prove @runs_on_at(address, address, run, Hops { count: hops }.count)
-  }
+  if hops >= 0 { @loop_stays(address, run, hops - 1) }
 }
 
 // A visitor first overshoots where they are, or else wherever they do after their next hop.
@@ -138,8 +106,6 @@ pub proof fn Routing.overshoots_by_hop(self, visitor: Visitor) {
       } else {
         @hop(visitor) is some(next) and @first_overshoots(next, place)
       }
-  } by {
-    @overshoots_in(visitor, place, 0)
   }
 
   claim every source: Source {
@@ -150,10 +116,6 @@ pub proof fn Routing.overshoots_by_hop(self, visitor: Visitor) {
   } by {
     @meets_early_in(visitor, source, 1)
   }
-}
-
-proof fn Routing.overshoots_in(self, visitor: Visitor, place: Address, count: Int) {
-  claim if @overshoot_within(visitor, count) == place { @first_overshoots(visitor, place) }
 }
 
 proof fn Routing.meets_early_in(self, visitor: Visitor, source: Source, count: Int) {

@@ -61,7 +61,6 @@ proof fn Routing.same_hop(self, fewer: RuleSet, visitor: Visitor) {
   if fewer.best_for(at) is some(rule) { prove @rules.target(rule.source()) is not none }
   if not @pages.has(at) and @rules.best_for(at) is some(rule) {
     prove fewer.target(rule.source()) == @rules.target(rule.source())
-    still_best(@rules, fewer, at, rule)
   }
 }
 
