@@ -1,0 +1,137 @@
+// Putting a batch live.
+import json
+import server/scenarios { kill, start }
+import ../main { with_server }
+import ../model
+import ./steps {
+  accept, add_live_site, add_site, body_of, first_batch, first_table, second_batch, second_table,
+  sign_up, upload,
+}
+
+test "the sound rules go live once the owner retires what breaks" with scenarios {
+  with_server(() => {
+    ann = sign_up("ann")
+    site = add_live_site(ann)
+    batch = upload(ann, site, second_batch)
+    expect ann.get(batch).json_at("broken") == `["/blog/b"]`
+      and ann.get(batch).int_at("version") == 1
+
+    expect accept(ann, batch, 1).text_at("error") == "not_retired"
+    expect accept(ann, batch, 1, ["/blog/b", "/about"]).text_at("field") == "retire[1]"
+    expect ann.get("{site}/table").body == first_table
+
+    expect accept(ann, batch, 1, ["/blog/%62"]).body
+      == `{"version":2,"redirects":2,"left_out":1,"retired":1}`
+    expect accept(ann, batch, 2).text_at("error") == "already_accepted"
+
+    kill()
+    start([])
+    download = ann.get("{site}/table")
+    expect download.body == second_table and download.header("site-version") == "2"
+    record = ann.get(batch)
+    expect record.text_at("status") == "accepted" and record.json_at("retired") == `["/blog/b"]`
+    expect record.text_at("left_out.0.rule.from") == "/x"
+  })
+}
+
+test "a preview shows the next table, and only sound rules are listed as live" with scenarios {
+  with_server(() => {
+    ann = sign_up("ann")
+    site = add_live_site(ann)
+    batch = upload(ann, site, second_batch)
+    expect ann.get("{batch}/preview").body == second_table
+    expect ann.get("{site}/table").body == first_table
+
+    expect accept(ann, batch, 1, ["/blog/b"]).status() == 200
+    expect ann.get("{batch}/preview").status() == 409
+    listed = ann.get("{site}/rules")
+    expect listed.int_at("version") == 2 and listed.int_at("rules.size") == 2
+    expect listed.json_at("rules.1") == `{"kind":"prefix","from":"/blog/","to":"/news/"}`
+  })
+}
+
+test "a report has to be read again after another batch goes live" with scenarios {
+  with_server(() => {
+    ann = sign_up("ann")
+    site = add_site(ann)
+    (first, second) = (upload(ann, site, first_batch), upload(ann, site, second_batch))
+    expect ann.get(second).int_at("broken.size") == 0
+    expect accept(ann, first, 0).status() == 200
+    expect accept(ann, second, 0).text_at("error") == "wrong_version"
+    expect ann.get(second).json_at("broken") == `["/blog/b"]`
+  })
+}
+
+test "an older batch can't bring back an older page list" with scenarios {
+  with_server(() => {
+    ann = sign_up("ann")
+    site = add_site(ann)
+    same_pages = upload(ann, site, `{"rules":[],"pages":["/news/a","/about"]}`)
+    older = upload(ann, site, first_batch)
+    expect accept(ann, upload(ann, site, second_batch), 0).status() == 200
+    expect accept(ann, same_pages, 1).status() == 200
+    expect ann.get(older).json_at("outdated") == "true"
+    expect accept(ann, older, 2, ["/news/a"]).text_at("error") == "outdated"
+  })
+}
+
+// The batches are all staged first, so most are reviewed against a later version than they met.
+test "a report, its preview and what goes live all agree with the model" (
+  uploads: [model.Upload; 4],
+  is_swapped: [Bool; 3],
+  crash_after: u8,
+) with scenarios {
+  set_time_limit(120s)
+  with_server(() => {
+    ann = sign_up("ann")
+    site = add_site(ann)
+    paths = uploads.map(drawn => upload(ann, site, body_of(drawn.batch())))
+    var order = [0, 1, 2, 3]
+    for at, swaps in is_swapped {
+      if swaps { order.swap(at, at + 1) }
+    }
+
+    var modeled = model.Site {}, version = 0, newest = 0, live_pages = Set<Text>()
+    for at in order {
+      (batch, path) = (uploads[at].batch(), paths[at])
+      expected = modeled.expected_for(batch)
+      pages = Set.of(batch.pages.map(page => "{page}"))
+      is_outdated = at < newest and pages != live_pages
+
+      report = ann.get(path)
+      expect report.int_at("version") == version and report.json_at("outdated") == "{is_outdated}"
+      expect report.int_at("sound_rules") == expected.sound.size
+      expect report.int_at("redirects") == expected.next.table_text.lines().size
+      expect report.json_at("flawed_rules") == json.encode(expected.findings)
+      expect report.json_at("problems") == json.encode(expected.problems)
+      expect report.json_at("unknown_removals") == json.encode(expected.unknown_removals)
+      expect report.json_at("broken") == json.encode(expected.broken)
+      expect report.json_at("repointed") == json.encode(expected.repointed)
+      expect report.json_at("caught") == json.encode(expected.caught)
+      expect report.json_at("taken_over") == json.encode(expected.taken_over)
+      expect ann.get("{path}/preview").body == expected.next.table_text
+
+      reply = accept(ann, path, version, expected.broken.map(address => "{address}"))
+      if at == crash_after % 4 {
+        kill()
+        start([])
+      }
+
+      if is_outdated {
+        expect reply.text_at("error") == "outdated"
+      } else {
+        (modeled, version, newest, live_pages) =
+          (expected.next, version + 1, max(newest, at), pages)
+        record = ann.get(path)
+        left_out = expected.findings.filter(found => found.index is not none)
+        expect reply.int_at("version") == version and record.int_at("version") == version
+        expect record.json_at("left_out") == json.encode(left_out)
+        expect record.json_at("retired") == json.encode(expected.broken)
+      }
+
+      download = ann.get("{site}/table")
+      expect download.body == modeled.table_text and download.header("site-version") == "{version}"
+      expect ann.get("{site}/rules").json_at("rules") == json.encode(modeled.rules)
+    }
+  })
+}
