@@ -5,9 +5,11 @@ import server/access_test { Customer }
 import server/request_search
 import server/scenarios { anonymous, kill, start }
 import server/two_worlds
+import ./examples { exact }
+import ./review { Batch }
 import ./scenes/steps {
-  accept, add_live_site, add_site, first_batch, first_table, log_in, second_batch, second_table,
-  sign_up, upload,
+  accept, add_site, add_site_with, body_of, first_batch, first_table, log_in, second_batch,
+  second_table, sign_up, upload, upload_json,
 }
 
 pub fn with_server(scenario: fn()) { scenarios.run(main, scenario) }
@@ -18,10 +20,12 @@ fn set_up_customer(name: Str) -> Customer {
   (owner, editor, spare) = (sign_up(name), sign_up("{name}-editor"), sign_up("{name}-spare"))
   site = add_site(owner, name)
   for role in ["editor", "spare"] { _ = owner.put("{site}/editors/{name}-{role}", "") }
-  _ = upload(editor, site, second_batch.replace("about", name))
-  _ = accept(owner, upload(owner, site, first_batch.replace("about", name)), 0)
-  _ = accept(owner, upload(owner, site, second_batch.replace("about", name)), 1, ["/blog/b"])
-  _ = upload(owner, site, second_batch.replace("about", name))
+  first = body_of(first_batch).replace("about", name)
+  second = body_of(second_batch).replace("about", name)
+  _ = upload_json(editor, site, second)
+  _ = accept(owner, upload_json(owner, site, first), 0)
+  _ = accept(owner, upload_json(owner, site, second), 1, ["/blog/b"])
+  _ = upload_json(owner, site, second)
   other_session = log_in(name)
   Customer {
     people: [owner, editor],
@@ -40,7 +44,7 @@ test "of two batches accepted at once, only one goes live" with scenarios {
     site = add_site(ann)
     batches = [
       upload(ann, site, first_batch),
-      upload(ann, site, `{"rules":[{"kind":"exact","from":"/old","to":"/new"}],"pages":["/new"]}`),
+      upload(ann, site, Batch { rules: [exact("/old", "/new")], pages: ["/new"] }),
     ]
     statuses =
       simulate(only: [], () => tasks.map_index(2, i => accept(ann, batches[i], 0).status()))
@@ -80,7 +84,7 @@ test "a site is saved once for each idempotency key, and survives a crash" with 
 test "whatever fails, a batch goes live whole or not at all, and a retry is safe" with scenarios {
   with_server(() => {
     ann = sign_up("ann")
-    site = add_live_site(ann)
+    site = add_site_with(ann, first_batch)
     batch = upload(ann, site, second_batch)
     keyed = ann.with_header("idempotency-key", "k")
     reply = simulate(() => accept(keyed, batch, 1, ["/blog/b"]))
@@ -100,10 +104,10 @@ test "whatever fails, an acknowledged upload is kept, and a retry doesn't save i
     ann = sign_up("ann")
     path = "{add_site(ann)}/batches"
     keyed = ann.with_header("idempotency-key", "k")
-    reply = simulate(() => keyed.post(path, first_batch))
+    reply = simulate(() => keyed.post(path, body_of(first_batch)))
     if reply.end is :status(201) { expect ann.get(path).contains(reply.text_at("id")) }
 
-    expect keyed.post(path, first_batch).status() == 201
+    expect keyed.post(path, body_of(first_batch)).status() == 201
     expect ann.get(path).int_at("batches.size") == 1
   })
 }
@@ -137,8 +141,8 @@ test "a removed editor can't tell what's been staged or accepted since" with sce
   is_accepted = each(false, true)
   two_worlds.run(with_server, worlds => {
     (ann, ed) = (sign_up("ann"), sign_up("ed"))
-    site = add_live_site(ann)
-    _ = add_live_site(ed)
+    site = add_site_with(ann, first_batch)
+    _ = add_site_with(ed, first_batch)
     _ = ann.put("{site}/editors/ed", "")
     batch = upload(ed, site, second_batch)
     expect ann.delete("{site}/editors/ed").status() == 204
@@ -147,7 +151,7 @@ test "a removed editor can't tell what's been staged or accepted since" with sce
       if is_accepted {
         accept(ann, batch, 1, ["/blog/b"])
       } else {
-        ann.post("{site}/batches", first_batch)
+        ann.post("{site}/batches", body_of(first_batch))
       }
     })
   })

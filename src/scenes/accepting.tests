@@ -3,15 +3,16 @@ import json
 import server/scenarios { kill, start }
 import ../main { with_server }
 import ../model
+import ../review { Batch }
 import ./steps {
-  accept, add_live_site, add_site, body_of, first_batch, first_table, second_batch, second_table,
-  sign_up, upload,
+  accept, add_site, add_site_with, first_batch, first_table, second_batch, second_table, sign_up,
+  upload,
 }
 
 test "the sound rules go live once the owner retires what breaks" with scenarios {
   with_server(() => {
     ann = sign_up("ann")
-    site = add_live_site(ann)
+    site = add_site_with(ann, first_batch)
     batch = upload(ann, site, second_batch)
     expect ann.get(batch).json_at("broken") == `["/blog/b"]`
       and ann.get(batch).int_at("version") == 1
@@ -37,7 +38,7 @@ test "the sound rules go live once the owner retires what breaks" with scenarios
 test "a preview shows the next table, and only sound rules are listed as live" with scenarios {
   with_server(() => {
     ann = sign_up("ann")
-    site = add_live_site(ann)
+    site = add_site_with(ann, first_batch)
     batch = upload(ann, site, second_batch)
     expect ann.get("{batch}/preview").body == second_table
     expect ann.get("{site}/table").body == first_table
@@ -66,7 +67,7 @@ test "an older batch can't bring back an older page list" with scenarios {
   with_server(() => {
     ann = sign_up("ann")
     site = add_site(ann)
-    same_pages = upload(ann, site, `{"rules":[],"pages":["/news/a","/about"]}`)
+    same_pages = upload(ann, site, Batch { rules: [], pages: ["/news/a", "/about"] })
     older = upload(ann, site, first_batch)
     expect accept(ann, upload(ann, site, second_batch), 0).status() == 200
     expect accept(ann, same_pages, 1).status() == 200
@@ -85,7 +86,7 @@ test "a report, its preview and what goes live all agree with the model" (
   with_server(() => {
     ann = sign_up("ann")
     site = add_site(ann)
-    paths = uploads.map(drawn => upload(ann, site, body_of(drawn.batch())))
+    paths = uploads.map(drawn => upload(ann, site, drawn.batch()))
     var order = [0, 1, 2, 3]
     for at, swaps in is_swapped {
       if swaps { order.swap(at, at + 1) }

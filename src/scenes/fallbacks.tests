@@ -7,7 +7,7 @@ import ../main { with_server }
 import ../review { Batch }
 import ../rule_set { Rule }
 import ./lists { caught, expect_lists, flawed }
-import ./steps { accept, add_site, add_site_with, body_of, report_for, sign_up, upload }
+import ./steps { accept, add_site, add_site_with, report_for, sign_up, upload }
 
 test "a fallback closes a shop, and later reports only what it newly catches" with scenarios {
   with_server(() => {
@@ -15,7 +15,7 @@ test "a fallback closes a shop, and later reports only what it newly catches" wi
     (promo, shop) = (exact("/promo", "/shop/a"), fallback("/shop/", "/products"))
     pages: List<Address> = ["/products", "/shop/help"]
     site = add_site_with(ann, Batch { rules: [promo], pages: pages + ["/shop/", "/shop/a"] })
-    batch = upload(ann, site, body_of(Batch { rules: [shop], pages }))
+    batch = upload(ann, site, Batch { rules: [shop], pages })
     expect ann.get(batch).int_at("sound_rules") == 1
     expect_lists(ann.get(batch), [
       caught([
@@ -47,7 +47,7 @@ test "once a folder has moved, its fallback belongs on the new one" with scenari
       fallback("/blog/", "/news/"),
       fallback("/news/", "/news/"),
     ]
-    batch = upload(ann, site, body_of(Batch { rules, pages: ["/news/", "/news/a"] }))
+    batch = upload(ann, site, Batch { rules, pages: ["/news/", "/news/a"] })
     expect_lists(ann.get(batch), [
       flawed([(1, rules[1], :shadowed)]),
       caught([("/blog/b", "/news/", "/news/")]),
@@ -108,7 +108,7 @@ test "a live fallback follows its page, and its addresses break if that's gone" 
     ])
 
     moving = Batch { rules: [exact("/products", "/catalog")], pages: ["/home", "/catalog"] }
-    batch = upload(ann, site, body_of(moving))
+    batch = upload(ann, site, moving)
     expect_lists(ann.get(batch), [caught([("/shop/a", "/shop/", "/catalog")])])
     expect ann.get("{batch}/preview").body == "/products /catalog\n/shop/a /catalog\n/x /home\n"
   })
@@ -120,7 +120,7 @@ test "a caught address can become a page, and only breaks once its fallback goes
     shop = fallback("/shop/", "/products")
     first = Batch { rules: [shop], pages: ["/products"], addresses: ["/shop/a", "/shop/b"] }
     site = add_site_with(ann, first)
-    batch = upload(ann, site, body_of(Batch { rules: [], pages: ["/products", "/shop/a"] }))
+    batch = upload(ann, site, Batch { rules: [], pages: ["/products", "/shop/a"] })
     expect_lists(ann.get(batch), [
       ("repointed", `[{"address":"/shop/a","before":"/products","after":"/shop/a"}]`),
     ])
@@ -182,7 +182,7 @@ test "fallbacks catch what's lost when a site moves into a folder" with scenario
     site = add_site_with(ann, Batch { rules: [], pages: ["/a", "/gone", "/shop/x"] })
     rules: List<Rule> = [prefix("/", "/en/"), fallback("/en/", "/en/"), fallback("/en/shop/", "/a")]
     pages: List<Address> = ["/en/", "/en/a"]
-    batch = upload(ann, site, body_of(Batch { rules, pages, addresses: ["/en/shop/y"] }))
+    batch = upload(ann, site, Batch { rules, pages, addresses: ["/en/shop/y"] })
     expect ann.get(batch).int_at("sound_rules") == 3
     expect_lists(ann.get(batch), [
       caught([
@@ -207,7 +207,7 @@ test "a fallback leaves an address that an inward rule takes to a page in two ho
     ann = sign_up("ann")
     rules: List<Rule> = [prefix("/a/", "/a/b/"), fallback("/", "/home")]
     sent = Batch { rules, pages: ["/home", "/a/b/b/x"], addresses: ["/a/x"] }
-    batch = upload(ann, add_site(ann), body_of(sent))
+    batch = upload(ann, add_site(ann), sent)
     expect ann.get("{batch}/preview").body == "/a/x /a/b/b/x\n"
     expect_lists(ann.get(batch), [flawed([(1, rules[1], :shadowed)])])
   })

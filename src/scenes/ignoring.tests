@@ -4,18 +4,18 @@ import ../examples { exact, fallback, prefix }
 import ../main { with_server }
 import ../review { Batch }
 import ./lists { caught, expect_lists, flawed }
-import ./steps { accept, add_site, add_site_with, body_of, report_for, sign_up, upload }
+import ./steps { accept, add_site, add_site_with, report_for, sign_up, upload, upload_json }
 
 test "ignored addresses aren't caught, until a later batch brings one up" with scenarios {
   with_server(() => {
     ann = sign_up("ann")
     site = add_site(ann)
-    batch = upload(ann, site, body_of(Batch {
+    batch = upload(ann, site, Batch {
       rules: [fallback("/", "/home")],
       pages: ["/home"],
       addresses: ["/.env", "/old", "/wp-admin", "/wp-admin/", "/wp-admin/x"],
       ignore: ["/.env", "/wp-admin/"],
-    }))
+    })
 
     expect_lists(ann.get(batch), [caught([("/old", "/", "/home"), ("/wp-admin", "/", "/home")])])
     expect ann.post("{batch}/accept", `{"version":0}`).status() == 200
@@ -30,7 +30,7 @@ test "ignored addresses aren't problems, however their items are spelled" with s
   with_server(() => {
     ann = sign_up("ann")
     body = `{"rules":[],"pages":["/"],"addresses":["/a","/a/b","/A","/café"],"ignore":["/%61","/caf%c3%a9","/nothing"]}`
-    expect_lists(ann.get(upload(ann, add_site(ann), body)), [
+    expect_lists(ann.get(upload_json(ann, add_site(ann), body)), [
       ("problems", `[{"address":"/A","fault":"no_rule"},{"address":"/a/b","fault":"no_rule"}]`),
     ])
   })
@@ -41,7 +41,7 @@ test "an ignored address makes no rule sound or shadowed" with scenarios {
     ann = sign_up("ann")
     rule = prefix("/old/", "/new/")
     sent = Batch { rules: [rule], pages: ["/new/a"], addresses: ["/old/a"], ignore: ["/old/"] }
-    batch = upload(ann, add_site(ann), body_of(sent))
+    batch = upload(ann, add_site(ann), sent)
     expect_lists(ann.get(batch), [flawed([(0, rule, :unused)])])
     expect ann.get(batch).int_at("sound_rules") == 0 and ann.get("{batch}/preview").body == ""
   })
@@ -53,12 +53,12 @@ test "the address of a new or a live exact rule is never ignored" with scenarios
     site = add_site(ann)
     later = Batch { rules: [], pages: ["/draft/b"], ignore: ["/draft/"] }
     first = Batch { ..later, rules: [exact("/draft/a", "/draft/b")], addresses: ["/draft/c"] }
-    batch = upload(ann, site, body_of(first))
+    batch = upload(ann, site, first)
     expect_lists(ann.get(batch), [])
     expect ann.get(batch).int_at("sound_rules") == 1 and accept(ann, batch, 0).status() == 200
     expect ann.get("{site}/table").body == "/draft/a /draft/b\n"
 
-    again = upload(ann, site, body_of(later))
+    again = upload(ann, site, later)
     expect_lists(ann.get(again), [])
     expect ann.get("{again}/preview").body == "/draft/a /draft/b\n"
   })
@@ -67,16 +67,12 @@ test "the address of a new or a live exact rule is never ignored" with scenarios
 test "an address may pass through an ignored one, and the list outlasts a crash" with scenarios {
   with_server(() => {
     ann = sign_up("ann")
-    batch = upload(
-      ann,
-      add_site(ann),
-      body_of(Batch {
-        rules: [exact("/promo", "/old/a"), prefix("/old/", "/new/")],
-        pages: ["/new/a"],
-        addresses: ["/old/a"],
-        ignore: ["/old/"],
-      }),
-    )
+    batch = upload(ann, add_site(ann), Batch {
+      rules: [exact("/promo", "/old/a"), prefix("/old/", "/new/")],
+      pages: ["/new/a"],
+      addresses: ["/old/a"],
+      ignore: ["/old/"],
+    })
 
     report = ann.get(batch)
     expect_lists(report, [])
@@ -100,7 +96,7 @@ test "junk that's already live leaves the table once the owner retires it" with 
     }
 
     site = add_site_with(ann, first)
-    batch = upload(ann, site, body_of(Batch { rules: [], pages: ["/home"], ignore: ["/.env"] }))
+    batch = upload(ann, site, Batch { rules: [], pages: ["/home"], ignore: ["/.env"] })
     expect_lists(ann.get(batch), [("broken", `["/.env"]`)])
     expect accept(ann, batch, 1).text_at("error") == "not_retired"
     expect accept(ann, batch, 1, ["/.env"]).status() == 200

@@ -2,7 +2,9 @@
 import json
 import server/scenarios { anonymous, as_user, day, wait }
 import ../main { with_server }
-import ./steps { accept, add_live_site, add_site, first_batch, first_table, sign_up, upload }
+import ./steps {
+  accept, add_site, add_site_with, body_of, first_batch, first_table, sign_up, upload,
+}
 
 // Random text seldom has the signs that mean something in a name or in a path.
 table Sign | text: Str {
@@ -21,7 +23,7 @@ test "an editor stages batches, and only the owner puts them live" with scenario
   with_server(() => {
     (ann, ed) = (sign_up("ann"), sign_up("ed"))
     site = add_site(ann)
-    expect ed.post("{site}/batches", first_batch).status() == 404
+    expect ed.post("{site}/batches", body_of(first_batch)).status() == 404
     expect ann.put("{site}/editors/ed", "").status() == 204
     expect ed.get("/sites").int_at("sites.size") == 1
       and ed.get(site).json_at("editors") == `["ed"]`
@@ -70,7 +72,7 @@ test "whoever can sign up can be made an editor, and taken off again" (first: Si
 test "a site outlives its editor's account, but not its owner's" with scenarios {
   with_server(() => {
     (ann, ed, flo) = (sign_up("ann"), sign_up("ed"), sign_up("flo"))
-    site = add_live_site(ann)
+    site = add_site_with(ann, first_batch)
     for name in ["ed", "flo"] { _ = ann.put("{site}/editors/{name}", "") }
     expect ed.delete("{site}/editors/flo").status() == 403
 

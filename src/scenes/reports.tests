@@ -6,7 +6,7 @@ import ../main { with_server }
 import ../review { Batch }
 import ../rule_set { Rule }
 import ./lists { caught, expect_lists, flawed }
-import ./steps { accept, add_site, add_site_with, body_of, report_for, sign_up, upload }
+import ./steps { accept, add_site, add_site_with, report_for, sign_up, upload, upload_json }
 
 test "a report shows loops, dead ends and hidden rules" with scenarios {
   with_server(() => {
@@ -17,8 +17,9 @@ test "a report shows loops, dead ends and hidden rules" with scenarios {
       `{"kind":"exact","from":"/dead","to":"/gone"}`,
       `{"kind":"prefix","from":"/old/","to":"/new/"}`,
     ]
-    report =
-      ann.get(upload(ann, add_site(ann), "\{\"rules\":[{rules.join(",")}],\"pages\":[\"/page\"]}"))
+    report = ann.get(
+      upload_json(ann, add_site(ann), "\{\"rules\":[{rules.join(",")}],\"pages\":[\"/page\"]}")
+    )
     expect report.int_at("sound_rules") == 1 and report.int_at("redirects") == 1
     expect report.json_at("flawed_rules.0")
       == "\{\"index\":1,\"rule\":{rules[1]},\"flaw\":\"loop\"}"
@@ -62,11 +63,11 @@ test "a problem says where its address goes if a prefix serves it after all" wit
   with_server(() => {
     ann = sign_up("ann")
     site = add_site(ann)
-    batch = upload(ann, site, body_of(Batch {
+    batch = upload(ann, site, Batch {
       rules: [exact("/blog/a", "/typo"), prefix("/blog/", "/news/")],
       pages: ["/news/a", "/news/b"],
       addresses: ["/blog/b", "/blog/c"],
-    }))
+    })
 
     report = ann.get(batch)
     expect accept(ann, batch, 0).status() == 200
@@ -95,9 +96,9 @@ test "an older batch's report names the redirects that it would send elsewhere" 
     ann = sign_up("ann")
     site = add_site(ann)
     pages: List<Address> = ["/plans", "/pricing"]
-    older = upload(ann, site, body_of(Batch { rules: [exact("/prices", "/plans")], pages }))
+    older = upload(ann, site, Batch { rules: [exact("/prices", "/plans")], pages })
     rules: List<Rule> = [exact("/prices", "/pricing"), exact("/cost", "/prices")]
-    newer = upload(ann, site, body_of(Batch { rules, pages }))
+    newer = upload(ann, site, Batch { rules, pages })
     expect ann.get(newer).json_at("repointed") == "[]"
     expect accept(ann, newer, 0).status() == 200
 
@@ -119,7 +120,7 @@ test "a redirect that follows its page isn't repointed, and nor is the page" wit
     ann = sign_up("ann")
     site = add_site_with(ann, Batch { rules: [exact("/hello", "/blog/a")], pages: ["/blog/a"] })
     moving = Batch { rules: [prefix("/blog/", "/news/")], pages: ["/news/a"] }
-    batch = upload(ann, site, body_of(moving))
+    batch = upload(ann, site, moving)
     expect ann.get("{batch}/preview").body == "/blog/a /news/a\n/hello /news/a\n"
     expect ann.get(batch).json_at("repointed") == "[]" and ann.get(batch).json_at("broken") == "[]"
   })
@@ -171,11 +172,11 @@ test "a dropped page is named if its old redirect takes it over, even when that'
     ann = sign_up("ann")
     old_rule = exact("/pricing", "/")
     site = add_site_with(ann, Batch { rules: [old_rule], pages: ["/"] })
-    back = upload(ann, site, body_of(Batch { rules: [], pages: ["/", "/pricing"] }))
+    back = upload(ann, site, Batch { rules: [], pages: ["/", "/pricing"] })
     expect accept(ann, back, 1).status() == 200
 
     listed = `[{"address":"/pricing","rule":{"kind":"exact","from":"/pricing"},"goes_to":"/"}]`
-    dropping = upload(ann, site, body_of(Batch { rules: [], pages: ["/"] }))
+    dropping = upload(ann, site, Batch { rules: [], pages: ["/"] })
     expect_lists(ann.get(dropping), [("taken_over", listed)])
     repeating = Batch { rules: [old_rule], pages: ["/"] }
     expect_lists(report_for(ann, site, repeating), [("taken_over", listed)])

@@ -3,7 +3,7 @@ import server/scenarios
 import ../examples { fallback }
 import ../main { with_server }
 import ../review { Batch }
-import ./steps { accept, add_site, body_of, first_batch, sign_up, upload }
+import ./steps { accept, add_site, body_of, first_batch, sign_up, upload, upload_json }
 
 test "a batch is listed until it's deleted" with scenarios {
   with_server(() => {
@@ -28,7 +28,7 @@ test "the table keeps the case, the final slash and the needed escapes of an upl
       `{"kind":"prefix","from":"/Old/","to":"/caf%c3%a9/"}`,
     ]
     rest = `"pages":["/about","/Team/","/café/A%2fb"],"addresses":["/Old/%41%2Fb","/old/A%2Fb"]`
-    batch = upload(ann, site, "\{\"rules\":[{rules.join(",")}],{rest}}")
+    batch = upload_json(ann, site, "\{\"rules\":[{rules.join(",")}],{rest}}")
     table_text = "/About /about\n/Old/A%2Fb /caf%C3%A9/A%2Fb\n/about/ /Team/\n"
     expect ann.get("{batch}/preview").body == table_text
     expect accept(ann, batch, 0).status() == 200 and ann.get("{site}/table").body == table_text

@@ -1,12 +1,19 @@
 // What people do in the scenes, and two batches for a scene that needs no special ones.
 import json
 import server/scenarios { Reply, TestClient, anonymous, as_user }
+import ../examples { exact, prefix }
 import ../review { Batch }
 
-pub const first_batch = `{"rules":[{"kind":"exact","from":"/about.html","to":"/about"}],"pages":["/about","/blog/a","/blog/b"]}`
+pub const first_batch = Batch {
+  rules: [exact("/about.html", "/about")],
+  pages: ["/about", "/blog/a", "/blog/b"],
+}
 
 // This moves /blog/a, and deletes /blog/b.
-pub const second_batch = `{"rules":[{"kind":"prefix","from":"/blog/","to":"/news/"},{"kind":"exact","from":"/x","to":"/x"}],"pages":["/about","/news/a"]}`
+pub const second_batch = Batch {
+  rules: [prefix("/blog/", "/news/"), exact("/x", "/x")],
+  pages: ["/about", "/news/a"],
+}
 
 pub const first_table = "/about.html /about\n"
 pub const second_table = "/about.html /about\n/blog/a /news/a\n"
@@ -26,22 +33,26 @@ pub fn add_site(owner: TestClient, name: Str = "example.com") -> Text {
 }
 
 // Returns the new batch's path.
-pub fn upload(client: TestClient, site: Str, body: Str) -> Text {
+pub fn upload(client: TestClient, site: Str, batch: Batch) -> Text {
+  upload_json(client, site, body_of(batch))
+}
+
+// The same, for a body that's written by hand.
+pub fn upload_json(client: TestClient, site: Str, body: Str) -> Text {
   "{site}/batches/{client.post("{site}/batches", body).text_at("id")}"
 }
 
+// Leaves out an optional list that's empty, as an editor would.
 pub fn body_of(batch: Batch) -> Text {
-  json.object()
-    .put("rules", batch.rules)
-    .put("pages", batch.pages)
-    .put("addresses", batch.addresses)
-    .put("remove", batch.remove)
-    .put("ignore", batch.ignore)
-    .finish()
+  var body = json.object().put("rules", batch.rules).put("pages", batch.pages)
+  if not batch.addresses.is_empty() { body = body.put("addresses", batch.addresses) }
+  if not batch.remove.is_empty() { body = body.put("remove", batch.remove) }
+  if not batch.ignore.is_empty() { body = body.put("ignore", batch.ignore) }
+  body.finish()
 }
 
 pub fn report_for(client: TestClient, site: Str, batch: Batch) -> Reply {
-  client.get(upload(client, site, body_of(batch)))
+  client.get(upload(client, site, batch))
 }
 
 pub fn accept(client: TestClient, batch: Str, version: Int, retire: [Text] = []) -> Reply {
@@ -51,16 +62,9 @@ pub fn accept(client: TestClient, batch: Str, version: Int, retire: [Text] = [])
   )
 }
 
-// Returns the path of a new site on which the first batch is live.
-pub fn add_live_site(owner: TestClient) -> Text {
-  site = add_site(owner)
-  expect accept(owner, upload(owner, site, first_batch), 0).status() == 200
-  site
-}
-
 // Returns the path of a new site on which this batch is live.
 pub fn add_site_with(owner: TestClient, batch: Batch) -> Text {
   site = add_site(owner)
-  expect accept(owner, upload(owner, site, body_of(batch)), 0).status() == 200
+  expect accept(owner, upload(owner, site, batch), 0).status() == 200
   site
 }
