@@ -1,12 +1,33 @@
 // Putting a batch live.
 import json
-import server/scenarios { kill, start }
+import server/scenarios { Reply, kill, start }
 import ../main { with_server }
 import ../model
 import ../review { Batch }
+import ./lists { expect_lists, Failing }
 import ./steps {
   accept, add_site, add_site_with, first_batch, first_table, second_batch, second_table, sign_up,
   upload,
+}
+
+// Checks the report on `second_batch`, once `first_batch` is live.
+fn expect_blog_b_to_break(report: Reply) {
+  (moved, circle) = (second_batch.rules[0], second_batch.rules[1])
+  expect report.int_at("version") == 1
+  expect_lists(
+    report,
+    flawed_rules: [(1, circle, "loop")],
+    problems: [
+      Failing {
+        address: "/blog/b",
+        fault: "missing_destination",
+        by: moved,
+        destination: "/news/b",
+      },
+      Failing { address: "/x", fault: "loop", by: circle },
+    ],
+    broken: ["/blog/b"],
+  )
 }
 
 test "the sound rules go live once the owner retires what breaks" with scenarios {
@@ -14,8 +35,7 @@ test "the sound rules go live once the owner retires what breaks" with scenarios
     ann = sign_up("ann")
     site = add_site_with(ann, first_batch)
     batch = upload(ann, site, second_batch)
-    expect ann.get(batch).json_at("broken") == `["/blog/b"]`
-      and ann.get(batch).int_at("version") == 1
+    expect_blog_b_to_break(ann.get(batch))
 
     expect accept(ann, batch, 1).text_at("error") == "not_retired"
     expect accept(ann, batch, 1, ["/blog/b", "/about"]).text_at("field") == "retire[1]"
@@ -56,10 +76,16 @@ test "a report has to be read again after another batch goes live" with scenario
     ann = sign_up("ann")
     site = add_site(ann)
     (first, second) = (upload(ann, site, first_batch), upload(ann, site, second_batch))
-    expect ann.get(second).int_at("broken.size") == 0
+    (moved, circle) = (second_batch.rules[0], second_batch.rules[1])
+    expect_lists(
+      ann.get(second),
+      flawed_rules: [(0, moved, "unused"), (1, circle, "loop")],
+      problems: [Failing { address: "/x", fault: "loop", by: circle }],
+    )
+
     expect accept(ann, first, 0).status() == 200
     expect accept(ann, second, 0).text_at("error") == "wrong_version"
-    expect ann.get(second).json_at("broken") == `["/blog/b"]`
+    expect_blog_b_to_break(ann.get(second))
   })
 }
 

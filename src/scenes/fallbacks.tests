@@ -6,7 +6,7 @@ import ../examples { exact, fallback, prefix }
 import ../main { with_server }
 import ../review { Batch }
 import ../rule_set { Rule }
-import ./lists { caught, expect_lists, flawed }
+import ./lists { expect_lists, Failing }
 import ./steps { accept, add_site, add_site_with, report_for, sign_up, upload }
 
 test "a fallback closes a shop, and later reports only what it newly catches" with scenarios {
@@ -17,12 +17,10 @@ test "a fallback closes a shop, and later reports only what it newly catches" wi
     site = add_site_with(ann, Batch { rules: [promo], pages: pages + ["/shop/", "/shop/a"] })
     batch = upload(ann, site, Batch { rules: [shop], pages })
     expect ann.get(batch).int_at("sound_rules") == 1
-    expect_lists(ann.get(batch), [
-      caught([
-        ("/promo", "/shop/", "/products"),
-        ("/shop/", "/shop/", "/products"),
-        ("/shop/a", "/shop/", "/products"),
-      ]),
+    expect_lists(ann.get(batch), caught: [
+      ("/promo", "/shop/", "/products"),
+      ("/shop/", "/shop/", "/products"),
+      ("/shop/a", "/shop/", "/products"),
     ])
 
     expect ann.post("{batch}/accept", `{"version":1}`).status() == 200
@@ -34,7 +32,7 @@ test "a fallback closes a shop, and later reports only what it newly catches" wi
     expect listed.json_at("rules.1") == `{"kind":"fallback","from":"/shop/","to":"/products"}`
 
     later = report_for(ann, site, Batch { rules: [], pages, addresses: ["/shop/z"] })
-    expect_lists(later, [caught([("/shop/z", "/shop/", "/products")])])
+    expect_lists(later, caught: [("/shop/z", "/shop/", "/products")])
   })
 }
 
@@ -48,9 +46,8 @@ test "once a folder has moved, its fallback belongs on the new one" with scenari
       fallback("/news/", "/news/"),
     ]
     batch = upload(ann, site, Batch { rules, pages: ["/news/", "/news/a"] })
-    expect_lists(ann.get(batch), [
-      flawed([(1, rules[1], :shadowed)]),
-      caught([("/blog/b", "/news/", "/news/")]),
+    expect_lists(ann.get(batch), flawed_rules: [(1, rules[1], "shadowed")], caught: [
+      ("/blog/b", "/news/", "/news/"),
     ])
     expect ann.get("{batch}/preview").body == "/blog/a /news/a\n/blog/b /news/\n"
   })
@@ -66,14 +63,15 @@ test "a shorter fallback serves in place of a new one with a typo" with scenario
     ]
     addresses: List<Address> = ["/shop", "/shop/a", "/shop/toys/b"]
     batch = Batch { rules, pages: ["/home", "/products"], addresses }
-    expect_lists(report_for(ann, add_site(ann), batch), [
-      flawed([(2, rules[2], :missing_destination)]),
-      caught([
+    expect_lists(
+      report_for(ann, add_site(ann), batch),
+      flawed_rules: [(2, rules[2], "missing_destination")],
+      caught: [
         ("/shop", "/", "/home"),
         ("/shop/a", "/shop/", "/products"),
         ("/shop/toys/b", "/shop/", "/products"),
-      ]),
-    ])
+      ],
+    )
   })
 }
 
@@ -85,12 +83,19 @@ test "a fallback never hides a typo in a new rule" with scenarios {
       exact("/team", "/shop/typo"),
       fallback("/shop/", "/products"),
     ]
-    team = `{"address":"/team","fault":"missing_destination","rule":{"kind":"exact","from":"/team"},"destination":"/shop/typo"}`
-    expect_lists(report_for(ann, add_site(ann), Batch { rules, pages: ["/products"] }), [
-      flawed([(0, rules[0], :missing_destination), (1, rules[1], :missing_destination)]),
-      caught([("/shop/a", "/shop/", "/products")]),
-      ("problems", "[{team}]"),
-    ])
+    team = Failing {
+      address: "/team",
+      fault: "missing_destination",
+      by: rules[1],
+      destination: "/shop/typo",
+    }
+
+    expect_lists(
+      report_for(ann, add_site(ann), Batch { rules, pages: ["/products"] }),
+      flawed_rules: [(0, rules[0], "missing_destination"), (1, rules[1], "missing_destination")],
+      problems: [team],
+      caught: [("/shop/a", "/shop/", "/products")],
+    )
   })
 }
 
@@ -100,16 +105,17 @@ test "a live fallback follows its page, and its addresses break if that's gone" 
     rules: List<Rule> = [fallback("/", "/home"), fallback("/shop/", "/products")]
     first = Batch { rules, pages: ["/home", "/products"], addresses: ["/x", "/shop/a"] }
     site = add_site_with(ann, first)
-    expect_lists(report_for(ann, site, Batch { rules: [], pages: ["/home"] }), [
-      flawed([(none, rules[1], :missing_destination)]),
-      caught([("/products", "/", "/home")]),
-      ("problems", `[{"address":"/shop/a","fault":"no_rule"}]`),
-      ("broken", `["/shop/a"]`),
-    ])
+    expect_lists(
+      report_for(ann, site, Batch { rules: [], pages: ["/home"] }),
+      flawed_rules: [(none, rules[1], "missing_destination")],
+      problems: [Failing { address: "/shop/a", fault: "no_rule" }],
+      broken: ["/shop/a"],
+      caught: [("/products", "/", "/home")],
+    )
 
     moving = Batch { rules: [exact("/products", "/catalog")], pages: ["/home", "/catalog"] }
     batch = upload(ann, site, moving)
-    expect_lists(ann.get(batch), [caught([("/shop/a", "/shop/", "/catalog")])])
+    expect_lists(ann.get(batch), caught: [("/shop/a", "/shop/", "/catalog")])
     expect ann.get("{batch}/preview").body == "/products /catalog\n/shop/a /catalog\n/x /home\n"
   })
 }
@@ -121,20 +127,19 @@ test "a caught address can become a page, and only breaks once its fallback goes
     first = Batch { rules: [shop], pages: ["/products"], addresses: ["/shop/a", "/shop/b"] }
     site = add_site_with(ann, first)
     batch = upload(ann, site, Batch { rules: [], pages: ["/products", "/shop/a"] })
-    expect_lists(ann.get(batch), [
-      ("repointed", `[{"address":"/shop/a","before":"/products","after":"/shop/a"}]`),
-    ])
+    expect_lists(ann.get(batch), repointed: [("/shop/a", "/products", "/shop/a")])
     refusal = accept(ann, batch, 1, ["/shop/b"])
     expect refusal.status() == 409 and refusal.text_at("error") == "not_broken"
 
     removing = Batch { rules: [], pages: ["/products"], remove: [shop.source()] }
-    expect_lists(report_for(ann, site, removing), [
-      (
-        "problems",
-        `[{"address":"/shop/a","fault":"no_rule"},{"address":"/shop/b","fault":"no_rule"}]`,
-      ),
-      ("broken", `["/shop/a","/shop/b"]`),
-    ])
+    expect_lists(
+      report_for(ann, site, removing),
+      problems: [
+        Failing { address: "/shop/a", fault: "no_rule" },
+        Failing { address: "/shop/b", fault: "no_rule" },
+      ],
+      broken: ["/shop/a", "/shop/b"],
+    )
   })
 }
 
@@ -152,14 +157,15 @@ test "a fallback can be unused or a duplicate, and can't lean on another" with s
       fallback("/old/", "/home"),
       fallback("/y/", "/a"),
     ]
-    expect_lists(report_for(ann, site, Batch { rules, pages: ["/home"] }), [
-      flawed([
-        (0, rules[0], :unused),
-        (1, rules[1], :duplicate),
-        (2, rules[2], :missing_destination),
-      ]),
-      caught([("/a", "/", "/home"), ("/b", "/", "/home")]),
-    ])
+    expect_lists(
+      report_for(ann, site, Batch { rules, pages: ["/home"] }),
+      flawed_rules: [
+        (0, rules[0], "unused"),
+        (1, rules[1], "duplicate"),
+        (2, rules[2], "missing_destination"),
+      ],
+      caught: [("/a", "/", "/home"), ("/b", "/", "/home")],
+    )
   })
 }
 
@@ -169,10 +175,11 @@ test "a caught address that a longer fallback takes over is repointed too" with 
     pages: List<Address> = ["/home", "/products"]
     first = Batch { rules: [fallback("/", "/home")], pages, addresses: ["/shop/a", "/x"] }
     batch = Batch { rules: [fallback("/shop/", "/products")], pages }
-    expect_lists(report_for(ann, add_site_with(ann, first), batch), [
-      caught([("/shop/a", "/shop/", "/products")]),
-      ("repointed", `[{"address":"/shop/a","before":"/home","after":"/products"}]`),
-    ])
+    expect_lists(
+      report_for(ann, add_site_with(ann, first), batch),
+      repointed: [("/shop/a", "/home", "/products")],
+      caught: [("/shop/a", "/shop/", "/products")],
+    )
   })
 }
 
@@ -184,21 +191,20 @@ test "fallbacks catch what's lost when a site moves into a folder" with scenario
     pages: List<Address> = ["/en/", "/en/a"]
     batch = upload(ann, site, Batch { rules, pages, addresses: ["/en/shop/y"] })
     expect ann.get(batch).int_at("sound_rules") == 3
-    expect_lists(ann.get(batch), [
-      caught([
-        ("/en/shop/y", "/en/shop/", "/en/a"),
-        ("/gone", "/en/", "/en/"),
-        ("/shop/x", "/en/shop/", "/en/a"),
-      ]),
+    expect_lists(ann.get(batch), caught: [
+      ("/en/shop/y", "/en/shop/", "/en/a"),
+      ("/gone", "/en/", "/en/"),
+      ("/shop/x", "/en/shop/", "/en/a"),
     ])
     expect ann.get("{batch}/preview").body
       == "/a /en/a\n/en/shop/y /en/a\n/gone /en/\n/shop/x /en/a\n"
 
-    gone = `{"address":"/gone","fault":"runaway","rule":{"kind":"prefix","from":"/"}}`
-    expect_lists(report_for(ann, site, Batch { rules: [rules[0]], pages }), [
-      ("problems", "[{gone},{gone.replace("/gone", "/shop/x")}]"),
-      ("broken", `["/gone","/shop/x"]`),
-    ])
+    gone = Failing { address: "/gone", fault: "runaway", by: rules[0] }
+    expect_lists(
+      report_for(ann, site, Batch { rules: [rules[0]], pages }),
+      problems: [gone, Failing { ..gone, address: "/shop/x" }],
+      broken: ["/gone", "/shop/x"],
+    )
   })
 }
 
@@ -209,6 +215,6 @@ test "a fallback leaves an address that an inward rule takes to a page in two ho
     sent = Batch { rules, pages: ["/home", "/a/b/b/x"], addresses: ["/a/x"] }
     batch = upload(ann, add_site(ann), sent)
     expect ann.get("{batch}/preview").body == "/a/x /a/b/b/x\n"
-    expect_lists(ann.get(batch), [flawed([(1, rules[1], :shadowed)])])
+    expect_lists(ann.get(batch), flawed_rules: [(1, rules[1], "shadowed")])
   })
 }

@@ -3,7 +3,7 @@ import server/scenarios { kill, start }
 import ../examples { exact, fallback, prefix }
 import ../main { with_server }
 import ../review { Batch }
-import ./lists { caught, expect_lists, flawed }
+import ./lists { expect_lists, Failing }
 import ./steps { accept, add_site, add_site_with, report_for, sign_up, upload, upload_json }
 
 test "ignored addresses aren't caught, until a later batch brings one up" with scenarios {
@@ -17,12 +17,12 @@ test "ignored addresses aren't caught, until a later batch brings one up" with s
       ignore: ["/.env", "/wp-admin/"],
     })
 
-    expect_lists(ann.get(batch), [caught([("/old", "/", "/home"), ("/wp-admin", "/", "/home")])])
+    expect_lists(ann.get(batch), caught: [("/old", "/", "/home"), ("/wp-admin", "/", "/home")])
     expect ann.post("{batch}/accept", `{"version":0}`).status() == 200
     expect ann.get("{site}/table").body == "/old /home\n/wp-admin /home\n"
 
     later = report_for(ann, site, Batch { rules: [], pages: ["/home"], addresses: ["/.env"] })
-    expect_lists(later, [caught([("/.env", "/", "/home")])])
+    expect_lists(later, caught: [("/.env", "/", "/home")])
   })
 }
 
@@ -30,8 +30,9 @@ test "ignored addresses aren't problems, however their items are spelled" with s
   with_server(() => {
     ann = sign_up("ann")
     body = `{"rules":[],"pages":["/"],"addresses":["/a","/a/b","/A","/café"],"ignore":["/%61","/caf%c3%a9","/nothing"]}`
-    expect_lists(ann.get(upload_json(ann, add_site(ann), body)), [
-      ("problems", `[{"address":"/A","fault":"no_rule"},{"address":"/a/b","fault":"no_rule"}]`),
+    expect_lists(ann.get(upload_json(ann, add_site(ann), body)), problems: [
+      Failing { address: "/A", fault: "no_rule" },
+      Failing { address: "/a/b", fault: "no_rule" },
     ])
   })
 }
@@ -42,7 +43,7 @@ test "an ignored address makes no rule sound or shadowed" with scenarios {
     rule = prefix("/old/", "/new/")
     sent = Batch { rules: [rule], pages: ["/new/a"], addresses: ["/old/a"], ignore: ["/old/"] }
     batch = upload(ann, add_site(ann), sent)
-    expect_lists(ann.get(batch), [flawed([(0, rule, :unused)])])
+    expect_lists(ann.get(batch), flawed_rules: [(0, rule, "unused")])
     expect ann.get(batch).int_at("sound_rules") == 0 and ann.get("{batch}/preview").body == ""
   })
 }
@@ -54,12 +55,12 @@ test "the address of a new or a live exact rule is never ignored" with scenarios
     later = Batch { rules: [], pages: ["/draft/b"], ignore: ["/draft/"] }
     first = Batch { ..later, rules: [exact("/draft/a", "/draft/b")], addresses: ["/draft/c"] }
     batch = upload(ann, site, first)
-    expect_lists(ann.get(batch), [])
+    expect_lists(ann.get(batch))
     expect ann.get(batch).int_at("sound_rules") == 1 and accept(ann, batch, 0).status() == 200
     expect ann.get("{site}/table").body == "/draft/a /draft/b\n"
 
     again = upload(ann, site, later)
-    expect_lists(ann.get(again), [])
+    expect_lists(ann.get(again))
     expect ann.get("{again}/preview").body == "/draft/a /draft/b\n"
   })
 }
@@ -75,7 +76,7 @@ test "an address may pass through an ignored one, and the list outlasts a crash"
     })
 
     report = ann.get(batch)
-    expect_lists(report, [])
+    expect_lists(report)
     expect report.int_at("sound_rules") == 2
     expect ann.get("{batch}/preview").body == "/promo /new/a\n"
 
@@ -97,10 +98,10 @@ test "junk that's already live leaves the table once the owner retires it" with 
 
     site = add_site_with(ann, first)
     batch = upload(ann, site, Batch { rules: [], pages: ["/home"], ignore: ["/.env"] })
-    expect_lists(ann.get(batch), [("broken", `["/.env"]`)])
+    expect_lists(ann.get(batch), broken: ["/.env"])
     expect accept(ann, batch, 1).text_at("error") == "not_retired"
     expect accept(ann, batch, 1, ["/.env"]).status() == 200
     expect ann.get("{site}/table").body == "/old /home\n"
-    expect_lists(report_for(ann, site, Batch { rules: [], pages: ["/home"] }), [])
+    expect_lists(report_for(ann, site, Batch { rules: [], pages: ["/home"] }))
   })
 }

@@ -5,28 +5,37 @@ import ../examples { exact, fallback, prefix }
 import ../main { with_server }
 import ../review { Batch }
 import ../rule_set { Rule }
-import ./lists { caught, expect_lists, flawed }
-import ./steps { accept, add_site, add_site_with, report_for, sign_up, upload, upload_json }
+import ./lists { expect_lists, Failing }
+import ./steps { accept, add_site, add_site_with, report_for, sign_up, upload }
 
 test "a report shows loops, dead ends and hidden rules" with scenarios {
   with_server(() => {
     ann = sign_up("ann")
-    rules = [
-      `{"kind":"exact","from":"/good","to":"/page"}`,
-      `{"kind":"exact","from":"/self","to":"/self"}`,
-      `{"kind":"exact","from":"/dead","to":"/gone"}`,
-      `{"kind":"prefix","from":"/old/","to":"/new/"}`,
+    rules: List<Rule> = [
+      exact("/good", "/page"),
+      exact("/self", "/self"),
+      exact("/dead", "/gone"),
+      prefix("/old/", "/new/"),
     ]
-    report = ann.get(
-      upload_json(ann, add_site(ann), "\{\"rules\":[{rules.join(",")}],\"pages\":[\"/page\"]}")
-    )
+    report = report_for(ann, add_site(ann), Batch { rules, pages: ["/page"] })
     expect report.int_at("sound_rules") == 1 and report.int_at("redirects") == 1
-    expect report.json_at("flawed_rules.0")
-      == "\{\"index\":1,\"rule\":{rules[1]},\"flaw\":\"loop\"}"
-    expect report.text_at("flawed_rules.1.flaw") == "missing_destination"
-    expect report.text_at("flawed_rules.2.flaw") == "unused"
-    expect report.text_at("problems.0.destination") == "/gone"
-    expect report.text_at("problems.1.fault") == "loop"
+    expect_lists(
+      report,
+      flawed_rules: [
+        (1, rules[1], "loop"),
+        (2, rules[2], "missing_destination"),
+        (3, rules[3], "unused"),
+      ],
+      problems: [
+        Failing {
+          address: "/dead",
+          fault: "missing_destination",
+          by: rules[2],
+          destination: "/gone",
+        },
+        Failing { address: "/self", fault: "loop", by: rules[1] },
+      ],
+    )
   })
 }
 
@@ -35,11 +44,19 @@ test "a live rule that keeps working isn't flawed for a typo further along" with
     ann = sign_up("ann")
     first = Batch { rules: [exact("/a", "/b"), exact("/b", "/p")], pages: ["/p"] }
     typo = exact("/b", "/typo")
-    a = `{"address":"/a","fault":"missing_destination","rule":{"kind":"exact","from":"/a"},"destination":"/typo","goes_to":"/p"}`
-    expect_lists(report_for(ann, add_site_with(ann, first), Batch { ..first, rules: [typo] }), [
-      flawed([(0, typo, :missing_destination)]),
-      ("problems", "[{a},{a.replace("/a", "/b")}]"),
-    ])
+    a = Failing {
+      address: "/a",
+      fault: "missing_destination",
+      by: first.rules[0],
+      destination: "/typo",
+      goes_to: "/p",
+    }
+
+    expect_lists(
+      report_for(ann, add_site_with(ann, first), Batch { ..first, rules: [typo] }),
+      flawed_rules: [(0, typo, "missing_destination")],
+      problems: [a, Failing { ..a, address: "/b", by: typo }],
+    )
   })
 }
 
@@ -49,13 +66,19 @@ test "a live prefix that keeps working isn't shadowed by a typo" with scenarios 
     first = Batch { rules: [prefix("/old/", "/new/")], pages: ["/new/a"], addresses: ["/old/a"] }
     typo = exact("/old/a", "/typo")
     batch = Batch { rules: [typo], pages: first.pages }
-    expect_lists(report_for(ann, add_site_with(ann, first), batch), [
-      flawed([(0, typo, :missing_destination)]),
-      (
-        "problems",
-        `[{"address":"/old/a","fault":"missing_destination","rule":{"kind":"exact","from":"/old/a"},"destination":"/typo","goes_to":"/new/a"}]`,
-      ),
-    ])
+    expect_lists(
+      report_for(ann, add_site_with(ann, first), batch),
+      flawed_rules: [(0, typo, "missing_destination")],
+      problems: [
+        Failing {
+          address: "/old/a",
+          fault: "missing_destination",
+          by: typo,
+          destination: "/typo",
+          goes_to: "/new/a",
+        },
+      ],
+    )
   })
 }
 
@@ -63,8 +86,9 @@ test "a problem says where its address goes if a prefix serves it after all" wit
   with_server(() => {
     ann = sign_up("ann")
     site = add_site(ann)
+    (typo, moved) = (exact("/blog/a", "/typo"), prefix("/blog/", "/news/"))
     batch = upload(ann, site, Batch {
-      rules: [exact("/blog/a", "/typo"), prefix("/blog/", "/news/")],
+      rules: [typo, moved],
       pages: ["/news/a", "/news/b"],
       addresses: ["/blog/b", "/blog/c"],
     })
@@ -73,10 +97,11 @@ test "a problem says where its address goes if a prefix serves it after all" wit
     expect accept(ann, batch, 0).status() == 200
     expect ann.get("{site}/table").body == "/blog/a /news/a\n/blog/b /news/b\n"
 
-    served = `{"address":"/blog/a","fault":"missing_destination","rule":{"kind":"exact","from":"/blog/a"},"destination":"/typo","goes_to":"/news/a"}`
-    failing = `{"address":"/blog/c","fault":"missing_destination","rule":{"kind":"prefix","from":"/blog/"},"destination":"/news/c"}`
-    expect report.json_at("problems") == "[{served},{failing}]"
-    expect report.json_at("repointed") == "[]"
+    fault = "missing_destination"
+    expect_lists(report, flawed_rules: [(0, typo, fault)], problems: [
+      Failing { address: "/blog/a", fault, by: typo, destination: "/typo", goes_to: "/news/a" },
+      Failing { address: "/blog/c", fault, by: moved, destination: "/news/c" },
+    ])
   })
 }
 
@@ -84,10 +109,12 @@ test "a problem says where its address goes if its live rule stays" with scenari
   with_server(() => {
     ann = sign_up("ann")
     site = add_site_with(ann, Batch { rules: [exact("/old", "/a")], pages: ["/a"] })
-    report = report_for(ann, site, Batch { rules: [exact("/old", "/old")], pages: ["/a"] })
-    expect report.json_at("problems")
-      == `[{"address":"/old","fault":"loop","rule":{"kind":"exact","from":"/old"},"goes_to":"/a"}]`
-    expect report.json_at("repointed") == "[]" and report.json_at("broken") == "[]"
+    circle = exact("/old", "/old")
+    expect_lists(
+      report_for(ann, site, Batch { rules: [circle], pages: ["/a"] }),
+      flawed_rules: [(0, circle, "loop")],
+      problems: [Failing { address: "/old", fault: "loop", by: circle, goes_to: "/a" }],
+    )
   })
 }
 
@@ -99,17 +126,13 @@ test "an older batch's report names the redirects that it would send elsewhere" 
     older = upload(ann, site, Batch { rules: [exact("/prices", "/plans")], pages })
     rules: List<Rule> = [exact("/prices", "/pricing"), exact("/cost", "/prices")]
     newer = upload(ann, site, Batch { rules, pages })
-    expect ann.get(newer).json_at("repointed") == "[]"
+    expect_lists(ann.get(newer))
     expect accept(ann, newer, 0).status() == 200
 
-    report = ann.get(older)
-    cost = `{"address":"/cost","before":"/pricing","after":"/plans"}`
-    prices = `{"address":"/prices","before":"/pricing","after":"/plans"}`
-    expect report.json_at("repointed") == "[{cost},{prices}]"
-    for list in ["flawed_rules", "problems", "unknown_removals", "broken"] {
-      expect report.json_at(list) == "[]"
-    }
-
+    expect_lists(ann.get(older), repointed: [
+      ("/cost", "/pricing", "/plans"),
+      ("/prices", "/pricing", "/plans"),
+    ])
     expect ann.post("{older}/accept", `{"version":1}`).status() == 200
     expect ann.get("{site}/table").body == "/cost /plans\n/prices /plans\n"
   })
@@ -122,7 +145,7 @@ test "a redirect that follows its page isn't repointed, and nor is the page" wit
     moving = Batch { rules: [prefix("/blog/", "/news/")], pages: ["/news/a"] }
     batch = upload(ann, site, moving)
     expect ann.get("{batch}/preview").body == "/blog/a /news/a\n/hello /news/a\n"
-    expect ann.get(batch).json_at("repointed") == "[]" and ann.get(batch).json_at("broken") == "[]"
+    expect_lists(ann.get(batch))
   })
 }
 
@@ -131,25 +154,40 @@ test "a redirect is repointed if its page is gone, or has moved somewhere else" 
     ann = sign_up("ann")
     first = Batch { rules: [exact("/old", "/a"), exact("/older", "/a")], pages: ["/a", "/b"] }
     site = add_site_with(ann, first)
-    repointed = `[{"address":"/old","before":"/a","after":"/b"}]`
-    gone = report_for(ann, site, Batch { rules: [exact("/old", "/b")], pages: ["/b"] })
-    expect gone.json_at("repointed") == repointed and gone.json_at("broken") == `["/a","/older"]`
+    expect_lists(
+      report_for(ann, site, Batch { rules: [exact("/old", "/b")], pages: ["/b"] }),
+      flawed_rules: [(none, first.rules[1], "missing_destination")],
+      problems: [
+        Failing { address: "/a", fault: "no_rule" },
+        Failing {
+          address: "/older",
+          fault: "missing_destination",
+          by: first.rules[1],
+          destination: "/a",
+        },
+      ],
+      broken: ["/a", "/older"],
+      repointed: [("/old", "/a", "/b")],
+    )
 
     moving = Batch { rules: [exact("/old", "/b"), exact("/a", "/c")], pages: ["/b", "/c"] }
-    moved = report_for(ann, site, moving)
-    expect moved.json_at("repointed") == repointed and moved.json_at("broken") == "[]"
+    expect_lists(report_for(ann, site, moving), repointed: [("/old", "/a", "/b")])
   })
 }
 
 test "a redirect that becomes a page is repointed, unless its page moved there" with scenarios {
   with_server(() => {
     ann = sign_up("ann")
-    site = add_site_with(ann, Batch { rules: [exact("/old", "/a")], pages: ["/a"] })
-    beside = report_for(ann, site, Batch { rules: [], pages: ["/a", "/old"] })
-    expect beside.json_at("repointed") == `[{"address":"/old","before":"/a","after":"/old"}]`
+    old_rule = exact("/old", "/a")
+    site = add_site_with(ann, Batch { rules: [old_rule], pages: ["/a"] })
+    expect_lists(
+      report_for(ann, site, Batch { rules: [], pages: ["/a", "/old"] }),
+      flawed_rules: [(none, old_rule, "hidden_by_page")],
+      repointed: [("/old", "/a", "/old")],
+    )
 
     moved = report_for(ann, site, Batch { rules: [exact("/a", "/old")], pages: ["/old"] })
-    expect moved.json_at("repointed") == "[]"
+    expect_lists(moved, flawed_rules: [(none, old_rule, "hidden_by_page")])
   })
 }
 
@@ -160,9 +198,7 @@ test "removing an exact rule repoints its address if a prefix takes over" with s
     pages: List<Address> = ["/about", "/news/a", "/news/b"]
     site = add_site_with(ann, Batch { rules, pages, addresses: ["/blog/b"] })
     report = report_for(ann, site, Batch { rules: [], pages, remove: [rules[0].source()] })
-    expect report.json_at("repointed")
-      == `[{"address":"/blog/a","before":"/about","after":"/news/a"}]`
-    expect report.json_at("broken") == "[]"
+    expect_lists(report, repointed: [("/blog/a", "/about", "/news/a")])
   })
 }
 
@@ -175,13 +211,13 @@ test "a dropped page is named if its old redirect takes it over, even when that'
     back = upload(ann, site, Batch { rules: [], pages: ["/", "/pricing"] })
     expect accept(ann, back, 1).status() == 200
 
-    listed = `[{"address":"/pricing","rule":{"kind":"exact","from":"/pricing"},"goes_to":"/"}]`
+    listed: (Text, Rule, Text) = ("/pricing", old_rule, "/")
     dropping = upload(ann, site, Batch { rules: [], pages: ["/"] })
-    expect_lists(ann.get(dropping), [("taken_over", listed)])
+    expect_lists(ann.get(dropping), taken_over: [listed])
     repeating = Batch { rules: [old_rule], pages: ["/"] }
-    expect_lists(report_for(ann, site, repeating), [("taken_over", listed)])
+    expect_lists(report_for(ann, site, repeating), taken_over: [listed])
     moving = Batch { rules: [exact("/pricing", "/plans")], pages: ["/", "/plans"] }
-    expect_lists(report_for(ann, site, moving), [])
+    expect_lists(report_for(ann, site, moving))
     expect ann.post("{dropping}/accept", `{"version":2}`).status() == 200
   })
 }
@@ -197,10 +233,10 @@ test "a dropped page is named if a live prefix takes it over, but not if it's mo
     })
 
     rules: List<Rule> = [prefix("/blog/", "/news/"), fallback("/", "/a")]
-    terms = `{"address":"/uk/terms","rule":{"kind":"prefix","from":"/uk/"},"goes_to":"/terms"}`
-    expect_lists(report_for(ann, site, Batch { rules, pages: ["/a", "/news/a", "/terms"] }), [
-      ("taken_over", "[{terms}]"),
-      caught([("/uk/x", "/", "/a")]),
-    ])
+    expect_lists(
+      report_for(ann, site, Batch { rules, pages: ["/a", "/news/a", "/terms"] }),
+      caught: [("/uk/x", "/", "/a")],
+      taken_over: [("/uk/terms", prefix("/uk/", "/"), "/terms")],
+    )
   })
 }
