@@ -1,13 +1,14 @@
 // Putting a batch live.
 import json
 import server/scenarios { Reply, kill, start }
+import ../examples { exact }
 import ../main { with_server }
 import ../model
 import ../review { Batch }
 import ./lists { expect_lists, Failing }
 import ./steps {
-  accept, add_site, add_site_with, first_batch, first_table, second_batch, second_table, sign_up,
-  upload,
+  accept, add_site, add_site_with, first_batch, first_table, report_for, second_batch, second_table,
+  sign_up, upload,
 }
 
 // Checks the report on `second_batch`, once `first_batch` is live.
@@ -99,6 +100,40 @@ test "an older batch can't bring back an older page list" with scenarios {
     expect accept(ann, same_pages, 1).status() == 200
     expect ann.get(older).json_at("outdated") == "true"
     expect accept(ann, older, 2, ["/news/a"]).text_at("error") == "outdated"
+  })
+}
+
+test "a retired address is forgotten, until a batch names it again" with scenarios {
+  with_server(() => {
+    ann = sign_up("ann")
+    (rule, plain) = (exact("/a", "/p"), Batch { rules: [], pages: ["/p"] })
+    site = add_site_with(ann, Batch { ..plain, rules: [rule] })
+    removing = upload(ann, site, Batch { ..plain, remove: [rule.source()] })
+    expect accept(ann, removing, 1, ["/a"]).status() == 200
+
+    expect_lists(report_for(ann, site, plain))
+    expect_lists(report_for(ann, site, Batch { ..plain, addresses: ["/a"] }), problems: [
+      Failing { address: "/a", fault: "no_rule" },
+    ])
+  })
+}
+
+test "deleting an accepted batch leaves its table live, and an older batch outdated"
+    with scenarios {
+  with_server(() => {
+    ann = sign_up("ann")
+    site = add_site(ann)
+    older = upload(ann, site, Batch { rules: [], pages: ["/old"] })
+    newer = upload(ann, site, Batch { rules: [exact("/a", "/new")], pages: ["/new"] })
+    expect accept(ann, newer, 0).status() == 200
+    expect ann.delete(newer).status() == 204 and ann.get(newer).status() == 404
+
+    download = ann.get("{site}/table")
+    expect download.body == "/a /new\n" and download.header("site-version") == "1"
+    report = ann.get(older)
+    expect report.json_at("outdated") == "true"
+    refusal = accept(ann, older, 1, json.decode<List<Text>>(report.json_at("broken")))
+    expect refusal.status() == 409 and refusal.text_at("error") == "outdated"
   })
 }
 

@@ -218,3 +218,36 @@ test "a fallback leaves an address that an inward rule takes to a page in two ho
     expect_lists(ann.get(batch), flawed_rules: [(1, rules[1], "shadowed")])
   })
 }
+
+test "a caught runaway is repointed once an exact rule on its trip is retired" with scenarios {
+  with_server(() => {
+    ann = sign_up("ann")
+    (live_rule, inward, net) =
+      (exact("/a/b/b/x", "/c/x"), prefix("/c/", "/c/d/"), fallback("/a/", "/home"))
+    site = add_site_with(ann, Batch { rules: [live_rule], pages: ["/c/x"] })
+    pages: List<Address> = ["/home", "/a/b/p", "/c/d/p", "/a/b/b/b/x"]
+    batch = upload(ann, site, Batch {
+      rules: [prefix("/a/", "/a/b/"), inward, net],
+      pages,
+      addresses: ["/a/p", "/c/p", "/a/x"],
+    })
+
+    expect_lists(
+      ann.get(batch),
+      flawed_rules: [(none, live_rule, "runaway")],
+      problems: [
+        Failing { address: "/a/b/b/x", fault: "runaway", by: live_rule },
+        Failing { address: "/c/x", fault: "runaway", by: inward },
+      ],
+      broken: ["/a/b/b/x", "/c/x"],
+      caught: [("/a/x", "/a/", "/home")],
+    )
+
+    expect accept(ann, batch, 1, ["/a/b/b/x", "/c/x"]).status() == 200
+    expect_lists(
+      report_for(ann, site, Batch { rules: [], pages }),
+      flawed_rules: [(none, net, "shadowed")],
+      repointed: [("/a/x", "/home", "/a/b/b/b/x")],
+    )
+  })
+}

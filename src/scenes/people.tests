@@ -1,7 +1,9 @@
 // Accounts, and what owners and editors may do.
 import json
 import server/scenarios { anonymous, as_user, day, wait }
+import ../examples { exact }
 import ../main { with_server }
+import ../review { Batch }
 import ./steps {
   accept, add_site, add_site_with, body_of, first_batch, first_table, sign_up, upload,
 }
@@ -66,6 +68,23 @@ test "whoever can sign up can be made an editor, and taken off again" (first: Si
     seat = "{site}/editors/{name.bytes.percent_encode()}"
     expect ann.put(seat, "").status() == 204 and ed.get(site).text_at("editors.0") == name
     expect ann.delete(seat).status() == 204 and ed.get(site).status() == 404
+  })
+}
+
+test "an editor's batch outlasts his place on the site, and then his account" with scenarios {
+  with_server(() => {
+    (ann, ed) = (sign_up("ann"), sign_up("ed"))
+    site = add_site(ann)
+    expect ann.put("{site}/editors/ed", "").status() == 204
+    batch = upload(ed, site, Batch { rules: [exact("/a", "/p")], pages: ["/p"] })
+    expect ann.delete("{site}/editors/ed").status() == 204 and ed.get(batch).status() == 404
+    expect ann.get("{site}/batches").text_at("batches.0.uploaded_by") == "ed"
+
+    expect ed.delete("/me").status() == 204
+    listed = ann.get("{site}/batches")
+    expect listed.int_at("batches.size") == 1 and not listed.contains("uploaded_by")
+    reply = accept(ann, batch, 0)
+    expect reply.status() == 200 and reply.int_at("redirects") == 1
   })
 }
 

@@ -240,3 +240,76 @@ test "a dropped page is named if a live prefix takes it over, but not if it's mo
     )
   })
 }
+
+test "a report can have something in every list" with scenarios {
+  with_server(() => {
+    ann = sign_up("ann")
+    (back, pages): (Rule, List<Address>) = (exact("/back", "/a"), ["/a", "/b"])
+    site = add_site_with(ann, Batch { rules: [exact("/old", "/a"), back], pages })
+    more = upload(ann, site, Batch { rules: [], pages: pages + ["/back", "/gone", "/shop/x"] })
+    expect accept(ann, more, 1).status() == 200
+
+    (typo, unknown) = (exact("/t", "/typo"), prefix("/old/", "/"))
+    rules: List<Rule> = [exact("/old", "/b"), fallback("/shop/", "/b"), typo]
+    report = report_for(ann, site, Batch { rules, pages, remove: [unknown.source()] })
+    expect report.int_at("sound_rules") == 2 and report.int_at("redirects") == 3
+    expect_lists(
+      report,
+      flawed_rules: [(2, typo, "missing_destination")],
+      problems: [
+        Failing { address: "/gone", fault: "no_rule" },
+        Failing { address: "/t", fault: "missing_destination", by: typo, destination: "/typo" },
+      ],
+      unknown_removals: [unknown],
+      broken: ["/gone"],
+      repointed: [("/old", "/a", "/b")],
+      caught: [("/shop/x", "/shop/", "/b")],
+      taken_over: [("/back", back, "/a")],
+    )
+  })
+}
+
+test "a chain stops at a page that comes back, and goes on once that's dropped" with scenarios {
+  with_server(() => {
+    ann = sign_up("ann")
+    onward = exact("/b", "/c")
+    site = add_site_with(ann, Batch { rules: [exact("/a", "/b"), onward], pages: ["/c"] })
+    back = upload(ann, site, Batch { rules: [], pages: ["/b", "/c"] })
+    expect_lists(ann.get(back), flawed_rules: [(none, onward, "hidden_by_page")], repointed: [
+      ("/a", "/c", "/b"),
+      ("/b", "/c", "/b"),
+    ])
+    expect accept(ann, back, 1).status() == 200 and ann.get("{site}/table").body == "/a /b\n"
+
+    dropping = upload(ann, site, Batch { rules: [], pages: ["/c"] })
+    expect_lists(ann.get(dropping), taken_over: [("/b", onward, "/c")])
+    expect ann.get("{dropping}/preview").body == "/a /c\n/b /c\n"
+  })
+}
+
+test "a rule whose addresses fail in different ways has the first one's fault" with scenarios {
+  with_server(() => {
+    ann = sign_up("ann")
+    site = add_site(ann)
+    (out, back) = (prefix("/a/", "/b/"), exact("/b/y", "/a/y"))
+    looping: List<Failing> = [
+      Failing { address: "/a/y", fault: "loop", by: out },
+      Failing { address: "/b/y", fault: "loop", by: back },
+    ]
+
+    batch = Batch { rules: [out, back], pages: ["/"], addresses: ["/a/x", "/a/y"] }
+    x = Failing { address: "/a/x", fault: "missing_destination", by: out, destination: "/b/x" }
+    expect_lists(
+      report_for(ann, site, batch),
+      flawed_rules: [(0, out, "missing_destination"), (1, back, "loop")],
+      problems: [x, looping[0], looping[1]],
+    )
+
+    z = Failing { ..x, address: "/a/z", destination: "/b/z" }
+    expect_lists(
+      report_for(ann, site, Batch { ..batch, addresses: ["/a/z", "/a/y"] }),
+      flawed_rules: [(0, out, "loop"), (1, back, "loop")],
+      problems: [looping[0], z, looping[1]],
+    )
+  })
+}

@@ -64,3 +64,15 @@ test "an item to ignore that isn't an address is refused" with scenarios {
     expect reply.text_at("field") == "ignore[1]"
   })
 }
+
+test "a malformed address refuses a batch, even if the batch ignores it" with scenarios {
+  with_server(() => {
+    ann = sign_up("ann")
+    site = add_site(ann)
+    batch = Batch { rules: [], pages: ["/"], addresses: ["/a", "//xmlrpc.php"], ignore: ["/"] }
+    reply = ann.post("{site}/batches", body_of(batch))
+    expect reply.status() == 400 and reply.text_at("error") == "bad_address"
+    expect reply.text_at("field") == "addresses[1]"
+    expect ann.get("{site}/batches").int_at("batches.size") == 0
+  })
+}
