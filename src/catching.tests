@@ -135,7 +135,7 @@ test "long chains on both sides of many fallbacks are each walked a few times" {
   expect count == 4_000
 }
 
-test "so is a long chain that runs away, whether or not it's caught" {
+test "a long chain that runs away is walked a few times, whether or not it's caught" {
   (to, caught): (Address, Int) = each(("/a/x", 2_000), ("/b/x", 0))
   rules = List.filled_by(2_000, i => exact("/in/{i}", "/in/{i + 1}")) + [
     exact("/in/2000", to),

@@ -1,5 +1,4 @@
 import ./examples { exact, prefix }
-import ./model
 import ./rule_set { Rule }
 
 // Returns the report on `batch`, for a site on which `first` is live.
@@ -53,33 +52,4 @@ test "a dropped page is taken over by its first sound rule, unless it's ignored"
     some(page) => [TakenOver { address: "/uk/terms", rule: uk.source(), goes_to: page }]
     none => []
   }
-}
-
-fn expect_what_the_model_says(batches: [Batch]) {
-  var release = Release.empty(), site = model.Site {}
-  for batch in batches {
-    expected = site.expected_for(batch)
-    report = report_on(release, "batch", batch)
-    expect report.broken == expected.broken and report.repointed == expected.repointed
-    expect report.problems == expected.problems and report.caught == expected.caught
-    expect report.taken_over == expected.taken_over and report.flawed_rules == expected.findings
-
-    release.live = Frozen.of(review.review(release.live.value, batch).next)
-    site = expected.next
-    expect release.live.table_text() == site.table_text and release.live.rules.list() == site.rules
-  }
-}
-
-test "each report in a series of batches says what the plain model does" (
-  uploads: [model.Upload; 4],
-) {
-  expect_what_the_model_says(uploads.map(upload => upload.batch()))
-}
-
-test "so does each report on a site that moves into a folder" (
-  first: model.Upload,
-  moves: [model.MoveIn; 2],
-  last: model.Upload,
-) {
-  expect_what_the_model_says([first.batch(), moves[0].batch(), moves[1].batch(), last.batch()])
 }

@@ -5,6 +5,7 @@ import ../examples { exact }
 import ../main { with_server }
 import ../model
 import ../review { Batch }
+import ../series { expect_what_the_model_says, Record, Seen }
 import ./lists { expect_lists, Failing }
 import ./steps {
   accept, add_site, add_site_with, first_batch, first_table, report_for, second_batch, second_table,
@@ -137,6 +138,18 @@ test "deleting an accepted batch leaves its table live, and an older batch outda
   })
 }
 
+// `reply` is to an acceptance, and `shown` is the batch as it was read afterward.
+fn record_after(reply: Reply, shown: Reply) -> Record? {
+  if reply.status() != 200 {
+    expect reply.text_at("error") == "outdated"
+    return none
+  }
+
+  version = Size(shown.int_at("version"))
+  expect reply.int_at("version") == version
+  Record { version, left_out: shown.json_at("left_out"), retired: shown.json_at("retired") }
+}
+
 // The batches are all staged first, so most are reviewed against a later version than they met.
 test "a report, its preview and what goes live all agree with the model" (
   uploads: [model.Upload; 4],
@@ -147,53 +160,31 @@ test "a report, its preview and what goes live all agree with the model" (
   with_server(() => {
     ann = sign_up("ann")
     site = add_site(ann)
-    paths = uploads.map(drawn => upload(ann, site, drawn.batch()))
-    var order = [0, 1, 2, 3]
+    batches = uploads.map(drawn => drawn.batch())
+    paths = batches.map(batch => upload(ann, site, batch))
+    var order: List<Size> = [0, 1, 2, 3]
     for at, swaps in is_swapped {
       if swaps { order.swap(at, at + 1) }
     }
 
-    var modeled = model.Site {}, version = 0, newest = 0, live_pages = Set<Text>()
-    for at in order {
-      (batch, path) = (uploads[at].batch(), paths[at])
-      expected = modeled.expected_for(batch)
-      pages = Set.of(batch.pages.map(page => "{page}"))
-      is_outdated = at < newest and pages != live_pages
-
-      report = ann.get(path)
-      expect report.int_at("version") == version and report.json_at("outdated") == "{is_outdated}"
-      expect report.int_at("sound_rules") == expected.sound.size
-      expect report.int_at("redirects") == expected.next.table_text.lines().size
-      expect report.json_at("flawed_rules") == json.encode(expected.findings)
-      expect report.json_at("problems") == json.encode(expected.problems)
-      expect report.json_at("unknown_removals") == json.encode(expected.unknown_removals)
-      expect report.json_at("broken") == json.encode(expected.broken)
-      expect report.json_at("repointed") == json.encode(expected.repointed)
-      expect report.json_at("caught") == json.encode(expected.caught)
-      expect report.json_at("taken_over") == json.encode(expected.taken_over)
-      expect ann.get("{path}/preview").body == expected.next.table_text
-
-      reply = accept(ann, path, version, expected.broken.map(address => "{address}"))
-      if at == crash_after % 4 {
+    expect_what_the_model_says(batches, order, turn => {
+      path = paths[turn.at]
+      (report, preview) = (ann.get(path).body, ann.get("{path}/preview").body)
+      reply = accept(ann, path, turn.version, turn.expected.broken.map(address => "{address}"))
+      if turn.at == crash_after % 4 {
         kill()
         start([])
       }
 
-      if is_outdated {
-        expect reply.text_at("error") == "outdated"
-      } else {
-        (modeled, version, newest, live_pages) =
-          (expected.next, version + 1, max(newest, at), pages)
-        record = ann.get(path)
-        left_out = expected.findings.filter(found => found.index is not none)
-        expect reply.int_at("version") == version and record.int_at("version") == version
-        expect record.json_at("left_out") == json.encode(left_out)
-        expect record.json_at("retired") == json.encode(expected.broken)
-      }
-
       download = ann.get("{site}/table")
-      expect download.body == modeled.table_text and download.header("site-version") == "{version}"
-      expect ann.get("{site}/rules").json_at("rules") == json.encode(modeled.rules)
-    }
+      Seen {
+        report,
+        preview,
+        record: record_after(reply, ann.get(path)),
+        version: Size(download.header("site-version").to_int() else panic("it's a number")),
+        table_text: download.body,
+        rules: ann.get("{site}/rules").json_at("rules"),
+      }
+    })
   })
 }
