@@ -1,4 +1,5 @@
 """Starts the built server and calls it, for the scripts beside this file."""
+import contextlib
 import json
 import os
 import subprocess
@@ -6,13 +7,31 @@ import time
 import urllib.error
 import urllib.request
 
-token = None
+server = token = None
+
+
+@contextlib.contextmanager
+def running_server():
+    """Runs the server, with a member signed in, and kills it at the end."""
+    global token
+    try:
+        start()
+        token = call("/join", {"name": "ann", "password": "a long password"})["token"]
+        yield
+    finally:
+        kill()
 
 
 def start():
+    global server
     server = subprocess.Popen([os.environ["PROGRAM"]], stdout=subprocess.PIPE)
     assert server.stdout.readline(), "the server didn't start"
-    return server
+
+
+def kill():
+    if server:
+        server.kill()
+        server.wait()
 
 
 def call(path, body=None, status=200):
@@ -31,9 +50,12 @@ def call(path, body=None, status=200):
     return json.loads(text) if reply.headers.get_content_type() == "application/json" else text
 
 
-def sign_up():
-    global token
-    token = call("/join", {"name": "ann", "password": "a long password"})["token"]
+def site_with(*batches):
+    """Returns the path of a new site on which these batches have been accepted."""
+    site = "/sites/" + call("/sites", {"name": "example.com"}, 201)["id"]
+    for version, batch in enumerate(batches):
+        call(upload(site, **batch) + "/accept", {"version": version})
+    return site
 
 
 def upload(site, **batch):

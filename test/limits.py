@@ -1,17 +1,10 @@
 #!/usr/bin/env python3
 """Passes each limit on size through the built server, and reads what the refusal says."""
-from client import call, rule, sign_up, start, upload
+from client import call, rule, running_server, site_with, upload
 
 LIMITS = RULES, REDIRECTS, ADDRESSES, DESTINATIONS = (
     "100,000 rules", "200,000 redirects", "25 MB of addresses", "25 MB of destinations"
 )
-
-
-def site_with(*batches):
-    site = "/sites/" + call("/sites", {"name": "example.com"}, 201)["id"]
-    for version, batch in enumerate(batches):
-        call(upload(site, **batch) + "/accept", {"version": version})
-    return site
 
 
 def expect_limit(limit, site, **contents):
@@ -84,13 +77,8 @@ def each_limit_is_named_when_it_alone_is_just_passed():
         expect_edge(DESTINATIONS, site, batch(rules, lost, pages), one_more)
 
 
-server = start()
-try:
-    sign_up()
+with running_server():
     escapes_take_a_batch_past_10_mb()
     a_page_counts_again_for_each_redirect_to_it()
     missing_pages_count_as_destinations()
     each_limit_is_named_when_it_alone_is_just_passed()
-finally:
-    server.kill()
-    server.wait()
