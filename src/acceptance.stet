@@ -1,7 +1,8 @@
 // The owner's decision to put a batch live.
 import ./address { Address }
+import ./batch { Batch }
 import ./live { Live }
-import ./review { Batch, Review }
+import ./review { Review }
 
 // `not_broken` has a position in the list of addresses to retire.
 pub type Refusal = not_retired | not_broken(Size)

@@ -6,8 +6,9 @@ import server/private_rows { Private }
 import server/verbs { Verbs }
 import ./access
 import ./address { Address }
+import ./judging { Finding }
 import ./report { Report, report_on }
-import ./review { Finding }
+import ./review
 import ./state { database, Receipt, State, StoredBatch }
 import ./survey { TooLarge }
 import ./upload { Upload }

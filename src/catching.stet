@@ -9,7 +9,7 @@ import ./runaway { are_answers, first_overshoot, is_known }
 import ./survey {
   are_true, End, Fault, follow, is_cached, is_true, max_destination_bytes, TooLarge, Use,
 }
-import ./trip { have_same_hops, is_longest_over, Routing, Visitor }
+import ./trip { have_same_hops, is_longest_over, Routing }
 
 // `fallback` is the `from` of the rule that catches an address.
 pub data Catch { fallback: Address, page: Address }

@@ -5,8 +5,8 @@ import server/access_test { Customer }
 import server/request_search
 import server/scenarios { anonymous, kill, start }
 import server/two_worlds
+import ./batch { Batch }
 import ./examples { exact }
-import ./review { Batch }
 import ./scenes/steps {
   accept, add_site, add_site_with, body_of, first_batch, first_table, log_in, second_batch,
   second_table, sign_up, upload, upload_json,

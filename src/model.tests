@@ -2,9 +2,10 @@
 // scans lists, remembers nothing between addresses, and calls none of the code that it checks.
 import format { Flat }
 import ./address { Address }
+import ./batch { Batch }
 import ./examples { exact, fallback, prefix }
+import ./judging { Finding, Flaw }
 import ./report { Caught, Repointed, ReportedProblem, TakenOver }
-import ./review { Batch, Finding, Flaw }
 import ./rule_set { Rule, Source }
 import ./survey { Fault, Problem }
 

@@ -2,8 +2,9 @@
 // because other writers would have to wait for that.
 import ./acceptance
 import ./address { Address }
+import ./batch { Batch }
 import ./live { Live }
-import ./review { Batch }
+import ./review
 import ./state { Receipt, Release }
 
 pub data Outdated {}

@@ -7,9 +7,9 @@ import server/verbs { Verbs }
 import ./acceptance { Refusal }
 import ./access { Viewer }
 import ./address { Address }
+import ./batch { Batch }
 import ./batches
 import ./plan { is_as_reviewed, Outdated, Plan }
-import ./review { Batch }
 import ./rule_set { Rule }
 import ./state { database, is_next_stage, Release, State }
 import ./survey { TooLarge }

@@ -2,9 +2,12 @@
 import format { Flat }
 import json { Json }
 import ./address { Address }
+import ./batch { Batch }
 import ./catching { Catch }
+import ./judging { Finding }
 import ./live { Live }
-import ./review { Batch, Finding, Review }
+import ./merge { rules_after }
+import ./review { Review }
 import ./rule_index { RuleIndex }
 import ./rule_set { Source }
 import ./state { Release }
@@ -90,7 +93,7 @@ pub fn report_on(release: Release, id: Str, batch: Batch) -> Report {
   // it.
   claim if succeeds and review.review(live, batch) returns accepted {
     routing = Routing {
-      rules: review.rules_after(live, batch.remove, accepted.sound),
+      rules: rules_after(live, batch.remove, accepted.sound),
       pages: accepted.next.pages,
     }
 
@@ -111,7 +114,7 @@ pub fn report_on(release: Release, id: Str, batch: Batch) -> Report {
   // The harm: a page is dropped without a word. Either the report names it, or the batch says where
   // it has moved, by a rule that isn't live yet.
   claim if succeeds and review.review(live, batch) returns accepted {
-    rules = review.rules_after(live, batch.remove, accepted.sound)
+    rules = rules_after(live, batch.remove, accepted.sound)
     every page in live.pages {
       batch.pages.has(page)
         or result.broken.has(page)

@@ -1,74 +1,16 @@
 // Checks a batch against what's live, and works out what accepting it would do.
 part lemmas/leaving_out, lemmas/merging
 
-import json { Json }
-import ./address { Address, is_one_word }
+import ./address { Address }
+import ./batch { Batch, has_source }
 import ./catching { Catch, lists_what_is_caught, marks_every_helper, Trial }
-import ./cover { Cover, covers }
+import ./judging { Finding, judge, judge_live, sound_hops, use_of }
+import ./known { known_addresses, lists_what_is_known }
 import ./live { caught_ones_are_the_rest, drops_what_fails, first_rule_stays, is_whole_table, Live }
+import ./merge { comes_from, is_first, is_merge, kept, merge_by_source, merge_of_some, rules_after }
 import ./rule_set { Rule, RuleSet, Source }
-import ./survey { lists_what_fails, Problem, Survey, Use }
-import ./trip { have_same_hops, Routing, Visitor }
-
-// - `pages` is every page that now exists, and replaces the live list.
-// - `addresses` are old ones that the service wouldn't otherwise know, as from an access log.
-// - `remove` names live rules to take away, before `rules` are added.
-// - `ignore` covers junk addresses, which this batch doesn't follow.
-pub data Batch {
-  rules: List<Rule>,
-  pages: List<Address>,
-  addresses: List<Address> = [],
-  remove: List<Source> = [],
-  ignore: List<Address> = [],
-}
-
-// The addresses that the batch makes known, unless it ignores them.
-pub spec fn Batch.names(self, address: Address) -> Bool {
-  @pages.has(address)
-    or @addresses.has(address)
-    or any rule in @rules { rule.kind is :exact and rule.from == address }
-}
-
-// The list covers the address, and nobody wrote it on purpose.
-pub spec fn Batch.ignores(self, address: Address, live: Live) -> Bool {
-  source = Source { kind: :exact, from: address }
-  covers(@ignore, address)
-    and not @pages.has(address)
-    and not has_source(@rules, source)
-    and (@remove.has(source) or not live.rules.has(source))
-}
-
-pub spec fn Batch.has_only_words(self) -> Bool {
-  every address: Address {
-    if @names(address) { is_one_word(address) }
-  }
-}
-
-// Whether each address in it is safe to write in the table, as one from `address.parse` is.
-pub fn Batch.is_printable(self) -> Bool {
-  claim if result { @has_only_words() }
-
-  @pages.all(is_visible)
-    and @addresses.all(is_visible)
-    and @rules.all(rule => is_visible(rule.from))
-}
-
-fn is_visible(text: Address) -> Bool { text.bytes.all(c => '!' <= c <= '~') }
-
-// Why a rule isn't sound. With the last four, it's hidden, and never fires.
-pub type Flaw =
-  | missing_destination
-  | loops
-  | runaway
-  | duplicate       // An earlier rule in the batch has the same source.
-  | hidden_by_page  // Its source is a page.
-  | shadowed        // Each known address under the folder is a page, or goes by other rules.
-  | unused          // No known address is under the folder.
-
-pub Flaw is Json { loops as "loop" }
-
-// `index` is the rule's place in the batch, or none for a rule that's already live.
-pub data Finding is Json { index: Size?, rule: Rule, flaw: Flaw }
+import ./survey { lists_what_fails, Problem, Survey }
+import ./trip { Routing, Visitor }
 
 // `findings` and `problems` describe the whole batch on top of the live rules, apart from what the
 // fallbacks catch and the live rules that the table needs. `next`, `broken` and `caught` describe
@@ -328,45 +270,6 @@ pub spec fn lists_what_catches(
   }
 }
 
-// Of several rules with one source, the first counts.
-pub spec fn is_first(rule: Rule, rules: [Rule]) -> Bool {
-  any at in 0..rules.size {
-    rules[at] == rule and every earlier in 0..at { rules[earlier].source() != rule.source() }
-  }
-}
-
-pub spec fn is_merge(merged: RuleSet, rules: RuleSet, remove: [Source], add: [Rule]) -> Bool {
-  every rule: Rule {
-    merged.holds(rule)
-      == if add.any(added => added.source() == rule.source()) {
-        is_first(rule, add)
-      } else {
-        rules.holds(rule) and not remove.has(rule.source())
-      }
-  }
-}
-
-// Returns the live rules, without the removed ones, and with the added ones in place of any that
-// have the same source.
-pub fn rules_after(live: Live, remove: [Source], add: [Rule]) -> RuleSet {
-  claim is_merge(result, live.rules, remove, add)
-
-  var rules = copy live.rules
-  for done, source in remove {
-    invariant is_merge(rules, live.rules, remove[..done], [])
-
-    rules.remove(source)
-  }
-
-  for at, rule in reverse add {
-    invariant is_merge(rules, live.rules, remove, add[at..])
-
-    rules.put(rule)
-  }
-
-  rules
-}
-
 // Tries the fallbacks once the unsound exact and prefix rules are left out. An address that arrives
 // with the whole batch in place still does then, so only the survey's problems can be caught.
 fn trial_of(
@@ -406,176 +309,6 @@ fn trial_of(
   }
 
   trial
-}
-
-// Returns the batch's sound exact and prefix rules.
-fn sound_hops(rules: [Rule], found: Survey) -> List<Rule> {
-  claim every rule: Rule {
-    result.has(rule)
-      == (is_first(rule, rules)
-        and rule.kind is not :fallback
-        and found.usage.get(rule.source()) == :arrived)
-  }
-
-  var sound = List<Rule>(), seen = Set<Source>()
-  for index, rule in rules {
-    invariant every source: Source {
-      seen.has(source) == any at in 0..index { rules[at].source() == source }
-    }
-
-    invariant every other: Rule {
-      sound.has(other)
-        == (is_first(other, rules[..index])
-          and other.kind is not :fallback
-          and found.usage.get(other.source()) == :arrived)
-    }
-
-    if rule.kind is not :fallback
-        and not seen.has(rule.source())
-        and found.usage.get(rule.source()) == :arrived {
-      sound.push(rule)
-    }
-
-    seen.add(rule.source())
-  }
-
-  sound
-}
-
-// Returns the batch's sound rules, and the findings on its others.
-fn judge(
-  rules: [Rule],
-  found: Survey,
-  trial: Trial,
-  known: [Address],
-) -> (List<Rule>, List<Finding>) {
-  claim every rule: Rule {
-    result.0.has(rule) == (is_first(rule, rules) and use_of(rule, found, trial) == :arrived)
-  }
-
-  claim every finding in result.1 { finding.index is not none }
-
-  var sound = List<Rule>(), findings = List<Finding>(), in_batch = Set<Source>()
-  for index, rule in rules {
-    invariant every source: Source {
-      in_batch.has(source) == any at in 0..index { rules[at].source() == source }
-    }
-
-    invariant every other: Rule {
-      sound.has(other)
-        == (is_first(other, rules[..index]) and use_of(other, found, trial) == :arrived)
-    }
-
-    flaw: Flaw? = if in_batch.has(rule.source()) {
-      :duplicate
-    } else {
-      flaw_of(rule, use_of(rule, found, trial), known)
-    }
-
-    in_batch.add(rule.source())
-    match flaw {
-      some(why) => findings.push(Finding { index, rule, flaw: why })
-      none => sound.push(rule)
-    }
-  }
-
-  (sound, findings)
-}
-
-// Returns the findings on the live rules. `usage` is what each did once the batch's unsound rules
-// were left out, and one that helps an address then isn't flawed.
-fn judge_live(
-  rules: [Rule],
-  combined: RuleSet,
-  found: Survey,
-  trial: Trial,
-  usage: Map<Source, Use>,
-  known: [Address],
-) -> List<Finding> {
-  claim every finding in result {
-    not trial.helpers.has(finding.rule.source()) and usage.get(finding.rule.source()) != :arrived
-  }
-
-  in_batch = Set.of(rules.map(rule => rule.source()))
-  var findings = List<Finding>()
-  for listed in combined.list() {
-    rule = if in_batch.has(listed.source()) {
-      trial.left_in_place_of(listed) else continue
-    } else {
-      listed
-    }
-
-    if trial.helpers.has(rule.source()) or usage.get(rule.source()) == :arrived { continue }
-    if flaw_of(rule, use_of(rule, found, trial), known) is some(flaw) {
-      findings.push(Finding { index: none, rule, flaw })
-    }
-  }
-
-  findings
-}
-
-pub spec fn lists_what_is_known(known: [Address], live: Live, batch: Batch) -> Bool {
-  every address: Address {
-    known.has(address)
-      == ((live.serves(address) or batch.names(address)) and not batch.ignores(address, live))
-  }
-}
-
-// Returns them in order. The source of each live exact rule is a live page or redirect. The batch's
-// pages are included, so that a prefix that covers only pages counts as shadowed.
-pub fn known_addresses(live: Live, batch: Batch) -> List<Address> {
-  claim lists_what_is_known(result, live, batch)
-
-  var known = live.pages.keys() + live.redirects.keys() + batch.addresses
-  if not batch.ignore.is_empty() {
-    (junk, removed) = (Cover(batch.ignore), Set.of(batch.remove))
-    known.retain(address => not junk.has(address) or keeps_exact_rule(live, removed, address))
-  }
-
-  prove every address in known { live.serves(address) or batch.addresses.has(address) }
-  known.extend(batch.pages)
-  spec others = known
-  prove every address in others { live.serves(address) or batch.names(address) }
-  for done, rule in batch.rules {
-    invariant every address: Address {
-      known.has(address)
-        == (others.has(address)
-          or has_source(batch.rules[..done], Source { kind: :exact, from: address }))
-    }
-
-    if rule.kind is :exact { known.push(rule.from) }
-  }
-
-  known.sort()
-  known.dedup()
-  known
-}
-
-fn keeps_exact_rule(live: Live, removed: Set<Source>, from: Address) -> Bool {
-  live.rules.exact.has(from) and not removed.has(Source { kind: :exact, from })
-}
-
-fn use_of(rule: Rule, found: Survey, trial: Trial) -> Use? {
-  if rule.kind is :fallback { trial.use_of(rule) } else { found.usage.get(rule.source()) }
-}
-
-// `known` has to be in order.
-fn flaw_of(rule: Rule, use: Use?, known: [Address]) -> Flaw? {
-  match use {
-    some(:arrived) => none
-    some(:failed(:missing_destination | :no_rule)) => :missing_destination
-    some(:failed(:loops)) => :loops
-    some(:failed(:runaway)) => :runaway
-    none if rule.kind is :exact => :hidden_by_page
-    none => {
-      first_after = known.get(known.partition_point(address => address < rule.from))
-      if first_after is some(address) and address.starts_with(rule.from) {
-        :shadowed
-      } else {
-        :unused
-      }
-    }
-  }
 }
 
 // The list has just the addresses that work before and don't work after.

@@ -1,4 +1,5 @@
 import ./examples { exact, fallback, prefix, set_of }
+import ./judging { Flaw }
 import ./survey { TooLarge }
 
 // A site with these pages and exact rules.

@@ -4,10 +4,11 @@ import format { Flat }
 import json { Json }
 import ./acceptance { Refusal }
 import ./address { Address }
+import ./batch { Batch }
 import ./model { Expected }
 import ./plan { Plan }
 import ./report { Report, report_on }
-import ./review { Batch, Review }
+import ./review { Review }
 import ./state { Release }
 
 // One batch's turn to be reported on, previewed and accepted. `at` is its place among the uploads,

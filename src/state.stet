@@ -4,8 +4,9 @@ import server/private_rows { Private }
 import server/saved_state { Tx }
 import server/store
 import ./address { Address }
+import ./batch { Batch }
+import ./judging { Finding }
 import ./live { Live }
-import ./review { Batch, Finding }
 
 const max_sites_per_owner = 20
 const max_batches_per_site = 100

@@ -3,7 +3,7 @@
 import error
 import json { Json }
 import ./address { Address, is_one_word }
-import ./review { Batch }
+import ./batch { Batch }
 import ./rule_set { Kind, Rule, Source }
 
 pub const max_bytes = 10_000_000

@@ -1,15 +1,6 @@
 // Why the trial of a batch's fallbacks describes what goes live.
 part of review
 
-// Where the live rule with this source points, unless the batch removes it.
-spec fn kept(live: Live, batch: Batch, source: Source) -> Address? {
-  if batch.remove.has(source) { none } else { live.rules.target(source) }
-}
-
-spec fn has_source(rules: [Rule], source: Source) -> Bool {
-  rules.any(rule => rule.source() == source)
-}
-
 spec fn addresses_of(problems: [Problem]) -> [Address] { problems.map(problem => problem.address) }
 
 // `rules` has the batch's sound exact and prefix rules, on top of the live ones.
@@ -40,41 +31,6 @@ spec fn has_usable_fallbacks(trial: Trial, live: Live, batch: Batch, combined: R
 spec fn is_judged(sound: [Rule], rules: [Rule], found: Survey, trial: Trial) -> Bool {
   every rule: Rule {
     sound.has(rule) == (is_first(rule, rules) and use_of(rule, found, trial) == :arrived)
-  }
-}
-
-spec fn comes_from(merged: RuleSet, live: Live, batch: Batch, add: [Rule], source: Source) -> Bool {
-  if has_source(add, source) {
-    merged.target(source) is some(to)
-      and is_first(Rule { kind: source.kind, from: source.from, to }, add)
-  } else {
-    merged.target(source) == kept(live, batch, source)
-  }
-}
-
-proof fn merge_by_source(merged: RuleSet, live: Live, batch: Batch, add: [Rule]) {
-  require is_merge(merged, live.rules, batch.remove, add)
-  claim every source: Source { comes_from(merged, live, batch, add, source) } by {
-    if add.find_where(rule => rule.source() == source) is none {
-      if merged.target(source) is some(to) {
-        prove merged.holds(Rule { kind: source.kind, from: source.from, to })
-      }
-
-      if kept(live, batch, source) is some(to) {
-        prove merged.holds(Rule { kind: source.kind, from: source.from, to })
-      }
-    }
-  }
-}
-
-proof fn merge_of_some(live: Live, batch: Batch, combined: RuleSet, add: [Rule], merged: RuleSet) {
-  require is_merge(merged, live.rules, batch.remove, add)
-  require every rule in add { combined.holds(rule) }
-  claim every source: Source {
-    merged.target(source)
-      == if has_source(add, source) { combined.target(source) } else { kept(live, batch, source) }
-  } by {
-    merge_by_source(merged, live, batch, add)
   }
 }
 

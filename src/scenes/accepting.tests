@@ -1,10 +1,10 @@
 // Putting a batch live.
 import json
 import server/scenarios { Reply, kill, start }
+import ../batch { Batch }
 import ../examples { exact }
 import ../main { with_server }
 import ../model
-import ../review { Batch }
 import ../series { expect_what_the_model_says, Record, Seen }
 import ./lists { expect_lists, Failing }
 import ./steps {

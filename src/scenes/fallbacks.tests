@@ -2,9 +2,9 @@
 import json
 import server/scenarios { kill, start }
 import ../address { Address }
+import ../batch { Batch }
 import ../examples { exact, fallback, prefix }
 import ../main { with_server }
-import ../review { Batch }
 import ../rule_set { Rule }
 import ./lists { expect_lists, Failing }
 import ./steps { accept, add_site, add_site_with, report_for, sign_up, upload }

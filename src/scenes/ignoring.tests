@@ -1,8 +1,8 @@
 // Leaving junk addresses out of a batch.
 import server/scenarios { kill, start }
+import ../batch { Batch }
 import ../examples { exact, fallback, prefix }
 import ../main { with_server }
-import ../review { Batch }
 import ./lists { expect_lists, Failing }
 import ./steps { accept, add_site, add_site_with, report_for, sign_up, upload, upload_json }
 

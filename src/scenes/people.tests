@@ -1,9 +1,9 @@
 // Accounts, and what owners and editors may do.
 import json
 import server/scenarios { anonymous, as_user, day, wait }
+import ../batch { Batch }
 import ../examples { exact }
 import ../main { with_server }
-import ../review { Batch }
 import ./steps {
   accept, add_site, add_site_with, body_of, first_batch, first_table, sign_up, upload,
 }

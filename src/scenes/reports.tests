@@ -1,9 +1,9 @@
 // What a report says of flawed rules, problems, repointed redirects and pages that are taken over.
 import server/scenarios
 import ../address { Address }
+import ../batch { Batch }
 import ../examples { exact, fallback, prefix }
 import ../main { with_server }
-import ../review { Batch }
 import ../rule_set { Rule }
 import ./lists { expect_lists, Failing }
 import ./steps { accept, add_site, add_site_with, report_for, sign_up, upload }

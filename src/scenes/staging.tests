@@ -1,8 +1,8 @@
 // Uploading, listing and deleting batches.
 import server/scenarios
+import ../batch { Batch }
 import ../examples { fallback }
 import ../main { with_server }
-import ../review { Batch }
 import ./steps { accept, add_site, body_of, first_batch, sign_up, upload, upload_json }
 
 test "a batch is listed until it's deleted" with scenarios {

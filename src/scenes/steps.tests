@@ -1,8 +1,8 @@
 // What people do in the scenes, and two batches for a scene that needs no special ones.
 import json
 import server/scenarios { Reply, TestClient, anonymous, as_user }
+import ../batch { Batch }
 import ../examples { exact, prefix }
-import ../review { Batch }
 
 pub const first_batch = Batch {
   rules: [exact("/about.html", "/about")],

@@ -1,0 +1,151 @@
+// Says which rules are sound, and what's wrong with the others.
+import json { Json }
+import ./address { Address }
+import ./catching { Trial }
+import ./merge { is_first }
+import ./rule_set { Rule, RuleSet, Source }
+import ./survey { Survey, Use }
+
+// Why a rule isn't sound. With the last four, it's hidden, and never fires.
+pub type Flaw =
+  | missing_destination
+  | loops
+  | runaway
+  | duplicate       // An earlier rule in the batch has the same source.
+  | hidden_by_page  // Its source is a page.
+  | shadowed        // Each known address under the folder is a page, or goes by other rules.
+  | unused          // No known address is under the folder.
+
+pub Flaw is Json { loops as "loop" }
+
+// `index` is the rule's place in the batch, or none for a rule that's already live.
+pub data Finding is Json { index: Size?, rule: Rule, flaw: Flaw }
+
+// Returns the batch's sound exact and prefix rules.
+pub fn sound_hops(rules: [Rule], found: Survey) -> List<Rule> {
+  claim every rule: Rule {
+    result.has(rule)
+      == (is_first(rule, rules)
+        and rule.kind is not :fallback
+        and found.usage.get(rule.source()) == :arrived)
+  }
+
+  var sound = List<Rule>(), seen = Set<Source>()
+  for index, rule in rules {
+    invariant every source: Source {
+      seen.has(source) == any at in 0..index { rules[at].source() == source }
+    }
+
+    invariant every other: Rule {
+      sound.has(other)
+        == (is_first(other, rules[..index])
+          and other.kind is not :fallback
+          and found.usage.get(other.source()) == :arrived)
+    }
+
+    if rule.kind is not :fallback
+        and not seen.has(rule.source())
+        and found.usage.get(rule.source()) == :arrived {
+      sound.push(rule)
+    }
+
+    seen.add(rule.source())
+  }
+
+  sound
+}
+
+// Returns the batch's sound rules, and the findings on its others.
+pub fn judge(
+  rules: [Rule],
+  found: Survey,
+  trial: Trial,
+  known: [Address],
+) -> (List<Rule>, List<Finding>) {
+  claim every rule: Rule {
+    result.0.has(rule) == (is_first(rule, rules) and use_of(rule, found, trial) == :arrived)
+  }
+
+  claim every finding in result.1 { finding.index is not none }
+
+  var sound = List<Rule>(), findings = List<Finding>(), in_batch = Set<Source>()
+  for index, rule in rules {
+    invariant every source: Source {
+      in_batch.has(source) == any at in 0..index { rules[at].source() == source }
+    }
+
+    invariant every other: Rule {
+      sound.has(other)
+        == (is_first(other, rules[..index]) and use_of(other, found, trial) == :arrived)
+    }
+
+    flaw: Flaw? = if in_batch.has(rule.source()) {
+      :duplicate
+    } else {
+      flaw_of(rule, use_of(rule, found, trial), known)
+    }
+
+    in_batch.add(rule.source())
+    match flaw {
+      some(why) => findings.push(Finding { index, rule, flaw: why })
+      none => sound.push(rule)
+    }
+  }
+
+  (sound, findings)
+}
+
+// Returns the findings on the live rules. `usage` is what each did once the batch's unsound rules
+// were left out, and one that helps an address then isn't flawed.
+pub fn judge_live(
+  rules: [Rule],
+  combined: RuleSet,
+  found: Survey,
+  trial: Trial,
+  usage: Map<Source, Use>,
+  known: [Address],
+) -> List<Finding> {
+  claim every finding in result {
+    not trial.helpers.has(finding.rule.source()) and usage.get(finding.rule.source()) != :arrived
+  }
+
+  in_batch = Set.of(rules.map(rule => rule.source()))
+  var findings = List<Finding>()
+  for listed in combined.list() {
+    rule = if in_batch.has(listed.source()) {
+      trial.left_in_place_of(listed) else continue
+    } else {
+      listed
+    }
+
+    if trial.helpers.has(rule.source()) or usage.get(rule.source()) == :arrived { continue }
+    if flaw_of(rule, use_of(rule, found, trial), known) is some(flaw) {
+      findings.push(Finding { index: none, rule, flaw })
+    }
+  }
+
+  findings
+}
+
+pub fn use_of(rule: Rule, found: Survey, trial: Trial) -> Use? {
+  if rule.kind is :fallback { trial.use_of(rule) } else { found.usage.get(rule.source()) }
+}
+
+// `known` has to be in order.
+fn flaw_of(rule: Rule, use: Use?, known: [Address]) -> Flaw? {
+  match use {
+    some(:arrived) => none
+    some(:failed(:missing_destination | :no_rule)) => :missing_destination
+    some(:failed(:loops)) => :loops
+    some(:failed(:runaway)) => :runaway
+    none if rule.kind is :exact => :hidden_by_page
+    none => {
+      first_after = known.get(known.partition_point(address => address < rule.from))
+      if first_after is some(address) and address.starts_with(rule.from) {
+        :shadowed
+      } else {
+        :unused
+      }
+    }
+  }
+}
