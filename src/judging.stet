@@ -21,52 +21,19 @@ pub Flaw is Json { loops as "loop" }
 // `index` is the rule's place in the batch, or none for a rule that's already live.
 pub data Finding is Json { index: Size?, rule: Rule, flaw: Flaw }
 
-// Returns the batch's sound exact and prefix rules.
-pub fn sound_hops(rules: [Rule], found: Survey) -> List<Rule> {
-  claim every rule: Rule {
-    result.has(rule)
-      == (is_first(rule, rules)
-        and rule.kind is not :fallback
-        and found.usage.get(rule.source()) == :arrived)
+// A batch's sound rules, and the findings on its others.
+pub data Verdict { sound: List<Rule>, findings: List<Finding> }
+
+pub spec fn is_judged(sound: [Rule], rules: [Rule], found: Survey, trial: Trial) -> Bool {
+  every rule: Rule {
+    sound.has(rule) == (is_first(rule, rules) and use_of(rule, found, trial) == :arrived)
   }
-
-  var sound = List<Rule>(), seen = Set<Source>()
-  for index, rule in rules {
-    invariant every source: Source {
-      seen.has(source) == any at in 0..index { rules[at].source() == source }
-    }
-
-    invariant every other: Rule {
-      sound.has(other)
-        == (is_first(other, rules[..index])
-          and other.kind is not :fallback
-          and found.usage.get(other.source()) == :arrived)
-    }
-
-    if rule.kind is not :fallback
-        and not seen.has(rule.source())
-        and found.usage.get(rule.source()) == :arrived {
-      sound.push(rule)
-    }
-
-    seen.add(rule.source())
-  }
-
-  sound
 }
 
-// Returns the batch's sound rules, and the findings on its others.
-pub fn judge(
-  rules: [Rule],
-  found: Survey,
-  trial: Trial,
-  known: [Address],
-) -> (List<Rule>, List<Finding>) {
-  claim every rule: Rule {
-    result.0.has(rule) == (is_first(rule, rules) and use_of(rule, found, trial) == :arrived)
-  }
-
-  claim every finding in result.1 { finding.index is not none }
+// Exact and prefix rules are judged by the survey, and fallbacks by the trial.
+pub fn judge_new(rules: [Rule], found: Survey, trial: Trial, known: [Address]) -> Verdict {
+  claim is_judged(result.sound, rules, found, trial)
+  claim every finding in result.findings { finding.index is not none }
 
   var sound = List<Rule>(), findings = List<Finding>(), in_batch = Set<Source>()
   for index, rule in rules {
@@ -74,10 +41,7 @@ pub fn judge(
       in_batch.has(source) == any at in 0..index { rules[at].source() == source }
     }
 
-    invariant every other: Rule {
-      sound.has(other)
-        == (is_first(other, rules[..index]) and use_of(other, found, trial) == :arrived)
-    }
+    invariant is_judged(sound, rules[..index], found, trial)
 
     flaw: Flaw? = if in_batch.has(rule.source()) {
       :duplicate
@@ -92,7 +56,7 @@ pub fn judge(
     }
   }
 
-  (sound, findings)
+  Verdict { sound, findings }
 }
 
 // Returns the findings on the live rules. `usage` is what each did once the batch's unsound rules

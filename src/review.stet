@@ -4,7 +4,7 @@ part lemmas/leaving_out, lemmas/merging
 import ./address { Address }
 import ./batch { Batch, has_source }
 import ./catching { Catch, lists_what_is_caught, marks_every_helper, Trial }
-import ./judging { Finding, judge, judge_live, sound_hops, use_of }
+import ./judging { Finding, is_judged, judge_live, judge_new, use_of, Verdict }
 import ./known { known_addresses, lists_what_is_known }
 import ./live { caught_ones_are_the_rest, drops_what_fails, first_rule_stays, is_whole_table, Live }
 import ./merge { comes_from, is_first, is_merge, kept, merge_by_source, merge_of_some, rules_after }
@@ -188,8 +188,8 @@ pub fn review(live: Live, batch: Batch) -> Review {
   pages = Set.of(batch.pages)
   known = known_addresses(live, batch)
   found = survey.survey(combined, pages, known)
-  trial = trial_of(live, batch, combined, found, pages)
-  (sound, on_new) = judge(batch.rules, found, trial, known)
+  trial = trial_of(live, batch, combined, found, pages, known)
+  Verdict { sound, findings: on_new } = judge_new(batch.rules, found, trial, known)
   accepted = rules_after(live, batch.remove, sound)
 
   spec routing = Routing { rules: accepted, pages }
@@ -278,6 +278,7 @@ fn trial_of(
   combined: RuleSet,
   found: Survey,
   pages: Set<Address>,
+  known: [Address],
 ) -> Trial {
   proved require is_merge(combined, live.rules, batch.remove, batch.rules)
   claim if succeeds { has_usable_fallbacks(result, live, batch, combined) }
@@ -293,7 +294,8 @@ fn trial_of(
 
   if combined.fallback.is_empty() { return Trial {} }
 
-  sound = sound_hops(batch.rules, found)
+  // No fallback is sound until it has been tried.
+  sound = judge_new(batch.rules, found, Trial {}, known).sound
   settled = rules_after(live, batch.remove, sound)
   proof merge_of_some(live, batch, combined, sound, settled)
   prove has_sound_hops(settled, live, batch, combined, found)

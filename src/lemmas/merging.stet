@@ -28,12 +28,6 @@ spec fn has_usable_fallbacks(trial: Trial, live: Live, batch: Batch, combined: R
   }
 }
 
-spec fn is_judged(sound: [Rule], rules: [Rule], found: Survey, trial: Trial) -> Bool {
-  every rule: Rule {
-    sound.has(rule) == (is_first(rule, rules) and use_of(rule, found, trial) == :arrived)
-  }
-}
-
 // A source goes live with the batch's rule if that's sound, and otherwise keeps its live one.
 spec fn is_settled(
   accepted: RuleSet,
