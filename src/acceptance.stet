@@ -40,11 +40,11 @@ pub fn accept(live: Live, batch: Batch, retire: [Address]) -> Review {
   // It's the review that a report shows, and it's allowed whenever `retire` has what that calls
   // broken.
   claim if succeeds {
-    review.review(live, batch) returns reported and identical(result, reported)
+    review.review(live, batch) returns checked and identical(result, checked)
   }
 
-  claim if review.review(live, batch) returns reported {
-    succeeds == every address: Address { retire.has(address) == reported.broken.has(address) }
+  claim if review.review(live, batch) returns checked {
+    succeeds == every address: Address { retire.has(address) == checked.broken.has(address) }
   }
 
   checked = review.review(live, batch)

@@ -63,7 +63,7 @@ pub fn judge_new(rules: [Rule], found: Survey, trial: Trial, known: [Address]) -
 // were left out, and one that helps an address then isn't flawed.
 pub fn judge_live(
   rules: [Rule],
-  combined: RuleSet,
+  proposed_rules: RuleSet,
   found: Survey,
   trial: Trial,
   usage: Map<Source, Use>,
@@ -75,7 +75,7 @@ pub fn judge_live(
 
   in_batch = Set.of(rules.map(rule => rule.source()))
   var findings = List<Finding>()
-  for listed in combined.list() {
+  for listed in proposed_rules.list() {
     rule = if in_batch.has(listed.source()) {
       trial.left_in_place_of(listed) else continue
     } else {

@@ -51,8 +51,8 @@ pub fn Plan.new(base: Release, id: Str, batch: Frozen<Batch>, retire: [Address])
   }
 
   claim if not base.outdates(id, batch.value)
-      and review.review(base.live.value, batch.value) returns reported {
-    succeeds == every address: Address { retire.has(address) == reported.broken.has(address) }
+      and review.review(base.live.value, batch.value) returns checked {
+    succeeds == every address: Address { retire.has(address) == checked.broken.has(address) }
   }
 
   if base.outdates(id, batch.value) { fail Outdated {} }

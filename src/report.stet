@@ -6,13 +6,11 @@ import ./batch { Batch }
 import ./catching { Catch }
 import ./judging { Finding }
 import ./live { Live }
-import ./merge { rules_after }
 import ./review { Review }
 import ./rule_index { RuleIndex }
 import ./rule_set { Source }
 import ./state { Release }
 import ./survey { Problem }
-import ./trip { Routing }
 
 // An address that fails with the whole batch in place may still be served once the unsound rules
 // are left out. `goes_to` is then its page in the table.
@@ -45,22 +43,22 @@ pub data Report {
 pub fn report_on(release: Release, id: Str, batch: Batch) -> Report {
   spec live = release.live.value
 
-  // `accepted.next` is what goes live, by the claim on `releases.put_live`.
+  // `checked.next` is what goes live, by the claim on `releases.put_live`.
   claim if succeeds {
-    review.review(live, batch) returns accepted
-      and result.broken == accepted.broken
-      and result.flawed_rules == accepted.findings
-      and lists_what_is_repointed(result.repointed, live, accepted.next)
+    review.review(live, batch) returns checked
+      and result.broken == checked.broken
+      and result.flawed_rules == checked.findings
+      and lists_what_is_repointed(result.repointed, live, checked.next)
   }
 
   // The harm: a redirect and its page no longer end up together, and the report doesn't name it.
   // Each is in just one of the two lists, and a redirect that stays with its page is in neither.
-  claim if succeeds and review.review(live, batch) returns accepted {
+  claim if succeeds and review.review(live, batch) returns checked {
     every from, to in live.redirects {
       is_broken = result.broken.has(from)
       is_repointed = result.repointed.any(item => item.address == from)
       stay_together = any page: Address {
-        accepted.next.sends(from, page) and accepted.next.sends(to, page)
+        checked.next.sends(from, page) and checked.next.sends(to, page)
       }
 
       if stay_together { not is_broken and not is_repointed } else { is_broken != is_repointed }
@@ -68,59 +66,53 @@ pub fn report_on(release: Release, id: Str, batch: Batch) -> Report {
   }
 
   // The problems are the review's, each with the page that the table would give it, if any.
-  claim if succeeds and review.review(live, batch) returns accepted {
-    result.problems.map(item => item.problem.value) == accepted.problems
+  claim if succeeds and review.review(live, batch) returns checked {
+    result.problems.map(item => item.problem.value) == checked.problems
       and every item in result.problems {
-        item.goes_to == accepted.next.redirects.get(item.problem.value.address)
+        item.goes_to == checked.next.redirects.get(item.problem.value.address)
       }
   }
 
   // The harm: an address that the report says fails takes a visitor to a page that it doesn't name.
-  claim if succeeds and review.review(live, batch) returns accepted {
+  claim if succeeds and review.review(live, batch) returns checked {
     every item in result.problems {
       every page: Address {
-        accepted.next.sends(item.problem.value.address, page) == (item.goes_to == page)
+        checked.next.sends(item.problem.value.address, page) == (item.goes_to == page)
       }
     }
   }
 
   // `caught` has just what the review catches, apart from what the live table sends there already.
-  claim if succeeds and review.review(live, batch) returns accepted {
-    lists_what_is_new(result.caught, live, accepted.caught)
+  claim if succeeds and review.review(live, batch) returns checked {
+    lists_what_is_new(result.caught, live, checked.caught)
   }
 
   // The harm: the table gets a line that no exact or prefix rule gives, and the report doesn't name
   // it.
-  claim if succeeds and review.review(live, batch) returns accepted {
-    routing = Routing {
-      rules: rules_after(live, batch.remove, accepted.sound),
-      pages: accepted.next.pages,
-    }
-
+  claim if succeeds and review.review(live, batch) returns checked {
     every address: Address {
       every page: Address {
         result.caught.any(item => item.address == address and item.goes_to == page)
-          == (accepted.next.redirects.get(address) == page
+          == (checked.next.redirects.get(address) == page
             and live.redirects.get(address) != page
-            and not routing.leads(address, page))
+            and not checked.accepted.leads(address, page))
       }
     }
   }
 
-  claim if succeeds and review.review(live, batch) returns accepted {
-    lists_what_is_taken_over(result.taken_over, live, accepted)
+  claim if succeeds and review.review(live, batch) returns checked {
+    lists_what_is_taken_over(result.taken_over, live, checked)
   }
 
   // The harm: a page is dropped without a word. Either the report names it, or the batch says where
   // it has moved, by a rule that isn't live yet.
-  claim if succeeds and review.review(live, batch) returns accepted {
-    rules = rules_after(live, batch.remove, accepted.sound)
+  claim if succeeds and review.review(live, batch) returns checked {
     every page in live.pages {
       batch.pages.has(page)
         or result.broken.has(page)
         or result.caught.any(item => item.address == page)
         or result.taken_over.any(item => item.address == page)
-        or (rules.best_for(page) is some(rule)
+        or (checked.accepted.rules.best_for(page) is some(rule)
           and batch.rules.has(rule)
           and not live.rules.holds(rule))
     }

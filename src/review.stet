@@ -1,5 +1,8 @@
 // Checks a batch against what's live, and works out what accepting it would do.
-part lemmas/leaving_out, lemmas/merging
+//
+// The batch's rules are laid over the live ones twice. The *proposed* rules have all of them, and
+// the *accepted* rules have just the sound ones.
+part lemmas/going_live, lemmas/leaving_out
 
 import ./address { Address }
 import ./batch { Batch, has_source }
@@ -12,9 +15,8 @@ import ./rule_set { Rule, RuleSet, Source }
 import ./survey { lists_what_fails, Problem, Survey }
 import ./trip { Routing, Visitor }
 
-// `findings` and `problems` describe the whole batch on top of the live rules, apart from what the
-// fallbacks catch and the live rules that the table needs. `next`, `broken` and `caught` describe
-// accepting it, which leaves out its unsound rules.
+// `findings` and `problems` describe the proposed rules, apart from what the fallbacks catch and
+// the live rules that the table needs. `next`, `broken` and `caught` describe the accepted rules.
 pub data Review {
   sound: List<Rule>,
   findings: List<Finding>,
@@ -23,6 +25,7 @@ pub data Review {
   next: Live,
   broken: List<Address>,
   caught: Map<Address, Catch>,
+  accepted: ProofOnly<Routing>,
 }
 
 // A rule is sound if it helps a known address to reach a page. No such address passes through an
@@ -39,8 +42,8 @@ pub fn review(live: Live, batch: Batch) -> Review {
     every page: Address { result.next.pages.has(page) == batch.pages.has(page) }
   }
 
-  // The report describes the whole batch on top of the live rules. `arrives` and `helps` know only
-  // exact and prefix rules, so a fallback never makes one of those sound.
+  // The report describes the proposed rules. `arrives` and `helps` know only exact and prefix
+  // rules, so a fallback never makes one of those sound.
   claim if succeeds {
     known = known_addresses(live, batch)
     lists_what_helps(result.sound, batch.rules, proposed, known) and every address: Address {
@@ -51,24 +54,26 @@ pub fn review(live: Live, batch: Batch) -> Review {
 
   // What goes live is made from the sound rules alone.
   claim if succeeds {
-    accepted = Routing {
-      rules: rules_after(live, batch.remove, result.sound),
-      pages: result.next.pages,
-    }
+    identical(result.accepted.rules, rules_after(live, batch.remove, result.sound))
+      and identical(result.accepted.pages, result.next.pages)
+  }
 
+  claim if succeeds {
     known = known_addresses(live, batch)
-    is_whole_table(result.next.redirects, accepted, known)
-      and drops_what_fails(result.next.rules, accepted, known)
-      and result.next.follows_its_rules(accepted)
-      and lists_what_is_caught(result.caught, accepted, accepted.rules.fallback, known)
-      and lists_what_catches(result.sound, batch.rules, accepted, known)
+    is_whole_table(result.next.redirects, result.accepted, known)
+      and drops_what_fails(result.next.rules, result.accepted, known)
+      and result.next.follows_its_rules(result.accepted)
+      and lists_what_is_caught(
+        result.caught, result.accepted, result.accepted.rules.fallback, known,
+      )
+      and lists_what_catches(result.sound, batch.rules, result.accepted, known)
   }
 
   // The harm: a fallback takes an address from the page that it would reach with no fallbacks.
   claim if succeeds {
     without = Routing {
-      rules: RuleSet { ..rules_after(live, batch.remove, result.sound), fallback: Map() },
-      pages: result.next.pages,
+      ..result.accepted,
+      rules: RuleSet { ..result.accepted.rules, fallback: Map() },
     }
 
     every from in known_addresses(live, batch) {
@@ -80,13 +85,8 @@ pub fn review(live: Live, batch: Batch) -> Review {
 
   // A line of the table is a caught address's just if no exact or prefix rule gives it.
   claim if succeeds {
-    accepted = Routing {
-      rules: rules_after(live, batch.remove, result.sound),
-      pages: result.next.pages,
-    }
-
     every from, to in result.next.redirects {
-      result.caught.has(from) == not accepted.leads(from, to)
+      result.caught.has(from) == not result.accepted.leads(from, to)
     }
   }
 
@@ -94,7 +94,7 @@ pub fn review(live: Live, batch: Batch) -> Review {
   claim if succeeds {
     every from, _ in result.next.redirects {
       first = result.next.rules.best_for(from)
-      first == rules_after(live, batch.remove, result.sound).best_for(from)
+      first == result.accepted.rules.best_for(from)
         and (first is not none or result.caught.has(from))
     }
   }
@@ -149,14 +149,9 @@ pub fn review(live: Live, batch: Batch) -> Review {
 
   // The harm: a live rule is called flawed, though an address in the new table relies on it.
   claim if succeeds {
-    accepted = Routing {
-      rules: rules_after(live, batch.remove, result.sound),
-      pages: result.next.pages,
-    }
-
     every finding in result.findings {
       finding.index is not none or every address, _ in result.next.redirects {
-        not accepted.relies_on(address, finding.rule.source())
+        not result.accepted.relies_on(address, finding.rule.source())
       }
     }
   }
@@ -184,57 +179,66 @@ pub fn review(live: Live, batch: Batch) -> Review {
     result.next.has_only_words()
   }
 
-  combined = rules_after(live, batch.remove, batch.rules)
+  proposed_rules = rules_after(live, batch.remove, batch.rules)
   pages = Set.of(batch.pages)
   known = known_addresses(live, batch)
-  found = survey.survey(combined, pages, known)
-  trial = trial_of(live, batch, combined, found, pages, known)
+  found = survey.survey(proposed_rules, pages, known)
+  trial = trial_of(live, batch, proposed_rules, found, pages, known)
   Verdict { sound, findings: on_new } = judge_new(batch.rules, found, trial, known)
-  accepted = rules_after(live, batch.remove, sound)
+  accepted_rules = rules_after(live, batch.remove, sound)
 
-  spec routing = Routing { rules: accepted, pages }
+  spec accepted = Routing { rules: accepted_rules, pages }
   proof sound_rules_are_enough(live, batch, sound, proposed, accepted, known)
-  proof sound_hops_go_live(live, batch, combined, found, trial, sound, accepted)
-  proof sound_fallbacks_are_enough(live, batch, proposed, found, trial, sound, routing, known)
-  proof routing.fallbacks_are_ignored(RuleSet { ..accepted, fallback: Map() })
-  proof if live.serves_its_sources() { sources_are_known(live, batch, combined, known) }
-  proof caught_ones_are_the_rest(trial.caught, routing, known)
+  proof sound_hops_go_live(live, batch, proposed_rules, found, trial, sound, accepted_rules)
+  proof sound_fallbacks_are_enough(live, batch, proposed, found, trial, sound, accepted, known)
+  proof accepted.fallbacks_are_ignored(RuleSet { ..accepted_rules, fallback: Map() })
+  proof if live.serves_its_sources() { sources_are_known(live, batch, proposed_rules, known) }
+  proof caught_ones_are_the_rest(trial.caught, accepted, known)
   prove every page in pages { proposed.leads(page, page) } by {
     proposed.arrives_by_hop(Visitor { address: page })
   }
 
-  (next, usage) = Live.flatten(accepted, pages, known, trial.caught, trial.runaway_bytes)
+  (next, usage) = Live.flatten(accepted_rules, pages, known, trial.caught, trial.runaway_bytes)
   prove every from, _ in next.rules.exact {
-    combined.exact.has(from) and (next.serves(from) or not known.has(from))
+    proposed_rules.exact.has(from) and (next.serves(from) or not known.has(from))
   } by {
     spec source = Source { kind: :exact, from }
-    merge_by_source(combined, live, batch, batch.rules)
+    merge_by_source(proposed_rules, live, batch, batch.rules)
     prove next.rules.target(source) is not none
-    prove combined.target(source) is not none
+    prove proposed_rules.target(source) is not none
   }
 
-  findings = on_new + judge_live(batch.rules, combined, found, trial, usage, known)
+  findings = on_new + judge_live(batch.rules, proposed_rules, found, trial, usage, known)
   prove every from, _ in next.redirects {
-    next.rules.best_for(from) == routing.rules.best_for(from)
-      and (routing.rules.best_for(from) is not none or trial.caught.has(from))
+    next.rules.best_for(from) == accepted.rules.best_for(from)
+      and (accepted.rules.best_for(from) is not none or trial.caught.has(from))
   } by {
-    first_rule_stays(next.rules, routing, known, from)
-    routing.arrives_by_hop(Visitor { address: from })
+    first_rule_stays(next.rules, accepted, known, from)
+    accepted.arrives_by_hop(Visitor { address: from })
   }
 
   prove every finding in findings {
     finding.index is not none or every address, _ in next.redirects {
-      not routing.relies_on(address, finding.rule.source())
+      not accepted.relies_on(address, finding.rule.source())
     }
   } by {
-    trial.helpers_are_all(routing, known, finding.rule.source())
+    trial.helpers_are_all(accepted, known, finding.rule.source())
   }
 
   var problems = take found.problems
   problems.retain(problem => not trial.caught.has(problem.address))
   unknown_removals = batch.remove.filter(source => not live.rules.has(source))
   broken = broken_addresses(live, next)
-  Review { sound, findings, problems, unknown_removals, next, broken, caught: trial.caught }
+  Review {
+    sound,
+    findings,
+    problems,
+    unknown_removals,
+    next,
+    broken,
+    caught: trial.caught,
+    accepted: proof_only(accepted),
+  }
 }
 
 // `sound` has just those of the batch's exact and prefix rules that are in force and help a known
@@ -275,39 +279,48 @@ pub spec fn lists_what_catches(
 fn trial_of(
   live: Live,
   batch: Batch,
-  combined: RuleSet,
+  proposed_rules: RuleSet,
   found: Survey,
   pages: Set<Address>,
   known: [Address],
 ) -> Trial {
-  proved require is_merge(combined, live.rules, batch.remove, batch.rules)
-  claim if succeeds { has_usable_fallbacks(result, live, batch, combined) }
+  proved require is_merge(proposed_rules, live.rules, batch.remove, batch.rules)
+  claim if succeeds { has_usable_fallbacks(result, live, batch, proposed_rules) }
   claim if succeeds {
     every rules: RuleSet {
-      if has_sound_hops(rules, live, batch, combined, found) {
-        result.is_of(Routing { rules, pages }, combined.fallback, addresses_of(found.problems))
+      if has_sound_hops(rules, live, batch, proposed_rules, found) {
+        result.is_of(
+          Routing { rules, pages },
+          proposed_rules.fallback,
+          addresses_of(found.problems),
+        )
       }
     }
   }
 
-  proof merge_by_source(combined, live, batch, batch.rules)
+  proof merge_by_source(proposed_rules, live, batch, batch.rules)
 
-  if combined.fallback.is_empty() { return Trial {} }
+  if proposed_rules.fallback.is_empty() { return Trial {} }
 
   // No fallback is sound until it has been tried.
   sound = judge_new(batch.rules, found, Trial {}, known).sound
-  settled = rules_after(live, batch.remove, sound)
-  proof merge_of_some(live, batch, combined, sound, settled)
-  prove has_sound_hops(settled, live, batch, combined, found)
+  accepted_hops = rules_after(live, batch.remove, sound)
+  proof merge_of_some(live, batch, proposed_rules, sound, accepted_hops)
+  prove has_sound_hops(accepted_hops, live, batch, proposed_rules, found)
 
   failing = found.problems.map(problem => problem.address)
-  trial = catching.try_fallbacks(settled, combined.fallback, pages, failing)
+  trial = catching.try_fallbacks(accepted_hops, proposed_rules.fallback, pages, failing)
   prove every rules: RuleSet {
-    if has_sound_hops(rules, live, batch, combined, found) {
-      trial.is_of(Routing { rules, pages }, combined.fallback, addresses_of(found.problems))
+    if has_sound_hops(rules, live, batch, proposed_rules, found) {
+      trial.is_of(Routing { rules, pages }, proposed_rules.fallback, addresses_of(found.problems))
     }
   } by {
-    trial.holds_for_same_hops(Routing { rules: settled, pages }, rules, combined.fallback, failing)
+    trial.holds_for_same_hops(
+      Routing { rules: accepted_hops, pages },
+      rules,
+      proposed_rules.fallback,
+      failing,
+    )
   }
 
   trial

@@ -39,15 +39,19 @@ pub proof fn merge_by_source(merged: RuleSet, live: Live, batch: Batch, add: [Ru
 pub proof fn merge_of_some(
   live: Live,
   batch: Batch,
-  combined: RuleSet,
+  proposed_rules: RuleSet,
   add: [Rule],
   merged: RuleSet,
 ) {
   require is_merge(merged, live.rules, batch.remove, add)
-  require every rule in add { combined.holds(rule) }
+  require every rule in add { proposed_rules.holds(rule) }
   claim every source: Source {
     merged.target(source)
-      == if has_source(add, source) { combined.target(source) } else { kept(live, batch, source) }
+      == if has_source(add, source) {
+        proposed_rules.target(source)
+      } else {
+        kept(live, batch, source)
+      }
   } by {
     merge_by_source(merged, live, batch, add)
   }

@@ -6,25 +6,26 @@ proof fn sound_rules_are_enough(
   batch: Batch,
   sound: [Rule],
   proposed: Routing,
-  accepted: RuleSet,
+  accepted: Routing,
   known: [Address],
 ) {
   require is_merge(proposed.rules, live.rules, batch.remove, batch.rules)
-  require is_merge(accepted, live.rules, batch.remove, sound)
+  require is_merge(accepted.rules, live.rules, batch.remove, sound)
+  require identical(accepted.pages, proposed.pages)
   require lists_what_helps(sound, batch.rules, proposed, known)
   require every rule in sound { is_first(rule, batch.rules) }
   claim every rule in sound {
-    accepted.holds(rule) and (if rule.kind is :exact { proposed.arrives(rule.from) })
+    accepted.rules.holds(rule) and (if rule.kind is :exact { proposed.arrives(rule.from) })
   }
 
   claim every from in known {
     every to: Address {
-      if proposed.leads(from, to) { Routing { ..proposed, rules: accepted }.leads(from, to) }
+      if proposed.leads(from, to) { accepted.leads(from, to) }
     }
   }
 
   prove every rule in sound { is_first(rule, batch.rules) and proposed.rules.holds(rule) }
-  prove every at, rule in sound { accepted.holds(rule) } by { has_first(sound, at) }
+  prove every at, rule in sound { accepted.rules.holds(rule) } by { has_first(sound, at) }
   prove every rule in sound {
     if rule.kind is :exact { proposed.arrives(rule.from) }
   } by {
@@ -36,10 +37,10 @@ proof fn sound_rules_are_enough(
   }
 
   prove every source: Source {
-    if accepted.target(source) is not none { proposed.rules.target(source) is not none }
+    if accepted.rules.target(source) is not none { proposed.rules.target(source) is not none }
   } by {
-    if accepted.target(source) is some(to) {
-      prove accepted.holds(Rule { kind: source.kind, from: source.from, to })
+    if accepted.rules.target(source) is some(to) {
+      prove accepted.rules.holds(Rule { kind: source.kind, from: source.from, to })
       if batch.rules.find_where(rule => rule.source() == source) is some(at) {
         prove is_first(batch.rules[at], batch.rules)
         prove proposed.rules.holds(batch.rules[at])
@@ -51,7 +52,7 @@ proof fn sound_rules_are_enough(
 
   prove every source: Source {
     if any address in known { proposed.helps(source, address) } {
-      accepted.target(source) == proposed.rules.target(source)
+      accepted.rules.target(source) == proposed.rules.target(source)
     }
   } by {
     prove source.kind is not :fallback
@@ -59,20 +60,20 @@ proof fn sound_rules_are_enough(
       spec rule = Rule { kind: source.kind, from: source.from, to }
       prove proposed.rules.holds(rule)
       prove if is_first(rule, batch.rules) { sound.has(rule) }
-      prove accepted.holds(rule)
+      prove accepted.rules.holds(rule)
     }
   }
 
   prove every from in known {
     every to: Address {
-      if proposed.leads(from, to) { Routing { ..proposed, rules: accepted }.leads(from, to) }
+      if proposed.leads(from, to) { accepted.leads(from, to) }
     }
   } by {
     prove every source: Source {
       if proposed.meets(Visitor { address: from }, source) { proposed.helps(source, from) }
     }
 
-    proposed.others_can_go(accepted, from, to)
+    proposed.others_can_go(accepted.rules, from, to)
   }
 }
 
