@@ -5,11 +5,9 @@ import ./address { Address }
 import ./live
 import ./rule_index { RuleIndex }
 import ./rule_set { Rule, RuleSet, Source }
-import ./runaway { are_answers, first_overshoot, is_known }
-import ./survey {
-  are_true, End, Fault, follow, is_cached, is_true, max_destination_bytes, TooLarge, Use,
-}
+import ./survey { max_destination_bytes, TooLarge, Use }
 import ./trip { have_same_hops, is_longest_over, Routing }
+import ./walk { End, EndCache, Fault, first_overshoot, follow, is_true_end, OvershootCache }
 
 // `fallback` is the `from` of the rule that catches an address.
 pub data Catch { fallback: Address, page: Address }
@@ -127,16 +125,14 @@ fn faults_of(index: RuleIndex, pages: Set<Address>, targets: [Address]) -> Map<A
     result.has(to) == (targets.has(to) and not routing.arrives(to))
   }
 
-  var faults = Map<Address, Fault>(), ends = Map<Address, Frozen<End>>()
+  var faults = Map<Address, Fault>(), ends = EndCache {}
   for done, to in targets {
     invariant every other: Address {
       faults.has(other) == (targets[..done].has(other) and not routing.arrives(other))
     }
 
     var fired = Set<Source>()
-    if follow(index, pages, to, edit ends, edit fired).use() is :failed(fault) {
-      faults[to] = fault
-    }
+    if follow(index, pages, to, edit ends, edit fired).fault() is some(fault) { faults[to] = fault }
   }
 
   faults
@@ -174,20 +170,20 @@ fn catch_lost(
 
   // `follow` only names a chain's rules the first time. If these were one Map, an address that
   // isn't caught could be the first through a chain that a fallback needs.
-  var ends = Map<Address, Frozen<End>>(), onward_ends = Map<Address, Frozen<End>>()
-  var overshoots = Map<Address, Frozen<Address?>>()
+  var ends = EndCache {}, onward_ends = EndCache {}
+  var overshoots = OvershootCache {}
   for done, address in addresses {
-    invariant are_true(ends, routing) and are_true(onward_ends, routing)
-    invariant every to, end in landings { is_true(end, to, routing) }
+    invariant ends.is_true(routing) and onward_ends.is_true(routing)
+    invariant every to, end in landings { is_true_end(end, to, routing) }
     invariant lists_what_is_caught(caught, routing, fallbacks, addresses[..done])
     invariant marks_what_catches(helpers, caught)
-    invariant are_answers(overshoots, routing)
+    invariant overshoots.is_true(routing)
     invariant marks_every_helper(helpers, caught, routing, fallbacks)
 
     // A rule that a later walk may skip is already among the helpers, if that walk would need it.
     invariant every source: Source {
       every last: Address {
-        if is_cached(source, last, ends, routing) or is_known(source, last, overshoots, routing) {
+        if ends.skips(source, last, routing) or overshoots.skips(source, last, routing) {
           helpers.has(source) or not is_covered(last, as_prefixes, routing)
         }
       }
@@ -195,7 +191,7 @@ fn catch_lost(
 
     invariant every source: Source {
       every page in pages {
-        if is_cached(source, page, onward_ends, routing) { helpers.has(source) }
+        if onward_ends.skips(source, page, routing) { helpers.has(source) }
       }
     }
 

@@ -7,7 +7,8 @@ import ./examples { exact, fallback, prefix }
 import ./judging { Finding, Flaw }
 import ./report { Caught, Repointed, ReportedProblem, TakenOver }
 import ./rule_set { Rule, Source }
-import ./survey { Fault, Problem }
+import ./survey { Problem }
+import ./walk { Fault }
 
 // `working` has the pages and the redirected addresses, in order, and `reached` has the page for
 // each.

@@ -1,5 +1,5 @@
 // What it means for rules to lead an address to a page, for claims to use. A visitor takes one hop
-// at a time, and unlike survey.stet, remembers nothing.
+// at a time, and unlike walk.stet, remembers nothing.
 part lemmas/arriving, lemmas/meeting, lemmas/dropping, lemmas/running, lemmas/same_hops
 
 import ./address { Address }
