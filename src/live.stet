@@ -5,7 +5,7 @@ import server/store
 import ./address { Address, is_one_word }
 import ./catching { Catch, lists_what_is_caught }
 import ./rule_set { RuleSet, Source }
-import ./survey { is_one_hop, marks_what_helps, TooLarge, Use }
+import ./survey { is_one_hop, is_table_for, lists_what_fails, Problem, TooLarge }
 import ./trip { is_longest_over, Routing, Visitor }
 
 const max_rules = 100_000
@@ -26,67 +26,93 @@ pub Live is store.Row
 
 pub fn Live.empty() -> Live { Live {} }
 
-// Returns the site whose table has each of the addresses that the rules lead to a page, and what
-// each exact and prefix rule did for them. `caught` has those that the fallbacks catch, and
-// `runaway_bytes` is their `Trial`'s.
+// Returns the site whose table has each of the addresses that the rules send to a page.
+// `destinations` and `problems` are from a survey of them, and `caught` is from a trial.
 pub fn Live.flatten(
   take rules: RuleSet,
   take pages: Set<Address>,
-  addresses: [Address],
-  caught: Map<Address, Catch> = Map(),
-  runaway_bytes: Int = 0,
-) -> (Live, Map<Source, Use>) {
+  addresses: ProofOnly<[Address]>,
+  take destinations: Map<Address, Address>,
+  problems: [Problem],
+  caught: Map<Address, Catch>,
+) -> Live {
   spec routing = Routing { rules: old rules, pages: old pages }
+  proved require is_table_for(destinations, Routing { rules, pages }, addresses)
+  proved require lists_what_fails(problems, Routing { rules, pages }, addresses)
   proved require lists_what_is_caught(caught, Routing { rules, pages }, rules.fallback, addresses)
-  claim if succeeds { identical(result.0.pages, routing.pages) }
-  claim if succeeds { is_whole_table(result.0.redirects, routing, addresses) }
+  claim if succeeds { identical(result.pages, routing.pages) }
+  claim if succeeds { is_whole_table(result.redirects, routing, addresses) }
   claim if succeeds {
-    every address in addresses { result.0.serves(address) == routing.serves(address) }
+    every address in addresses { result.serves(address) == routing.serves(address) }
   }
 
-  claim if succeeds { drops_what_fails(result.0.rules, routing, addresses) }
-  claim if succeeds { result.0.follows_its_rules(routing) }
-  claim if succeeds { marks_what_helps(result.1, routing, addresses) }
+  claim if succeeds { drops_what_fails(result.rules, routing, addresses) }
+  claim if succeeds { result.follows_its_rules(routing) }
 
-  found = survey.survey(rules, pages, addresses, runaway_bytes)
+  redirects = with_caught(destinations, caught)
+  left = without_failing(rules, problems, caught)
+
   proof caught_ones_are_the_rest(caught, routing, addresses)
-
-  // An exact rule makes its source a known address. Without this, one that was retired would be
-  // reported with every later batch.
-  for done, problem in found.problems {
-    invariant every source: Source {
-      is_dropped = source.kind is :exact
-        and found.problems[..done].any(seen => seen.address == source.from)
-        and not caught.has(source.from)
-      rules.target(source) == if is_dropped { none } else { routing.rules.target(source) }
-    }
-
-    if not caught.has(problem.address) {
-      rules.remove(Source { kind: :exact, from: problem.address })
-    }
-  }
-
-  spec led = found.destinations
-  var redirects = take found.destinations
-  for address, how in caught { redirects[address] = how.page }
-  prove every address: Address {
-    redirects.get(address) == (caught.get(address)?.page else led.get(address))
-  }
-
   prove is_whole_table(redirects, routing, addresses)
   prove every from, to in redirects {
-    Routing { rules, pages }.sends(from, to) or runs_into_dropped_rule(from, routing, rules)
+    Routing { rules: left, pages }.sends(from, to) or runs_into_dropped_rule(from, routing, left)
   } by {
-    dropping_is_harmless(rules, routing, addresses, from, to)
+    dropping_is_harmless(left, routing, addresses, from, to)
   }
 
   prove every page in pages { routing.leads(page, page) } by {
     routing.arrives_by_hop(Visitor { address: page })
   }
 
-  live = Live { pages, rules, redirects }
+  live = Live { pages, rules: left, redirects }
   if live.limit_passed() is some(too_large) { fail too_large }
-  (live, found.usage)
+  live
+}
+
+fn with_caught(
+  take redirects: Map<Address, Address>,
+  caught: Map<Address, Catch>,
+) -> Map<Address, Address> {
+  claim every address: Address {
+    result.get(address) == (caught.get(address)?.page else (old redirects).get(address))
+  }
+
+  for address, how in caught { redirects[address] = how.page }
+  redirects
+}
+
+// An exact rule makes its source a known address. If it stayed once that failed, a retired address
+// would be reported with every later batch.
+fn without_failing(
+  take rules: RuleSet,
+  problems: [Problem],
+  caught: Map<Address, Catch>,
+) -> RuleSet {
+  claim lacks_failing(result, old rules, problems, caught)
+
+  for done, problem in problems {
+    invariant lacks_failing(rules, old rules, problems[..done], caught)
+
+    if not caught.has(problem.address) {
+      rules.remove(Source { kind: :exact, from: problem.address })
+    }
+  }
+
+  rules
+}
+
+spec fn lacks_failing(
+  left: RuleSet,
+  rules: RuleSet,
+  problems: [Problem],
+  caught: Map<Address, Catch>,
+) -> Bool {
+  every source: Source {
+    is_dropped = source.kind is :exact
+      and problems.any(problem => problem.address == source.from)
+      and not caught.has(source.from)
+    left.target(source) == if is_dropped { none } else { rules.target(source) }
+  }
 }
 
 // The table has just the addresses that rules of any kind send to a page, each with that page.

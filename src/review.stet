@@ -198,7 +198,9 @@ pub fn review(live: Live, batch: Batch) -> Review {
     proposed.arrives_by_hop(Visitor { address: page })
   }
 
-  (next, usage) = Live.flatten(accepted_rules, pages, known, trial.caught, trial.runaway_bytes)
+  Survey { destinations, problems: failing, usage } =
+    survey.survey(accepted_rules, pages, known, trial.runaway_bytes)
+  next = Live.flatten(accepted_rules, pages, proof_only(known), destinations, failing, trial.caught)
   prove every from, _ in next.rules.exact {
     proposed_rules.exact.has(from) and (next.serves(from) or not known.has(from))
   } by {

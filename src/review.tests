@@ -1,11 +1,6 @@
-import ./examples { exact, fallback, prefix, set_of }
+import ./examples { exact, fallback, live_with, prefix }
 import ./judging { Flaw }
 import ./survey { TooLarge }
-
-// A site with these pages and exact rules.
-fn live_with(pages: [Address], rules: [Rule] = []) -> Live {
-  Live.flatten(set_of(rules), Set.of(pages), rules.map(rule => rule.from)).0
-}
 
 fn Review.flaws(self) -> List<(Size?, Flaw)> { @findings.map(found => (found.index, found.flaw)) }
 

@@ -1,6 +1,6 @@
 // These tests break each rule in `State.rules` on purpose. The routes never do, so nothing else
 // would notice if a rule were weakened or removed.
-import ./examples { exact, set_of }
+import ./examples { exact, live_with }
 import ./rule_set { Rule }
 import ./sites
 
@@ -115,9 +115,7 @@ fn put_release(
   batch = StoredBatch { uploaded_by: "ann", uploaded_at: Moment.epoch(), stage }
   state.batches.put((site_id, batch_id), Private(site_id, batch))
 
-  (live, _) = Live.flatten(set_of(rules), Set.of(pages), rules.map(rule => rule.from)) catch _ {
-    panic("the site is small")
-  }
+  live = live_with(pages, rules) catch _ { panic("the site is small") }
 
   release = Release { version, batch: batch_id, newest_batch: batch_id, live: Frozen.of(live) }
   state.releases.put(site_id, Private(site_id, release))
