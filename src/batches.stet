@@ -7,10 +7,10 @@ import server/verbs { Verbs }
 import ./access
 import ./address { Address }
 import ./judging { Finding }
+import ./limits { TooLarge }
 import ./report { Report, report_on }
 import ./review
 import ./state { database, Receipt, State, StoredBatch }
-import ./survey { TooLarge }
 import ./upload { Upload }
 
 // For a route that works through a whole site.
@@ -24,7 +24,7 @@ pub fn add_routes(edit router: http.Router<Text>) {
     group.read("GET /sites/:site/batches/:batch/preview", preview)
   })
 
-  router.with(http.Options { ..large, max_body: upload.max_bytes }, group => {
+  router.with(http.Options { ..large, max_body: upload.max_batch_bytes }, group => {
     group.write("POST /sites/:site/batches", stage)
   })
 }

@@ -2,10 +2,10 @@
 part lemmas/idle_fallbacks
 
 import ./address { Address }
-import ./live
+import ./limits { Tally }
 import ./rule_index { RuleIndex }
 import ./rule_set { Rule, RuleSet, Source }
-import ./survey { max_destination_bytes, TooLarge, Use }
+import ./survey { Use }
 import ./trip { have_same_hops, is_longest_over, Routing }
 import ./walk { End, EndCache, Fault, first_overshoot, follow, is_true_end, OvershootCache }
 
@@ -14,13 +14,11 @@ pub data Catch { fallback: Address, page: Address }
 
 // What happens with a batch's fallbacks in place. `faults` says why a fallback's `to` reaches no
 // page, and `helpers` has the rules of any kind that help a caught address to its page.
-// `runaway_bytes` is the size of the caught runaways' dead ends, which a survey doesn't count.
 pub data Trial {
   fallbacks: Map<Address, Address> = Map(),
   faults: Map<Address, Fault> = Map(),
   caught: Map<Address, Catch> = Map(),
   helpers: Set<Source> = Set(),
-  runaway_bytes: Int = 0,
 }
 
 // `caught` has just those of the addresses that these fallbacks catch, each with its rule and page.
@@ -100,6 +98,7 @@ pub fn try_fallbacks(
   offered: Map<Address, Address>,
   pages: Set<Address>,
   addresses: [Address],
+  edit tally: Tally,
 ) -> Trial {
   claim if succeeds { result.is_of(Routing { rules, pages }, offered, addresses) }
   claim if succeeds {
@@ -115,8 +114,8 @@ pub fn try_fallbacks(
     if not faults.has(to) { fallbacks[from] = to }
   }
 
-  (caught, helpers, runaway_bytes) = catch_lost(index, fallbacks, pages, addresses)
-  Trial { fallbacks, faults, caught, helpers, runaway_bytes }
+  (caught, helpers) = catch_lost(index, fallbacks, pages, addresses, edit tally)
+  Trial { fallbacks, faults, caught, helpers }
 }
 
 fn faults_of(index: RuleIndex, pages: Set<Address>, targets: [Address]) -> Map<Address, Fault> {
@@ -145,13 +144,14 @@ spec fn is_covered(dead_end: Address, folders: RuleSet, routing: Routing) -> Boo
     and routing.arrives(rule.to)
 }
 
-// Returns the addresses that are caught, the rules that help them, and the trial's `runaway_bytes`.
+// Returns the addresses that are caught, and the rules that help them.
 fn catch_lost(
   index: RuleIndex,
   fallbacks: Map<Address, Address>,
   pages: Set<Address>,
   addresses: [Address],
-) -> (Map<Address, Catch>, Set<Source>, Int) {
+  edit tally: Tally,
+) -> (Map<Address, Catch>, Set<Source>) {
   spec routing = Routing { rules: index.rules, pages }
   claim if succeeds {
     lists_what_is_caught(result.0, routing, fallbacks, addresses)
@@ -165,7 +165,6 @@ fn catch_lost(
   folders = RuleIndex(as_prefixes)
 
   var caught = Map<Address, Catch>(), helpers = Set<Source>()
-  var dead_end_bytes = 0, page_bytes = 0, runaway_bytes = 0
   var landings = Map<Address, End>()  // Where each `to` ends, once an address has needed it.
 
   // `follow` only names a chain's rules the first time. If these were one Map, an address that
@@ -237,17 +236,11 @@ fn catch_lost(
 
     :page(page) = landings[rule.to] else continue
 
-    // `Live.flatten` would count these and more, but stopping here saves the memory.
-    dead_end_bytes += dead_end.size
-    page_bytes += page.size
-    if dead_end_bytes > max_destination_bytes { fail TooLarge.destinations }
-    if page_bytes > live.max_bytes { fail TooLarge.addresses }
-    if end is :runaway { runaway_bytes += dead_end.size }
-
+    tally.add_catch(dead_end, end is :runaway, page)
     caught[address] = Catch { fallback: rule.from, page }
     helpers.add_all(fired)
     helpers.add(Source { kind: :fallback, from: rule.from })
   }
 
-  (caught, helpers, runaway_bytes)
+  (caught, helpers)
 }

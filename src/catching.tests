@@ -1,9 +1,11 @@
 import tasks
 import ./examples { exact, fallback, prefix, set_of }
+import ./limits { TooLarge }
 import ./rule_set { Rule }
 
 fn trial_of(rules: [Rule], pages: [Address], addresses: [Address], offered: [Rule] = []) -> Trial {
-  try_fallbacks(set_of(rules), set_of(offered).fallback, Set.of(pages), addresses)
+  var tally = Tally()
+  try_fallbacks(set_of(rules), set_of(offered).fallback, Set.of(pages), addresses, edit tally)
 }
 
 fn Trial.catches(self) -> List<(Address, Address, Address)> {
@@ -35,7 +37,8 @@ test "a loop has no dead end, and nor has a runaway that no inward rule overshoo
 
   // /d/x overshoots on its loop. The inward rule keeps moving /f/x, but never from under /f/g/.
   addresses: List<Address> = ["/a", "/b/x", "/d/x", "/f/x"]
-  found = survey.survey(set_of(rules), Set(), addresses)
+  var tally = Tally()
+  found = survey.survey(set_of(rules), Set(), addresses, edit tally)
   expect found.problems.map(problem => problem.fault) == [:loops, :runaway, :loops, :runaway]
 
   trial = trial_of(rules, ["/home"], addresses)

@@ -1,5 +1,6 @@
 // Short ways for tests to write rules and sites.
 import ./address { Address }
+import ./limits { Tally }
 import ./live { Live }
 import ./rule_set { Rule, RuleSet }
 import ./survey
@@ -21,6 +22,7 @@ pub fn set_of(rules: [Rule]) -> RuleSet {
 pub fn live_with(pages: [Address], rules: [Rule] = [], addresses: [Address] = []) -> Live {
   (rule_set, page_set) = (set_of(rules), Set.of(pages))
   known = rule_set.exact.keys() + addresses
-  found = survey.survey(rule_set, page_set, known)
+  var tally = Tally()
+  found = survey.survey(rule_set, page_set, known, edit tally)
   Live.flatten(rule_set, page_set, proof_only(known), found.destinations, found.problems, Map())
 }

@@ -5,12 +5,8 @@ import server/store
 import ./address { Address, is_one_word }
 import ./catching { Catch, lists_what_is_caught }
 import ./rule_set { RuleSet, Source }
-import ./survey { is_one_hop, is_table_for, lists_what_fails, Problem, TooLarge }
+import ./survey { is_one_hop, is_table_for, lists_what_fails, Problem }
 import ./trip { is_longest_over, Routing, Visitor }
-
-const max_rules = 100_000
-const max_redirects = 200_000
-pub const max_bytes = 25_000_000
 
 // The rules are kept as they were written, and not flattened, so that a chain stops sooner once a
 // page in the middle of it comes back.
@@ -40,14 +36,11 @@ pub fn Live.flatten(
   proved require is_table_for(destinations, Routing { rules, pages }, addresses)
   proved require lists_what_fails(problems, Routing { rules, pages }, addresses)
   proved require lists_what_is_caught(caught, Routing { rules, pages }, rules.fallback, addresses)
-  claim if succeeds { identical(result.pages, routing.pages) }
-  claim if succeeds { is_whole_table(result.redirects, routing, addresses) }
-  claim if succeeds {
-    every address in addresses { result.serves(address) == routing.serves(address) }
-  }
-
-  claim if succeeds { drops_what_fails(result.rules, routing, addresses) }
-  claim if succeeds { result.follows_its_rules(routing) }
+  claim identical(result.pages, routing.pages)
+  claim is_whole_table(result.redirects, routing, addresses)
+  claim every address in addresses { result.serves(address) == routing.serves(address) }
+  claim drops_what_fails(result.rules, routing, addresses)
+  claim result.follows_its_rules(routing)
 
   redirects = with_caught(destinations, caught)
   left = without_failing(rules, problems, caught)
@@ -64,9 +57,7 @@ pub fn Live.flatten(
     routing.arrives_by_hop(Visitor { address: page })
   }
 
-  live = Live { pages, rules: left, redirects }
-  if live.limit_passed() is some(too_large) { fail too_large }
-  live
+  Live { pages, rules: left, redirects }
 }
 
 fn with_caught(
@@ -156,22 +147,6 @@ pub spec fn runs_into_dropped_rule(address: Address, accepted: Routing, left: Ru
 // Each exact rule's `from` is a page or a redirect, which is how a later batch knows of it.
 pub spec fn Live.serves_its_sources(self) -> Bool {
   every from, _ in @rules.exact { @serves(from) }
-}
-
-fn Live.limit_passed(self) -> TooLarge? {
-  if @rules.size() > max_rules { return :rules }
-  if @redirects.size > max_redirects { return :redirects }
-
-  bytes = @pages.map(page => page.size).sum()
-    + text_size(@redirects)
-    + text_size(@rules.exact)
-    + text_size(@rules.prefix)
-    + text_size(@rules.fallback)
-  if bytes > max_bytes { :addresses } else { none }
-}
-
-fn text_size(pairs: Map<Address, Address>) -> Int {
-  pairs.map((from, to) => from.size + to.size).sum()
 }
 
 // Unlike `==`, this compares the order of the entries too.

@@ -9,10 +9,10 @@ import ./access { Viewer }
 import ./address { Address }
 import ./batch { Batch }
 import ./batches
+import ./limits { TooLarge }
 import ./plan { is_as_reviewed, Outdated, Plan }
 import ./rule_set { Rule }
 import ./state { database, is_next_stage, Release, State }
-import ./survey { TooLarge }
 import ./upload
 
 // This has room to retire every address of the largest site.

@@ -9,6 +9,7 @@ import ./batch { Batch, has_source }
 import ./catching { Catch, lists_what_is_caught, marks_every_helper, Trial }
 import ./judging { Finding, is_judged, judge_live, judge_new, use_of, Verdict }
 import ./known { known_addresses, lists_what_is_known }
+import ./limits { Tally }
 import ./live { caught_ones_are_the_rest, drops_what_fails, first_rule_stays, is_whole_table, Live }
 import ./merge { comes_from, is_first, is_merge, kept, merge_by_source, merge_of_some, rules_after }
 import ./rule_set { Rule, RuleSet, Source }
@@ -182,8 +183,9 @@ pub fn review(live: Live, batch: Batch) -> Review {
   proposed_rules = rules_after(live, batch.remove, batch.rules)
   pages = Set.of(batch.pages)
   known = known_addresses(live, batch)
-  found = survey.survey(proposed_rules, pages, known)
-  trial = trial_of(live, batch, proposed_rules, found, pages, known)
+  var proposed_tally = Tally(), accepted_tally = Tally()
+  found = survey.survey(proposed_rules, pages, known, edit proposed_tally)
+  trial = trial_of(live, batch, proposed_rules, found, pages, known, edit accepted_tally)
   Verdict { sound, findings: on_new } = judge_new(batch.rules, found, trial, known)
   accepted_rules = rules_after(live, batch.remove, sound)
 
@@ -199,8 +201,9 @@ pub fn review(live: Live, batch: Batch) -> Review {
   }
 
   Survey { destinations, problems: failing, usage } =
-    survey.survey(accepted_rules, pages, known, trial.runaway_bytes)
+    survey.survey(accepted_rules, pages, known, edit accepted_tally)
   next = Live.flatten(accepted_rules, pages, proof_only(known), destinations, failing, trial.caught)
+  limits.check_site(next)
   prove every from, _ in next.rules.exact {
     proposed_rules.exact.has(from) and (next.serves(from) or not known.has(from))
   } by {
@@ -285,6 +288,7 @@ fn trial_of(
   found: Survey,
   pages: Set<Address>,
   known: [Address],
+  edit tally: Tally,
 ) -> Trial {
   proved require is_merge(proposed_rules, live.rules, batch.remove, batch.rules)
   claim if succeeds { has_usable_fallbacks(result, live, batch, proposed_rules) }
@@ -311,7 +315,7 @@ fn trial_of(
   prove has_sound_hops(accepted_hops, live, batch, proposed_rules, found)
 
   failing = found.problems.map(problem => problem.address)
-  trial = catching.try_fallbacks(accepted_hops, proposed_rules.fallback, pages, failing)
+  trial = catching.try_fallbacks(accepted_hops, proposed_rules.fallback, pages, failing, edit tally)
   prove every rules: RuleSet {
     if has_sound_hops(rules, live, batch, proposed_rules, found) {
       trial.is_of(Routing { rules, pages }, proposed_rules.fallback, addresses_of(found.problems))

@@ -1,6 +1,6 @@
 import ./examples { exact, fallback, live_with, prefix }
 import ./judging { Flaw }
-import ./survey { TooLarge }
+import ./limits { TooLarge }
 
 fn Review.flaws(self) -> List<(Size?, Flaw)> { @findings.map(found => (found.index, found.flaw)) }
 

@@ -2,21 +2,11 @@
 // them.
 import json { Json }
 import ./address { Address }
+import ./limits { Tally }
 import ./rule_index { RuleIndex }
 import ./rule_set { RuleSet, Source }
 import ./trip { Routing, Visitor }
 import ./walk { End, EndCache, Fault, follow }
-
-// Many short addresses can lead to one long one, so a small batch can have a huge table or report.
-pub const max_destination_bytes = 25_000_000
-
-// Each case is a limit that the batch passes. README.md says how they're counted.
-pub table TooLarge | limit: Literal {
-  rules            | "100,000 rules"
-  redirects        | "200,000 redirects"
-  addresses        | "25 MB of addresses, where a page counts again for each redirect to it"
-  destinations     | "25 MB of destinations, counting missing ones, once for each address that ends there"
-}
 
 // An address that doesn't reach a page. `rule` is the first that it meets, and `destination` is the
 // missing page that it ends at.
@@ -69,12 +59,11 @@ pub spec fn marks_what_helps(
 }
 
 // Follows each of the addresses. A page is never redirected, even if a rule matches it.
-// `counted` is the bytes of destinations that the caller has found already.
 pub fn survey(
   rules: RuleSet,
   pages: Set<Address>,
   addresses: [Address],
-  counted: Int = 0,
+  edit tally: Tally,
 ) -> Survey {
   spec routing = Routing { rules, pages }
   claim if succeeds { is_one_hop(result.destinations, pages) }
@@ -84,7 +73,7 @@ pub fn survey(
 
   index = RuleIndex(rules)
   var destinations = Map<Address, Address>(), problems = List<Problem>()
-  var usage = Map<Source, Use>(), ends = EndCache {}, destination_bytes = counted
+  var usage = Map<Source, Use>(), ends = EndCache {}
   for done, address in addresses {
     // `follow` relies on the ends that it remembers from earlier addresses.
     invariant ends.is_true(routing) and is_one_hop(destinations, pages)
@@ -112,9 +101,7 @@ pub fn survey(
         == (used_before.get(source) == :arrived or routing.helps(source, address))
     }
 
-    if end is :page(last) | :missing(last) { destination_bytes += last.size }
-    if destination_bytes > max_destination_bytes { fail TooLarge.destinations }
-
+    tally.add_end(end)
     rule = index.best_for(address)?.source()
     match end {
       :page(page) => destinations[address] = page

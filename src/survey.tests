@@ -1,9 +1,11 @@
 import tasks
 import ./examples { exact, prefix, set_of }
+import ./limits { TooLarge }
 import ./rule_set { Rule }
 
 fn survey_of(rules: [Rule], pages: [Address], addresses: [Address]) -> Survey {
-  survey(set_of(rules), Set.of(pages), addresses)
+  var tally = Tally()
+  survey(set_of(rules), Set.of(pages), addresses, edit tally)
 }
 
 fn Survey.faults(self) -> List<Fault> { @problems.map(problem => problem.fault) }

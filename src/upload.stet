@@ -6,7 +6,7 @@ import ./address { Address, is_one_word }
 import ./batch { Batch }
 import ./rule_set { Kind, Rule, Source }
 
-pub const max_bytes = 10_000_000
+pub const max_batch_bytes = 10_000_000
 
 type Rules<T> = List<T> where it.size <= 50_000, "can have at most 50,000 items"
 type Addresses = List<Text> where it.size <= 100_000, "can have at most 100,000 items"
@@ -50,7 +50,7 @@ pub fn Upload.to_batch(self) -> Batch {
   batch = Batch { rules, pages, addresses, remove, ignore }
 
   // The request had the same limit, so only escapes can take it past here.
-  if text_size(batch) > max_bytes {
+  if text_size(batch) > max_batch_bytes {
     fail error.new(
       413,
       "the batch is over 10 MB once its addresses have their escapes, as in %C3%A9 for é",
