@@ -3,8 +3,8 @@ part lemmas/idle_fallbacks
 
 import ./address { Address }
 import ./limits { Tally }
-import ./rule_index { RuleIndex }
-import ./rule_set { Rule, RuleSet, Source }
+import ./rule_index { FolderIndex, RuleIndex }
+import ./rule_set { longest_rule, Rule, RuleSet, Source }
 import ./survey { Use }
 import ./trip { have_same_hops, is_longest_over, Routing }
 import ./walk { End, EndCache, Fault, first_overshoot, follow, is_true_end, OvershootCache }
@@ -137,10 +137,14 @@ fn faults_of(index: RuleIndex, pages: Set<Address>, targets: [Address]) -> Map<A
   faults
 }
 
-// It's a missing page, and the longest of the folders over it has a `to` that reaches one.
-spec fn is_covered(dead_end: Address, folders: RuleSet, routing: Routing) -> Bool {
+// It's a missing page, and the longest fallback over it has a `to` that reaches one.
+spec fn has_working_fallback(
+  dead_end: Address,
+  fallbacks: Map<Address, Address>,
+  routing: Routing,
+) -> Bool {
   not routing.pages.has(dead_end)
-    and folders.best_for(dead_end) is some(rule)
+    and longest_rule(:fallback, fallbacks, dead_end) is some(rule)
     and routing.arrives(rule.to)
 }
 
@@ -160,9 +164,7 @@ fn catch_lost(
   claim if succeeds { marks_what_catches(result.1, result.0) }
   claim if succeeds { marks_every_helper(result.1, result.0, routing, fallbacks) }
 
-  // A dead end finds its fallback just as an address finds its prefix rule.
-  as_prefixes = RuleSet { prefix: fallbacks }
-  folders = RuleIndex(as_prefixes)
+  folders = FolderIndex(:fallback, fallbacks)
 
   var caught = Map<Address, Catch>(), helpers = Set<Source>()
   var landings = Map<Address, End>()  // Where each `to` ends, once an address has needed it.
@@ -183,7 +185,7 @@ fn catch_lost(
     invariant every source: Source {
       every last: Address {
         if ends.skips(source, last, routing) or overshoots.skips(source, last, routing) {
-          helpers.has(source) or not is_covered(last, as_prefixes, routing)
+          helpers.has(source) or not has_working_fallback(last, fallbacks, routing)
         }
       }
     }
@@ -218,7 +220,7 @@ fn catch_lost(
     }
 
     dead_end = found else continue
-    rule = folders.best_for(dead_end) else continue
+    rule = folders.longest_for(dead_end) else continue
     prove every folder, _ in fallbacks {
       routing.falls_to(address, folder, fallbacks) == (folder == rule.from)
     }
@@ -239,7 +241,7 @@ fn catch_lost(
     tally.add_catch(dead_end, end is :runaway, page)
     caught[address] = Catch { fallback: rule.from, page }
     helpers.add_all(fired)
-    helpers.add(Source { kind: :fallback, from: rule.from })
+    helpers.add(rule.source())
   }
 
   (caught, helpers)

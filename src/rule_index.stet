@@ -1,18 +1,39 @@
 // Finds an address's rule by one binary search, however many folders deep the address is.
 //
 // In sorted order, the addresses under /blog/ are those from "/blog/" up to "/blog0", since 0 comes
-// just after the slash. So each prefix rule has two edges, and from one edge to the next, every
-// address has the same prefix rule.
+// just after the slash. So each folder has two edges, and from one edge to the next, every address
+// has the same longest folder over it.
 part lemmas/edges
 
 import ./address { Address }
-import ./rule_set { is_under, Rule, RuleSet }
+import ./rule_set { is_under, Kind, longest_rule, Rule, RuleSet }
 
-// `winners` has the prefix rule for each edge.
-pub type RuleIndex { pub readonly rules: read RuleSet, edges: List<Address>, winners: List<Rule?> }
-  claim @edges.is_sorted() and has_edges_of(@edges, @rules.prefix.keys())
+// The exact and prefix rules of a set.
+pub type RuleIndex { pub readonly rules: read RuleSet, prefixes: FolderIndex }
+  claim @prefixes.kind is :prefix and identical(@prefixes.folders, @rules.prefix)
+
+pub fn RuleIndex.new(rules: RuleSet) -> RuleIndex {
+  claim identical(result.rules, rules)
+
+  RuleIndex { rules, prefixes: FolderIndex(:prefix, rules.prefix) }
+}
+
+pub fn RuleIndex.best_for(self, address: Address) -> Rule? {
+  claim result == @rules.best_for(address)
+
+  @rules.exact_for(address) else @prefixes.longest_for(address)
+}
+
+// The prefix rules of a set, or its fallbacks. `winners` has the rule for each edge.
+pub type FolderIndex {
+  pub readonly kind: Kind,
+  pub readonly folders: read Map<Address, Address>,
+  edges: List<Address>,
+  winners: List<Rule?>,
+}
+  claim @edges.is_sorted() and has_edges_of(@edges, @folders.keys())
   claim @winners.size == @edges.size
-    and every at, edge in @edges { @winners[at] == @rules.prefix_for(edge) }
+    and every at, edge in @edges { @winners[at] == longest_rule(@kind, @folders, edge) }
 
 spec fn has_edges_of(edges: [Address], folders: [Address]) -> Bool {
   every folder in folders {
@@ -25,12 +46,12 @@ spec fn has_edges_of(edges: [Address], folders: [Address]) -> Bool {
 // The first text after all of those that are under the folder.
 spec fn end_of(folder: [u8]) -> [u8] { folder[..max(folder.size - 1, 0)] + ['0'] }
 
-pub fn RuleIndex.new(rules: RuleSet) -> RuleIndex {
-  claim identical(result.rules, rules)
+pub fn FolderIndex.new(kind: Kind, folders: Map<Address, Address>) -> FolderIndex {
+  claim result.kind == kind and identical(result.folders, folders)
 
-  edges = edges_of(rules.prefix.keys())
-  winners = edges.map(edge => rules.prefix_for(edge))
-  RuleIndex { rules, edges, winners }
+  edges = edges_of(folders.keys())
+  winners = edges.map(edge => longest_rule(kind, folders, edge))
+  FolderIndex { kind, folders, edges, winners }
 }
 
 fn edges_of(folders: [Address]) -> List<Address> {
@@ -47,12 +68,11 @@ fn edges_of(folders: [Address]) -> List<Address> {
   edges
 }
 
-pub fn RuleIndex.best_for(self, address: Address) -> Rule? {
-  claim result == @rules.best_for(address)
+pub fn FolderIndex.longest_for(self, address: Address) -> Rule? {
+  claim result == longest_rule(@kind, @folders, address)
 
-  if @rules.exact_for(address) is some(rule) { return rule }
   passed = @edges.partition_point(edge => edge <= address)
-  prove every folder, _ in @rules.prefix {
+  prove every folder, _ in @folders {
     is_under(address, folder) == (passed > 0 and is_under(@edges[passed - 1], folder))
   } by {
     if folder.ends_with("/") { same_as_last_edge(@edges, passed, address, folder) }

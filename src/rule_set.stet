@@ -115,29 +115,31 @@ pub fn RuleSet.best_for(self, address: Address) -> Rule? {
     }
   }
 
-  @exact_for(address) else @prefix_for(address)
+  @exact_for(address) else longest_rule(:prefix, @prefix, address)
 }
 
 pub fn RuleSet.exact_for(self, address: Address) -> Rule? {
   Rule { kind: :exact, from: address, to: try @exact.get(address) }
 }
 
-// Looking up each folder takes the square of the address's length, so a survey uses a `RuleIndex`.
-pub fn RuleSet.prefix_for(self, address: Address) -> Rule? {
+// Returns the rule for the longest folder over the address. `folders` has a set's rules of this
+// kind. Looking up each folder takes the square of the address's length, so a review uses a
+// `FolderIndex`.
+pub fn longest_rule(kind: Kind, folders: Map<Address, Address>, address: Address) -> Rule? {
   claim never panics
   claim terminates
   claim if result is some(rule) {
-    rule.kind is :prefix and @prefix.get(rule.from) == rule.to and is_under(address, rule.from)
+    rule.kind == kind and folders.get(rule.from) == rule.to and is_under(address, rule.from)
   }
 
-  claim every folder, _ in @prefix {
+  claim every folder, _ in folders {
     if is_under(address, folder) { result is some(rule) and folder.size <= rule.from.size }
   }
 
   for slash in reverse 0..address.size {
     if address[slash] != '/' { continue }
     folder = address[..slash + 1]
-    if @prefix.get(folder) is some(to) { return Rule { kind: :prefix, from: folder, to } }
+    if folders.get(folder) is some(to) { return Rule { kind, from: folder, to } }
   }
 
   none

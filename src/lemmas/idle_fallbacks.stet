@@ -139,7 +139,7 @@ proof fn Trial.same_fallback_applies(
         }
     }
   } by {
-    if RuleSet { prefix: @fallbacks }.prefix_for(dead_end) is some(longest) {
+    if longest_rule(:fallback, @fallbacks, dead_end) is some(longest) {
       @catcher_helps(routing, failing, address, longest.from, longest.to)
     }
   }
