@@ -2,12 +2,14 @@
 part lemmas/idle_fallbacks
 
 import ./address { Address }
+import ./dead_ends { DeadEnds }
+import ./landings { Landings }
 import ./limits { Tally }
 import ./rule_index { FolderIndex, RuleIndex }
 import ./rule_set { longest_rule, Rule, RuleSet, Source }
 import ./survey { Use }
 import ./trip { have_same_hops, is_longest_over, Routing }
-import ./walk { End, EndCache, Fault, first_overshoot, follow, is_true_end, OvershootCache }
+import ./walk { EndCache, Fault, follow }
 
 // `fallback` is the `from` of the rule that catches an address.
 pub data Catch { fallback: Address, page: Address }
@@ -114,7 +116,7 @@ pub fn try_fallbacks(
     if not faults.has(to) { fallbacks[from] = to }
   }
 
-  (caught, helpers) = catch_lost(index, fallbacks, pages, addresses, edit tally)
+  Catches { caught, helpers } = catch_lost(index, fallbacks, pages, addresses, edit tally)
   Trial { fallbacks, faults, caught, helpers }
 }
 
@@ -137,112 +139,76 @@ fn faults_of(index: RuleIndex, pages: Set<Address>, targets: [Address]) -> Map<A
   faults
 }
 
-// It's a missing page, and the longest fallback over it has a `to` that reaches one.
+// The longest fallback over the place has a `to` that reaches a page.
 spec fn has_working_fallback(
-  dead_end: Address,
+  place: Address,
   fallbacks: Map<Address, Address>,
   routing: Routing,
 ) -> Bool {
-  not routing.pages.has(dead_end)
-    and longest_rule(:fallback, fallbacks, dead_end) is some(rule)
-    and routing.arrives(rule.to)
+  longest_rule(:fallback, fallbacks, place) is some(rule) and routing.arrives(rule.to)
 }
 
-// Returns the addresses that are caught, and the rules that help them.
+// The addresses that are caught, and the rules that help them.
+data Catches { caught: Map<Address, Catch>, helpers: Set<Source> }
+
 fn catch_lost(
   index: RuleIndex,
   fallbacks: Map<Address, Address>,
   pages: Set<Address>,
   addresses: [Address],
   edit tally: Tally,
-) -> (Map<Address, Catch>, Set<Source>) {
+) -> Catches {
   spec routing = Routing { rules: index.rules, pages }
   claim if succeeds {
-    lists_what_is_caught(result.0, routing, fallbacks, addresses)
+    lists_what_is_caught(result.caught, routing, fallbacks, addresses)
   }
 
-  claim if succeeds { marks_what_catches(result.1, result.0) }
-  claim if succeeds { marks_every_helper(result.1, result.0, routing, fallbacks) }
+  claim if succeeds { marks_what_catches(result.helpers, result.caught) }
+  claim if succeeds {
+    marks_every_helper(result.helpers, result.caught, routing, fallbacks)
+  }
 
   folders = FolderIndex(:fallback, fallbacks)
-
+  var dead_ends = DeadEnds {}, landings = Landings {}
   var caught = Map<Address, Catch>(), helpers = Set<Source>()
-  var landings = Map<Address, End>()  // Where each `to` ends, once an address has needed it.
-
-  // `follow` only names a chain's rules the first time. If these were one Map, an address that
-  // isn't caught could be the first through a chain that a fallback needs.
-  var ends = EndCache {}, onward_ends = EndCache {}
-  var overshoots = OvershootCache {}
   for done, address in addresses {
-    invariant ends.is_true(routing) and onward_ends.is_true(routing)
-    invariant every to, end in landings { is_true_end(end, to, routing) }
+    invariant dead_ends.is_true(routing) and landings.is_true(helpers, routing)
     invariant lists_what_is_caught(caught, routing, fallbacks, addresses[..done])
     invariant marks_what_catches(helpers, caught)
-    invariant overshoots.is_true(routing)
     invariant marks_every_helper(helpers, caught, routing, fallbacks)
 
     // A rule that a later walk may skip is already among the helpers, if that walk would need it.
     invariant every source: Source {
-      every last: Address {
-        if ends.skips(source, last, routing) or overshoots.skips(source, last, routing) {
-          helpers.has(source) or not has_working_fallback(last, fallbacks, routing)
+      every place: Address {
+        if dead_ends.skips(source, place, routing) {
+          helpers.has(source) or not has_working_fallback(place, fallbacks, routing)
         }
       }
     }
 
-    invariant every source: Source {
-      every page in pages {
-        if onward_ends.skips(source, page, routing) { helpers.has(source) }
-      }
-    }
-
-    invariant every to, _ in landings {
-      every source: Source {
-        if routing.helps(source, to) { helpers.has(source) }
-      }
-    }
-
     var fired = Set<Source>()
-    end = follow(index, pages, address, edit ends, edit fired)
-    found: Address? = match end {
-      :missing(last) => last
-      :runaway => {
-        fired.clear()  // The rules after its dead end don't help it.
-        first_overshoot(index, pages, address, edit overshoots, edit fired)
-      }
-      :page(_) | :loops => none
-    }
-
-    prove every last: Address { (found == last) == routing.strands(address, last) }
+    dead_end = dead_ends.find(index, pages, address, edit fired) else continue
     prove every folder: Address {
       routing.falls_to(address, folder, fallbacks)
-        == (found is some(last) and is_longest_over(last, folder, fallbacks))
+        == is_longest_over(dead_end.place, folder, fallbacks)
     }
 
-    dead_end = found else continue
-    rule = folders.longest_for(dead_end) else continue
+    rule = folders.longest_for(dead_end.place) else continue
     prove every folder, _ in fallbacks {
       routing.falls_to(address, folder, fallbacks) == (folder == rule.from)
     }
 
-    if not landings.has(rule.to) {
-      var onward = Set<Source>()
-      landings[rule.to] = follow(index, pages, rule.to, edit onward_ends, edit onward)
-      fired.add_all(onward)
-    }
-
+    page = landings.page_for(index, pages, rule.to, edit helpers) else continue
     prove every how: Catch {
       routing.catches_by(fallbacks, address, how.fallback, how.page)
-        == (how.fallback == rule.from and landings[rule.to] == :page(how.page))
+        == (how.fallback == rule.from and how.page == page)
     }
 
-    :page(page) = landings[rule.to] else continue
-
-    tally.add_catch(dead_end, end is :runaway, page)
+    tally.add_catch(dead_end, page)
     caught[address] = Catch { fallback: rule.from, page }
     helpers.add_all(fired)
     helpers.add(rule.source())
   }
 
-  (caught, helpers)
+  Catches { caught, helpers }
 }

@@ -3,6 +3,7 @@
 // Many short addresses can lead to one long one, so a small batch can make a huge table or report.
 // A `Tally` stops the work as soon as that's certain, and `check_site` then measures the result.
 import ./address { Address }
+import ./dead_ends { DeadEnd }
 import ./live { Live }
 import ./walk { End }
 
@@ -53,12 +54,12 @@ pub fn Tally.add_end(edit self, end: End) {
 }
 
 // Counts a caught address, which has yet to be surveyed.
-pub fn Tally.add_catch(edit self, dead_end: Address, is_runaway: Bool, page: Address) {
+pub fn Tally.add_catch(edit self, dead_end: DeadEnd, page: Address) {
   // The survey will count any other dead end, and will test the sum.
-  if is_runaway { @destination_bytes += dead_end.size }
+  if dead_end.is_runaway { @destination_bytes += dead_end.place.size }
 
   // Each of these is part of a sum that's tested later. Stopping now saves the memory.
-  @caught_dead_end_bytes += dead_end.size
+  @caught_dead_end_bytes += dead_end.place.size
   @caught_page_bytes += page.size
   if @caught_dead_end_bytes > max_destination_bytes { fail TooLarge.destinations }
   if @caught_page_bytes > max_address_bytes { fail TooLarge.addresses }
