@@ -1,4 +1,6 @@
 // What the owner reads about a staged batch, before deciding whether to accept it.
+part lemmas/reporting
+
 import format { Flat }
 import json { Json }
 import ./address { Address }
@@ -8,7 +10,7 @@ import ./judging { Finding }
 import ./live { Live }
 import ./review { Review }
 import ./rule_index { RuleIndex }
-import ./rule_set { Source }
+import ./rule_set { Rule, Source }
 import ./state { Release }
 import ./survey { Problem }
 
@@ -84,7 +86,7 @@ pub fn report_on(release: Release, id: Str, batch: Batch) -> Report {
 
   // `caught` has just what the review catches, apart from what the live table sends there already.
   claim if succeeds and review.review(live, batch) returns checked {
-    lists_what_is_new(result.caught, live, checked.caught)
+    lists_what_is_newly_caught(result.caught, live, checked.caught)
   }
 
   // The harm: the table gets a line that no exact or prefix rule gives, and the report doesn't name
@@ -124,43 +126,12 @@ pub fn report_on(release: Release, id: Str, batch: Batch) -> Report {
   })
 
   repointed = repointed_redirects(release.live.value, checked.next)
-  prove every address, before in live.redirects {
-    if checked.next.page_for(address) is some(after) {
-      checked.next.sends(before, after) or repointed.has(Repointed { address, before, after })
-    }
-  }
-
   caught = newly_caught(release.live.value, checked.caught)
-  prove every address, how in checked.caught {
-    live.redirects.get(address) == how.page
-      or caught.has(Caught { address, fallback: how.fallback, goes_to: how.page })
-  }
-
-  // The list is the caught addresses' new lines of the table. Saying so keeps the proof quick.
-  prove every address: Address {
-    every page: Address {
-      caught.any(item => item.address == address and item.goes_to == page)
-        == (checked.caught.has(address)
-          and checked.next.redirects.get(address) == page
-          and live.redirects.get(address) != page)
-    }
-  }
-
   taken_over = pages_taken_over(release.live.value, checked)
-  prove every page in live.pages {
-    if checked.next.redirects.get(page) is some(goes_to) and not checked.caught.has(page) {
-      checked.next.rules.best_for(page) is some(rule)
-        and if live.rules.holds(rule) {
-          taken_over.has(TakenOver { address: page, rule: rule.source(), goes_to })
-        } else {
-          batch.rules.has(rule)
-        }
-    }
-  }
 
-  prove every page in live.pages {
-    if checked.caught.has(page) { caught.any(item => item.address == page) }
-  }
+  proof names_each_parted_redirect(repointed, live, checked.next)
+  proof names_each_new_line(caught, live, checked)
+  proof names_each_dropped_page(taken_over, live, batch, checked)
 
   Report {
     version: release.version,
@@ -177,6 +148,52 @@ pub fn report_on(release: Release, id: Str, batch: Batch) -> Report {
   }
 }
 
+// An item of a list that's in the table's order.
+trait Item { about(self) -> Address }
+
+Repointed is Item {
+  fn about(self) -> Address { @address }
+}
+
+Caught is Item {
+  fn about(self) -> Address { @address }
+}
+
+TakenOver is Item {
+  fn about(self) -> Address { @address }
+}
+
+// They're in the table's order, with each address once.
+spec fn is_in_order<T: Item>(items: [T]) -> Bool {
+  every at in 1..items.size { items[at - 1].about() < items[at].about() }
+}
+
+// Returns the item for each of the addresses that has one.
+fn in_order<T: Item + Equal>(addresses: [Address], item_for: fn(Address) -> T?) -> List<T> {
+  proved require every at, address in addresses {
+    (every earlier in 0..at { addresses[earlier] < address })
+      and if item_for(address) is some(item) { item.about() == address }
+  }
+
+  claim is_in_order(result)
+  claim every item: T {
+    result.has(item) == (addresses.has(item.about()) and item_for(item.about()) == item)
+  }
+
+  var items = List<T>()
+  for done, address in addresses {
+    invariant is_in_order(items)
+    invariant every item: T {
+      items.has(item) == (addresses[..done].has(item.about()) and item_for(item.about()) == item)
+    }
+
+    prove if items.last() is some(last) { items.has(last) and last.about() < address }
+    if item_for(address) is some(item) { items.push(item) }
+  }
+
+  items
+}
+
 spec fn lists_what_is_repointed(items: [Repointed], live: Live, next: Live) -> Bool {
   is_in_order(items) and every item: Repointed { items.has(item) == item.is_true(live, next) }
 }
@@ -188,67 +205,46 @@ spec fn Repointed.is_true(self, live: Live, next: Live) -> Bool {
     and not next.sends(@before, @after)
 }
 
-// They're in the table's order, with each address once.
-spec fn is_in_order(items: [Repointed]) -> Bool {
-  every at in 1..items.size { items[at - 1].address < items[at].address }
-}
-
 fn repointed_redirects(live: Live, next: Live) -> List<Repointed> {
   claim lists_what_is_repointed(result, live, next)
 
-  var items = List<Repointed>()
-  addresses = live.redirects.keys().sorted()
-  for done, address in addresses {
-    invariant is_in_order(items)
-    invariant every item: Repointed {
-      items.has(item) == (addresses[..done].has(item.address) and item.is_true(live, next))
-    }
-
-    before = live.redirects[address]
-    if next.page_for(address) is some(after) and next.page_for(before) != after {
-      items.push(Repointed { address, before, after })
-    }
-  }
-
-  items
+  in_order(live.redirects.keys().sorted(), address => {
+    (before, after) = (live.redirects[address], try next.page_for(address))
+    if next.page_for(before) == after { none } else { Repointed { address, before, after } }
+  })
 }
 
-spec fn lists_what_is_new(items: [Caught], live: Live, caught: Map<Address, Catch>) -> Bool {
-  (every at in 1..items.size { items[at - 1].address < items[at].address })
-    and every item: Caught { items.has(item) == item.is_new(live, caught) }
+spec fn lists_what_is_newly_caught(
+  items: [Caught],
+  live: Live,
+  caught: Map<Address, Catch>,
+) -> Bool {
+  is_in_order(items) and every item: Caught { items.has(item) == item.is_true(live, caught) }
 }
 
-spec fn Caught.is_new(self, live: Live, caught: Map<Address, Catch>) -> Bool {
+// It's caught, and the live table doesn't already send it to the same page.
+spec fn Caught.is_true(self, live: Live, caught: Map<Address, Catch>) -> Bool {
   caught.get(@address) is some(how)
     and how.fallback == @fallback
     and how.page == @goes_to
     and live.redirects.get(@address) != @goes_to
 }
 
-// Leaves out the addresses that the live table already sends to the same page.
 fn newly_caught(live: Live, caught: Map<Address, Catch>) -> List<Caught> {
-  claim lists_what_is_new(result, live, caught)
+  claim lists_what_is_newly_caught(result, live, caught)
 
-  var items = List<Caught>()
-  addresses = caught.keys().sorted()
-  for done, address in addresses {
-    invariant every at in 1..items.size { items[at - 1].address < items[at].address }
-    invariant every item: Caught {
-      items.has(item) == (addresses[..done].has(item.address) and item.is_new(live, caught))
-    }
-
+  in_order(caught.keys().sorted(), address => {
     Catch { fallback, page } = caught[address]
-    if live.redirects.get(address) != page {
-      items.push(Caught { address, fallback, goes_to: page })
+    if live.redirects.get(address) == page {
+      none
+    } else {
+      Caught { address, fallback, goes_to: page }
     }
-  }
-
-  items
+  })
 }
 
 spec fn lists_what_is_taken_over(items: [TakenOver], live: Live, checked: Review) -> Bool {
-  (every at in 1..items.size { items[at - 1].address < items[at].address })
-    and every item: TakenOver { items.has(item) == item.is_true(live, checked) }
+  is_in_order(items) and every item: TakenOver { items.has(item) == item.is_true(live, checked) }
 }
 
 // It's a live page that would be in the table without being caught, and its first rule is live.
@@ -264,29 +260,14 @@ spec fn TakenOver.is_true(self, live: Live, checked: Review) -> Bool {
 fn pages_taken_over(live: Live, checked: Review) -> List<TakenOver> {
   claim lists_what_is_taken_over(result, live, checked)
 
-  var items = List<TakenOver>()
   redirected = live.pages.filter(page => checked.next.redirects.has(page)).keys().sorted()
-  if redirected.is_empty() { return items }
-
-  prove every at, address in redirected {
-    every earlier in 0..at { redirected[earlier] < address }
-  }
+  if redirected.is_empty() { return [] }
 
   index = RuleIndex(checked.next.rules)
-  for done, address in redirected {
-    invariant every at in 1..items.size { items[at - 1].address < items[at].address }
-    invariant every item: TakenOver {
-      items.has(item) == (redirected[..done].has(item.address) and item.is_true(live, checked))
-    }
-
-    prove if items.last() is some(last) { items.has(last) and last.address < address }
-    if not checked.caught.has(address)
-        and index.best_for(address) is some(rule)
-        and live.rules.has_rule(rule) {
-      goes_to = checked.next.redirects[address]
-      items.push(TakenOver { address, rule: rule.source(), goes_to })
-    }
-  }
-
-  items
+  in_order(redirected, address => {
+    if checked.caught.has(address) { return none }
+    (rule, goes_to) = (try index.best_for(address), try checked.next.redirects.get(address))
+    if not live.rules.has_rule(rule) { return none }
+    TakenOver { address, rule: rule.source(), goes_to }
+  })
 }
