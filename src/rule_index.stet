@@ -21,7 +21,8 @@ pub fn RuleIndex.new(rules: RuleSet) -> RuleIndex {
 pub fn RuleIndex.best_for(self, address: Address) -> Rule? {
   claim result == @rules.best_for(address)
 
-  @rules.exact_for(address) else @prefixes.longest_for(address)
+  if @rules.exact_for(address) is some(rule) { return rule }
+  @prefixes.longest_for(address)
 }
 
 // The prefix rules of a set, or its fallbacks. `winners` has the rule for each edge.
@@ -68,7 +69,8 @@ fn edges_of(folders: [Address]) -> List<Address> {
   edges
 }
 
-pub fn FolderIndex.longest_for(self, address: Address) -> Rule? {
+// A walk calls this at each hop, so it's inlined.
+pub inline fn FolderIndex.longest_for(self, address: Address) -> Rule? {
   claim result == longest_rule(@kind, @folders, address)
 
   passed = @edges.partition_point(edge => edge <= address)
