@@ -21,8 +21,31 @@ pub Flaw is Json { loops as "loop" }
 // `index` is the rule's place in the batch, or none for a rule that's already live.
 pub data Finding is Json { index: Size?, rule: Rule, flaw: Flaw }
 
-// A batch's sound rules, and the findings on its others.
-pub data Verdict { sound: List<Rule>, findings: List<Finding> }
+// A batch's rules, with their sources. A duplicate has the same source as an earlier rule.
+pub type NewRules { pub readonly rules: [Rule], sources: Set<Source>, is_duplicate: List<Bool> }
+  claim marks_duplicates(@is_duplicate, @rules)
+
+spec fn marks_duplicates(is_duplicate: [Bool], rules: [Rule]) -> Bool {
+  is_duplicate.size == rules.size and every at, rule in rules {
+    is_duplicate[at] == any earlier in 0..at { rules[earlier].source() == rule.source() }
+  }
+}
+
+pub fn NewRules.new(rules: [Rule]) -> NewRules {
+  claim result.rules == rules
+
+  var sources = Set<Source>(), is_duplicate = List<Bool>()
+  for done, rule in rules {
+    invariant marks_duplicates(is_duplicate, rules[..done])
+    invariant every source: Source {
+      sources.has(source) == any at in 0..done { rules[at].source() == source }
+    }
+
+    is_duplicate.push(not sources.add(rule.source()))
+  }
+
+  NewRules { rules, sources, is_duplicate }
+}
 
 pub spec fn is_judged(sound: [Rule], rules: [Rule], found: Survey, trial: Trial) -> Bool {
   every rule: Rule {
@@ -30,39 +53,48 @@ pub spec fn is_judged(sound: [Rule], rules: [Rule], found: Survey, trial: Trial)
   }
 }
 
-// Exact and prefix rules are judged by the survey, and fallbacks by the trial.
-pub fn judge_new(rules: [Rule], found: Survey, trial: Trial, known: [Address]) -> Verdict {
-  claim is_judged(result.sound, rules, found, trial)
-  claim every finding in result.findings { finding.index is not none }
+// Returns the sound ones. Exact and prefix rules are judged by the survey, and fallbacks by the
+// trial.
+pub fn NewRules.sound(self, found: Survey, trial: Trial) -> List<Rule> {
+  claim is_judged(result, @rules, found, trial)
 
-  var sound = List<Rule>(), findings = List<Finding>(), in_batch = Set<Source>()
-  for index, rule in rules {
-    invariant every source: Source {
-      in_batch.has(source) == any at in 0..index { rules[at].source() == source }
-    }
+  var sound = List<Rule>()
+  for index, rule in @rules {
+    invariant is_judged(sound, @rules[..index], found, trial)
 
-    invariant is_judged(sound, rules[..index], found, trial)
-
-    flaw: Flaw? = if in_batch.has(rule.source()) {
-      :duplicate
-    } else {
-      flaw_of(rule, use_of(rule, found, trial), known)
-    }
-
-    in_batch.add(rule.source())
-    match flaw {
-      some(why) => findings.push(Finding { index, rule, flaw: why })
-      none => sound.push(rule)
-    }
+    if not @is_duplicate[index] and use_of(rule, found, trial) == :arrived { sound.push(rule) }
   }
 
-  Verdict { sound, findings }
+  sound
 }
 
-// Returns the findings on the live rules. `usage` is what each did once the batch's unsound rules
-// were left out, and one that helps an address then isn't flawed.
-pub fn judge_live(
-  rules: [Rule],
+// Returns what's wrong with each of the others.
+pub fn findings_on_new(
+  new: NewRules,
+  found: Survey,
+  trial: Trial,
+  known: [Address],
+) -> List<Finding> {
+  claim every finding in result { finding.index is not none }
+
+  var findings = List<Finding>()
+  for index, rule in new.rules {
+    flaw: Flaw = if new.is_duplicate[index] {
+      :duplicate
+    } else {
+      flaw_of(rule, use_of(rule, found, trial), known) else continue
+    }
+
+    findings.push(Finding { index, rule, flaw })
+  }
+
+  findings
+}
+
+// `usage` is what each of the accepted rules did, and a live one that helps an address there isn't
+// flawed.
+pub fn findings_on_live(
+  new: NewRules,
   proposed_rules: RuleSet,
   found: Survey,
   trial: Trial,
@@ -73,10 +105,9 @@ pub fn judge_live(
     not trial.helpers.has(finding.rule.source()) and usage.get(finding.rule.source()) != :arrived
   }
 
-  in_batch = Set.of(rules.map(rule => rule.source()))
   var findings = List<Finding>()
   for listed in proposed_rules.list() {
-    rule = if in_batch.has(listed.source()) {
+    rule = if new.sources.has(listed.source()) {
       trial.left_in_place_of(listed) else continue
     } else {
       listed

@@ -7,7 +7,7 @@ part lemmas/going_live, lemmas/leaving_out
 import ./address { Address }
 import ./batch { Batch, has_source }
 import ./catching { Catch, lists_what_is_caught, marks_every_helper, Trial }
-import ./judging { Finding, is_judged, judge_live, judge_new, use_of, Verdict }
+import ./judging { Finding, findings_on_live, findings_on_new, is_judged, NewRules, use_of }
 import ./known { known_addresses, lists_what_is_known }
 import ./limits { Tally }
 import ./live { caught_ones_are_the_rest, drops_what_fails, first_rule_stays, is_whole_table, Live }
@@ -185,8 +185,9 @@ pub fn review(live: Live, batch: Batch) -> Review {
   known = known_addresses(live, batch)
   var proposed_tally = Tally(), accepted_tally = Tally()
   found = survey.survey(proposed_rules, pages, known, edit proposed_tally)
-  trial = trial_of(live, batch, proposed_rules, found, pages, known, edit accepted_tally)
-  Verdict { sound, findings: on_new } = judge_new(batch.rules, found, trial, known)
+  new = NewRules(batch.rules)
+  trial = trial_of(live, batch, new, proposed_rules, found, pages, edit accepted_tally)
+  sound = new.sound(found, trial)
   accepted_rules = rules_after(live, batch.remove, sound)
 
   spec accepted = Routing { rules: accepted_rules, pages }
@@ -213,7 +214,8 @@ pub fn review(live: Live, batch: Batch) -> Review {
     prove proposed_rules.target(source) is not none
   }
 
-  findings = on_new + judge_live(batch.rules, proposed_rules, found, trial, usage, known)
+  findings = findings_on_new(new, found, trial, known)
+    + findings_on_live(new, proposed_rules, found, trial, usage, known)
   prove every from, _ in next.redirects {
     next.rules.best_for(from) == accepted.rules.best_for(from)
       and (accepted.rules.best_for(from) is not none or trial.caught.has(from))
@@ -284,12 +286,13 @@ pub spec fn lists_what_catches(
 fn trial_of(
   live: Live,
   batch: Batch,
+  new: NewRules,
   proposed_rules: RuleSet,
   found: Survey,
   pages: Set<Address>,
-  known: [Address],
   edit tally: Tally,
 ) -> Trial {
+  proved require new.rules == batch.rules
   proved require is_merge(proposed_rules, live.rules, batch.remove, batch.rules)
   claim if succeeds { has_usable_fallbacks(result, live, batch, proposed_rules) }
   claim if succeeds {
@@ -309,7 +312,7 @@ fn trial_of(
   if proposed_rules.fallback.is_empty() { return Trial {} }
 
   // No fallback is sound until it has been tried.
-  sound = judge_new(batch.rules, found, Trial {}, known).sound
+  sound = new.sound(found, Trial {})
   accepted_hops = rules_after(live, batch.remove, sound)
   proof merge_of_some(live, batch, proposed_rules, sound, accepted_hops)
   prove has_sound_hops(accepted_hops, live, batch, proposed_rules, found)
