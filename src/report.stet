@@ -209,7 +209,7 @@ fn repointed_redirects(live: Live, next: Live) -> List<Repointed> {
   claim lists_what_is_repointed(result, live, next)
 
   in_order(live.redirects.keys().sorted(), address => {
-    (before, after) = (live.redirects[address], try next.page_for(address))
+    (before, after) = (try live.redirects.get(address), try next.page_for(address))
     if next.page_for(before) == after { none } else { Repointed { address, before, after } }
   })
 }
@@ -234,7 +234,7 @@ fn newly_caught(live: Live, caught: Map<Address, Catch>) -> List<Caught> {
   claim lists_what_is_newly_caught(result, live, caught)
 
   in_order(caught.keys().sorted(), address => {
-    Catch { fallback, page } = caught[address]
+    Catch { fallback, page } = try caught.get(address)
     if live.redirects.get(address) == page {
       none
     } else {
