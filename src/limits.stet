@@ -20,7 +20,7 @@ pub table TooLarge | limit: Literal {
   destinations     | "25 MB of destinations, counting missing ones, once for each address that ends there"
 }
 
-// Fails if the site has too many rules, redirects or bytes of addresses.
+// A page counts among the addresses once for itself, and again for each rule or redirect to it.
 pub fn check_site(live: Live) {
   if live.rules.size() > max_rules { fail TooLarge.rules }
   if live.redirects.size > max_redirects { fail TooLarge.redirects }

@@ -180,6 +180,7 @@ pub fn review(live: Live, batch: Batch) -> Review {
     result.next.has_only_words()
   }
 
+  // Following the proposed rules shows which are sound.
   proposed_rules = rules_after(live, batch.remove, batch.rules)
   pages = Set.of(batch.pages)
   known = known_addresses(live, batch)
@@ -201,10 +202,14 @@ pub fn review(live: Live, batch: Batch) -> Review {
     proposed.arrives_by_hop(Visitor { address: page })
   }
 
+  // Following the accepted rules gives the table.
   Survey { destinations, problems: failing, usage } =
     survey.survey(accepted_rules, pages, known, edit accepted_tally)
   next = Live.flatten(accepted_rules, pages, proof_only(known), destinations, failing, trial.caught)
   limits.check_site(next)
+  findings = findings_on_new(new, found, trial, known)
+    + findings_on_live(new, proposed_rules, found, trial, usage, known)
+
   prove every from, _ in next.rules.exact {
     proposed_rules.exact.has(from) and (next.serves(from) or not known.has(from))
   } by {
@@ -214,8 +219,6 @@ pub fn review(live: Live, batch: Batch) -> Review {
     prove proposed_rules.target(source) is not none
   }
 
-  findings = findings_on_new(new, found, trial, known)
-    + findings_on_live(new, proposed_rules, found, trial, usage, known)
   prove every from, _ in next.redirects {
     next.rules.best_for(from) == accepted.rules.best_for(from)
       and (accepted.rules.best_for(from) is not none or trial.caught.has(from))
@@ -282,7 +285,7 @@ pub spec fn lists_what_catches(
 }
 
 // Tries the fallbacks once the unsound exact and prefix rules are left out. An address that arrives
-// with the whole batch in place still does then, so only the survey's problems can be caught.
+// by the proposed rules still does then, so only the survey's problems can be caught.
 fn trial_of(
   live: Live,
   batch: Batch,

@@ -8,8 +8,8 @@
 // They differ in two ways:
 // - `follow` takes any address, so it keeps the places that it has been, to notice a loop.
 //   `first_overshoot` takes only a runaway, which never loops, so it just counts its prefix hops.
-// - An exact rule's address ends where the whole trip does, but it may overshoot later than a trip
-//   that overshot before it got there. So `first_overshoot` stops early, and has its own cache.
+// - `follow` goes on to the end of the trip. `first_overshoot` stops at the overshoot, since the
+//   rules after that don't help the address, and their own addresses may overshoot somewhere else.
 import json { Json }
 import ./address { Address }
 import ./rule_index { RuleIndex }
