@@ -26,22 +26,16 @@
 ## Other rules
 
 ### Addresses
-- An address is a path on one site, with no query.
-- An address can't have a raw space, a control character, `//`, or a part that is `.` or `..`. One
-  bad address refuses the whole upload.
 - Case and a final slash matter in an address. Escapes don't: /%61 is /a, and /café is /caf%C3%A9,
   which is how the table spells it. But %2F isn't a slash.
 - An escaped sign is the same as the sign, for each of `!$&'()*+,;=:@`. So the page /c%2B%2B is /c++
   in the table, and a rule from /x%2Cy to /x,y is left out.
 
 ### Following the rules
-- A prefix rule or a fallback serves only known addresses. A fallback's `from` and `to` don't make an
-  address known.
-- A page beats a rule. An address on the page list is never redirected, and an exact rule for it is
-  reported as hidden.
-- An address runs away if over 50 prefix rules fire in a row, or it grows past 2,000 bytes. A chain
-  of exact rules can be any length. The rule that passes either limit has fired, so it can give the
-  address a dead end.
+- A fallback's `from` and `to` don't make an address known.
+- A chain of exact rules can be any length.
+- The rule that takes a runaway past either of its limits has fired, so it can give the address a dead
+  end.
 - An address whose live exact rule ends at a missing page is broken, even if a prefix would serve it,
   unless a fallback over that page catches it. To let the prefix serve it, `remove` the exact rule.
 - A runaway is caught by its dead end, even if its trip goes on through an exact rule that the same
@@ -49,12 +43,11 @@
   `repointed` or `broken` without touching it.
 
 ### Judging the rules
-- Of a batch's rules with the same kind and `from`, the first counts, even if it's unsound.
+- A rule is a `duplicate` even if the earlier one with its kind and `from` is unsound.
 - A rule whose addresses fail in different ways is given the fault of the first, in order.
 - A sound rule replaces the live one with its kind and `from`. An unsound one leaves that in place.
 - A batch's copy of a live rule is judged as the batch's own. If another new rule's typo cuts it off,
   it's in `flawed_rules` with its `index`, while the live rule isn't listed, and stays.
-- An address whose own rule is left out may still be caught by a fallback.
 - A new fallback whose `to` reaches no page is left out before any address is caught, so a live one
   with its `from`, or a shorter one, may serve. A live one whose `to` reaches no page still applies,
   and its addresses fail.
@@ -77,5 +70,3 @@
 - A removed editor's batches stay, and have no `uploaded_by` once that account is deleted.
 - Deleting an accepted batch deletes only its record. The table stays, and so does the outdating of
   older batches.
-- A member may own 20 sites. A site may have 100 editors, and 100 batches, counting accepted ones.
-  There are no further quotas.

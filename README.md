@@ -1,11 +1,17 @@
 # Redirect Table Staging
 
-An HTTP service that checks bulk website redirects against those already live. Editors upload exact,
-prefix and fallback rules with the list of pages that now exist. The service follows every known
-address, and reports loops, dead ends and rules that can never fire. The owner accepts the sound
-rules, and downloads a flat table for the web server.
+When a website is reorganized, its editors write thousands of redirects, and a few of them loop, lead
+nowhere or can never fire. This HTTP service finds those before they go live.
+
+An editor uploads a *batch*, which is some redirect rules and the list of pages that now exist. The
+service follows each old address through the new rules and the live ones, and reports what's wrong. The
+site's owner reads the report and accepts the batch, and can then download a flat table for the web
+server. Every address in that table reaches a page in one hop, and no address stops working unless the
+owner *retires* it by name.
 
 ## Running it
+
+Build the server and start it.
 
     stet build
     tmp/main
@@ -16,31 +22,195 @@ It listens on `HOST` (127.0.0.1) and `PORT` (8080), and keeps its data in the fo
 **Keep it off the open internet.** It's for a team's own network: anyone who can reach it may sign up,
 and one member can store enough to fill its memory.
 
+### A first batch
+
+In another terminal, sign up and create a site. This needs curl 7.82 or later.
+
     URL=http://127.0.0.1:8080
     field() { sed "s/.*\"$1\":\"\([^\"]*\)\".*/\1/"; }
     TOKEN=$(curl -s $URL/join --json '{"name": "ann", "password": "a long password"}' | field token)
-    api() { curl -s -H "Authorization: Bearer $TOKEN" "$@"; }
-
+    api() { curl -s -H "Authorization: Bearer $TOKEN" "$@"; echo; }
     SITE=$URL/sites/$(api $URL/sites --json '{"name": "example.com"}' | field id)
+
+The blog has moved to /news/. Upload a batch that says so, and read its report.
+
     BATCH=$SITE/batches/$(api $SITE/batches --json '{
       "rules": [
         {"kind": "exact", "from": "/hello.html", "to": "/blog/hello"},
         {"kind": "prefix", "from": "/blog/", "to": "/news/"},
         {"kind": "exact", "from": "/team", "to": "/typo"}
       ],
-      "pages": ["/", "/news/hello"],
+      "pages": ["/", "/jobs", "/news/hello"],
       "addresses": ["/blog/hello"]
     }' | field id)
+    api $BATCH
 
-    api $BATCH                                   # The report says that /typo is missing.
-    api $BATCH/accept --json '{"version": 0}'    # The other two rules go live.
+The report lists the third rule in `flawed_rules`, because /typo isn't a page. Accept the batch at the
+report's `version`, which puts the other two rules live, and download the table.
+
+    api $BATCH/accept --json '{"version": 0}'
     api $SITE/table
 
-The table has a line for each address, in order. Match them exactly, including their case, once a
-request's escapes are spelled as the table's are (see NOTES.md).
+The table has a line for each redirected address, in order, with the page that it ends at.
 
-    /blog/hello /news/hello
-    /hello.html /news/hello
+```text
+/blog/hello /news/hello
+/hello.html /news/hello
+```
+
+### A second batch
+
+Later, the page /news/hello is renamed and /jobs is deleted. The live rules stay, so this batch needs
+only one new rule, and the new list of pages.
+
+    BATCH=$SITE/batches/$(api $SITE/batches --json '{
+      "rules": [{"kind": "exact", "from": "/news/hello", "to": "/news/welcome"}],
+      "pages": ["/", "/news/welcome"]
+    }' | field id)
+    api $BATCH
+
+The report says that /jobs is `broken`, which means that it works now and would stop working. It's
+shown here with line breaks.
+
+```json
+{"status":"staged","version":1,"outdated":false,"sound_rules":1,"redirects":3,"flawed_rules":[],
+"problems":[{"address":"/jobs","fault":"no_rule"}],"unknown_removals":[],"broken":["/jobs"],
+"repointed":[],"caught":[],"taken_over":[]}
+```
+
+The owner could upload another batch with a rule for /jobs. Here the page is meant to go, so she
+retires it. The first of these requests is refused with `not_retired`, and the second succeeds.
+
+    api $BATCH/accept --json '{"version": 1}'
+    api $BATCH/accept --json '{"version": 1, "retire": ["/jobs"]}'
+    api $SITE/table
+
+The older redirects have followed their page, and still take one hop.
+
+```text
+/blog/hello /news/welcome
+/hello.html /news/welcome
+/news/hello /news/welcome
+```
+
+Have the web server match these addresses exactly, including their case, once a request's escapes are
+spelled as the table's are. NOTES.md gives that spelling, and the other fine points.
+
+## What a batch has
+
+- `rules` are added to the live ones. Each has a `kind`, a `from` and a `to`. An `exact` rule redirects
+  one address. A `prefix` rule moves a folder, so its `from` and `to` end in `/`, and it keeps the rest
+  of the address. The third kind, `fallback`, is described after the report.
+- `pages` is the whole list of pages, and replaces the last one.
+- `addresses` is optional, and has more old addresses to follow, such as those in an access log.
+- `remove` is optional, and names live rules to take away, by `kind` and `from`.
+- `ignore` is optional, and leaves out junk addresses. It's also described after the report.
+
+An address is a path that begins with `/`. It can't have a query, a fragment, a raw space, a control
+character, a bad escape, `//`, or a part that is `.` or `..`. One malformed address refuses the whole
+upload, with 400 `bad_address`. So **an access log must first be cleaned of malformed lines,** such as
+//xmlrpc.php, even ones that `ignore` covers.
+
+## How a batch is checked
+
+The service follows only the *known* addresses. Those are the live pages, the addresses in the live
+table, the batch's `pages` and `addresses`, and the `from` of each exact rule. The table has only known
+addresses, so a rule for a folder does nothing for an address that the service hasn't heard of.
+
+Each known address goes from rule to rule. An exact rule beats a prefix, and a longer prefix beats a
+shorter one. A page beats them all, and is never redirected. An address that doesn't reach a page fails
+with one of these *faults*:
+
+| Fault | What happens to the address |
+|-|-|
+| `no_rule` | It isn't a page, and no rule matches it |
+| `missing_destination` | The rules take it to a page that doesn't exist |
+| `loop` | It comes back to where it has already been |
+| `runaway` | Over 50 prefix rules fire in a row, or it grows past 2,000 bytes |
+
+A new rule is *sound* if it helps at least one known address to a page. Only the sound rules go live.
+The batch's other rules are left out, and each is reported with a *flaw*. If the rule fires, its flaw is
+the fault of its addresses. If it never fires, it has one of these:
+
+| Flaw | Why the rule never fires |
+|-|-|
+| `duplicate` | An earlier rule in the batch has the same `kind` and `from` |
+| `hidden_by_page` | It's an exact rule, and its `from` is a page |
+| `shadowed` | Each known address under its folder is a page, or goes by a better rule |
+| `unused` | No known address is under its folder |
+
+## Reading the report
+
+A report is made when you ask for it, against the live `version` that it names. It counts the batch's
+`sound_rules` and the `redirects` that the new table would have, and then has these lists.
+
+- `flawed_rules` has each rule that helps no known address to a page, with its `flaw`, and with its
+  `index` in the batch if it's new. A live rule isn't flawed if it helps a known address to a page once
+  the unsound rules are left out.
+- `problems` has each known address that fails with all of the batch's exact and prefix rules in place,
+  unless a fallback catches it. Each has its `fault`, and if there are any, the first `rule` that it
+  meets and its missing `destination`. Another exact or prefix rule may still serve it once the unsound
+  ones are left out. Just then, it also has `goes_to`, the page that the table would give it.
+- `unknown_removals` has the items of `remove` that aren't live.
+- `broken` has the addresses that work now, and wouldn't once the batch is accepted.
+
+The last three lists are in the table's order. They don't stop an acceptance, so read them for mistakes,
+such as a page that was left off the list.
+
+- `repointed` has the live redirects that would still work, but be parted from their page. Each has its
+  `address`, its page now (`before`), and the page that it would reach (`after`), which is itself if it
+  becomes a page. One isn't listed if a visitor to `before` would reach `after` too, as when a page
+  moves.
+- `caught` has each address that a fallback would send to a page, unless the live table already sends
+  it there. Each has its `address`, the `from` of its `fallback`, and the page that it `goes_to`.
+- `taken_over` has each live page that the batch drops and an old rule would redirect. It would be in
+  the table with no fallback's help, and once the unsound rules are left out, the first rule to fire on
+  it is already live with the same `to`, even if the batch repeats it. Each has its `address`, that
+  `rule`'s `kind` and `from`, and the page that it `goes_to`.
+
+The report also says whether the batch is `outdated`. That means that a batch that was uploaded later
+has been accepted, and this one's page list isn't the live one. An outdated batch can't be accepted.
+
+**To accept a batch,** send the report's `version`, and just its `broken` list as `retire`. Otherwise
+you get 409 with `wrong_version`, `not_retired`, `not_broken`, `outdated` or `already_accepted`.
+
+## Catching lost addresses
+
+A *fallback* sends a folder's lost addresses to one page, as when you close a section:
+`{"kind": "fallback", "from": "/shop/", "to": "/products"}`. Its `from` ends in `/`, and its `to` is
+any address.
+
+- Exact and prefix rules are judged first, and the unsound ones are left out. A known address is then
+  followed through the rest. Its *dead end* is where it stops with no page and no such rule, which may
+  be the address itself.
+- A prefix rule *points inward* if its `to` is a longer folder under its `from`, as / to /en/ is. A lost
+  address then runs away: /gone, /en/gone, /en/en/gone and so on. A runaway's dead end is the first
+  place where such a rule fires although the place is already under its `to`, here /en/gone. Only the
+  rules that fired before that count as helping it. If it isn't caught, it's still a `runaway`. Loops
+  and other runaways have no dead end.
+- The longest fallback that the dead end is under applies. **Only the dead end counts:** once /blog/
+  has moved to /news/, the fallback belongs on /news/.
+- The fallback's `to` is followed through the same exact and prefix rules, and never through a
+  fallback. If it reaches a page, the address is *caught*, and the table gives it that page.
+  Otherwise the address fails.
+- A fallback is sound if it catches an address. If its `to` reaches no page, its flaw says why. If it
+  just catches nothing, it's `shadowed` or `unused`.
+
+## Ignoring junk
+
+To leave out junk, give the batch a list such as `"ignore": ["/.env", "/wp-admin/"]`.
+
+- An item covers that address. One that ends in `/` also covers every address under it, so /wp-admin/
+  covers /wp-admin/x, but not /wp-admin. An item that covers nothing is fine.
+- A covered address is *ignored*, and doesn't count as known. It isn't followed, isn't in `problems` or
+  `caught`, gets no line in the table, and makes no rule sound or `shadowed`. Another address may still
+  pass through it, or have its dead end there.
+- A page on the batch's list is never ignored. Nor is the `from` of an exact rule that's in the batch,
+  or is live and not removed.
+- **An ignored address that works now is in `broken`.** So to take junk out of the live table, ignore
+  it, and `retire` it as you accept.
+- The list holds for its own batch alone. Its items are spelled and checked as `addresses` are. There
+  may be 100,000, and they count toward the batch's 10 MB.
 
 ## Routes
 
@@ -64,73 +234,6 @@ request's escapes are spelled as the table's are (see NOTES.md).
 A refusal has an `error` code, a `message`, and the `field` if one is at fault. A write can be retried
 safely with an `idempotency-key` header.
 
-**A batch** has `rules` and `pages`, which is the whole list and replaces the last one. It may have
-`addresses`, which are more old ones to follow, as from an access log, and `remove`, which names live
-rules by `kind` and `from`. A prefix rule's `from` and `to` end in `/`, and it keeps the rest of the
-address. The known addresses are the live pages and table, each exact rule's `from`, and `addresses`,
-apart from those that the batch ignores.
-
-**To leave out junk,** give the batch a list such as `"ignore": ["/.env", "/wp-admin/"]`.
-- An item covers that address. One that ends in `/` also covers every address under it, so /wp-admin/
-  covers /wp-admin/x, but not /wp-admin. An item that covers nothing is fine.
-- A covered address is *ignored*. It isn't followed, isn't in `problems` or `caught`, gets no line in
-  the preview or the table, and makes no rule sound or `shadowed`. Another address may still pass
-  through it, or have its dead end there.
-- A page on the batch's list is never ignored. Nor is the `from` of an exact rule that's in the batch,
-  or is live and not removed.
-- **An ignored address that works now is in `broken`.** So to take junk out of the live table, ignore
-  it, and `retire` it as you accept.
-- The list holds for its own batch alone. Its items are spelled and checked as `addresses` are. There
-  may be 100,000, and they count toward the batch's 10 MB.
-
-**A fallback** sends a folder's lost addresses to one page, as when you close a section:
-`{"kind": "fallback", "from": "/shop/", "to": "/products"}`. Its `from` ends in `/`, and its `to` is
-any address.
-- Exact and prefix rules are judged first, and the unsound ones are left out. A known address is then
-  followed through the rest. Its *dead end* is where it stops with no page and no such rule, which may
-  be the address itself.
-- A prefix rule *points inward* if its `to` is a longer folder under its `from`, as / to /en/ is. A lost
-  address then runs away: /gone, /en/gone, /en/en/gone and so on. A runaway's dead end is the first
-  place where such a rule fires although the place is already under its `to`, here /en/gone. Only the
-  rules that fired before that count as helping it. If it isn't caught, it's still a `runaway`. Loops
-  and other runaways have no dead end.
-- The longest fallback that the dead end is under applies. **Only the dead end counts:** once /blog/
-  has moved to /news/, the fallback belongs on /news/.
-- The fallback's `to` is followed through the same exact and prefix rules, and never through a
-  fallback. If it reaches a page, the address is *caught*, and the table gives it that page.
-  Otherwise the address fails.
-
-**A report** is made when you ask for it, against the live `version` that it names.
-- `flawed_rules` has each rule that helps no known address to a page, with its `index` in the batch
-  if it's new. Its `flaw` is `loop`, `missing_destination`, `runaway` (prefix rules keep firing), or
-  a way of being hidden: `duplicate`, `hidden_by_page`, `shadowed` (by pages or better rules) or
-  `unused` (no known address is under it). A fallback has one of the first three if its `to` ends
-  that way, and one of the last two if it catches nothing. The batch's other rules are sound.
-  A live rule isn't flawed if it helps a known address to a page once the unsound rules are left out.
-- `problems` has each known address that fails with all of the batch's exact and prefix rules in
-  place, and isn't caught. Its `fault` is `loop`, `missing_destination`, `runaway` or `no_rule`.
-  Another exact or prefix rule may still serve it once the unsound ones are left out. Just then, it
-  also has `goes_to`, the page that the table would give it.
-- `broken` has the addresses that work now, and wouldn't once the batch is accepted.
-- `repointed` has the live redirects that would still work, but be parted from their page, in the
-  table's order. Each has its `address`, its page now (`before`), and the page that it would reach
-  (`after`), which is itself if it becomes a page. One isn't listed if a visitor to `before` would
-  reach `after` too, as when a page moves. The list doesn't stop an acceptance.
-- `caught` has each caught address that the live table doesn't already send to the same page, in the
-  table's order. Each has its `address`, the `from` of its `fallback`, and the page that it `goes_to`.
-  Read it for a page that was dropped by mistake, since that isn't in `broken`, and the list doesn't
-  stop an acceptance.
-- `taken_over` has each live page that the batch drops and an old rule would redirect, in the table's
-  order. It would be in the table without being caught, and once the unsound rules are left out, the
-  first rule to fire on it is already live with the same `to`, even if the batch repeats it. Each has
-  its `address`, that `rule`'s `kind` and `from`, and the page that it `goes_to`. Read it as you do
-  `caught`, since it doesn't stop an acceptance either.
-- `unknown_removals` has the items of `remove` that aren't live, and `outdated` says that a batch
-  that was uploaded later has been accepted, and this one's page list isn't the live one.
-
-**To accept it,** send the report's `version`, and its `broken` list as `retire`. Otherwise you get
-409 with `wrong_version`, `not_retired`, `not_broken`, `outdated` or `already_accepted`.
-
 ## Limits
 
 A MB is 1,000,000 bytes. An address's size is that of its spelling in the table, **with its escapes**,
@@ -150,9 +253,17 @@ acceptance. The message names one limit that it passes, though there may be more
 | 25 MB of addresses | Each page, both addresses of each rule that would be live, and both addresses of each line of the new table. So **a page counts again for each redirect to it**, and a page that moves takes about three times its size |
 | 25 MB of destinations | For each known address that isn't a page, the page or the dead end where exact and prefix rules leave it, even if it's then caught. A loop counts nothing, and nor does a runaway unless it's caught. The sum is taken with all of the batch's rules in place, where no runaway counts, and again with the unsound ones left out |
 
-## How sure it is
+A member may own 20 sites. A site may have 100 editors, and 100 batches, counting accepted ones. There
+are no further quotas.
 
-Proved, for every input:
+## What's proved, and what's only tested
+
+`stet prove --thorough` checks the proofs, and `stet test --thorough --scripts` runs the tests.
+
+### Proved
+
+These hold for every input.
+
 - **One hop.** Every address in the table leads to a page on the accepted batch's list, and none of
   those pages is redirected.
 - **The right page.** At each step an exact rule beats a prefix, and a longer prefix beats a shorter
@@ -176,9 +287,9 @@ Proved, for every input:
   table, aren't caught, and whose first rule is already live. Each is there once, in order, with that
   rule and the page that the table gives it. Any other live page that the batch drops is in `broken`
   or `caught`, or its first rule is one of the batch's that isn't live yet.
-- **A live rule that's needed isn't flawed.** No finding without an `index` names a rule that helps an
-  address in the new table to its page. For a caught address, those are its fallback, the rules before
-  its dead end, and the rules that the fallback's `to` goes through.
+- **A live rule that's needed isn't flawed.** No item of `flawed_rules` without an `index` names a rule
+  that helps an address in the new table to its page. For a caught address, those are its fallback, the
+  rules before its dead end, and the rules that the fallback's `to` goes through.
 - **Ignoring.** An address is ignored just if `ignore` covers it, and it's neither a page on the
   batch's list nor the `from` of a new or kept exact rule. An ignored address makes no rule sound, and
   isn't in the table, `problems` or `caught`. It's in `broken` just if it works now.
@@ -202,26 +313,31 @@ Proved, for every input:
   holds and whether or not it exists. The other routes' replies are only tested, and how long a reply
   takes isn't looked at.
 
+### Only tested
+
 The proofs begin at the stored batch, and end at the report's five lists of addresses, the saved table
 and its text. They don't rule out a panic or a request that runs out of time, and they take the store's
 word for what it saves. The rules above also rely on these, which are only tested:
+
 - **Reading a request.** The stored batch has just what was uploaded, and each address has just one
   spelling. Each route acts for its real caller, and accepting uses the `retire` list that was sent.
-- **Refusing a batch.** Which batches are outdated or too large, and which limit a refusal names. So it
-  isn't proved that a good batch gets a report or can be accepted, or that an old page list is kept
-  from replacing a newer one.
-- **The rest of the report.** That includes the rest of `flawed_rules`, such as that an ignored address
-  makes no rule `shadowed`, and each problem's `fault`, `rule` and `destination`.
+- **Refusing a batch.** Just the outdated and the too large are refused as such, and a refusal names a
+  limit that's passed. So it isn't proved that a good batch gets a report or can be accepted, or that an
+  old page list is kept from replacing a newer one.
+- **The rest of the report.** Each problem has the right `fault`, `rule` and `destination`, and the rest
+  of `flawed_rules` is right, so that an ignored address makes no rule `shadowed`, for example.
 - **Sending the reply.** The routes send that report and that text, and the preview is the table that
   accepting would make.
 
-Only checked on every write, whichever route makes it: the limits on sites, editors and batches, and
-that a stored batch's known addresses have only visible ASCII.
+The limits on sites, editors and batches aren't proved, but they're checked on every write, whichever
+route makes it. So is the rule that a stored batch's known addresses have only visible ASCII.
 
 The tests compare whole reports, previews, tables and live rules with a plain model (src/model.tests),
-both directly and through the server. Also only tested: which batches an editor may delete; that any
-new member can be made an editor; the limits on size; the work that deep addresses take; and races,
-crashes and retries. The table hasn't been loaded into a real web server.
+both directly and through the server. Tests alone also cover which batches an editor may delete, that
+any new member can be made an editor, the limits on size, and the work that deep addresses take, along
+with races, crashes and retries. The table hasn't been loaded into a real web server.
+
+## Speed
 
 At the largest size (100,000 pages and 200,000 redirects), a report or an acceptance takes up to about
 a second, and the server peaks at 420 MB. A report with every redirect caught takes about a quarter
