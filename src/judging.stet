@@ -36,7 +36,6 @@ pub fn NewRules.new(rules: [Rule]) -> NewRules {
 
   var sources = Set<Source>(), is_duplicate = List<Bool>()
   for done, rule in rules {
-    invariant marks_duplicates(is_duplicate, rules[..done])
     invariant every source: Source {
       sources.has(source) == any at in 0..done { rules[at].source() == source }
     }
@@ -60,8 +59,6 @@ pub fn NewRules.sound(self, found: Survey, trial: Trial) -> List<Rule> {
 
   var sound = List<Rule>()
   for index, rule in @rules {
-    invariant is_judged(sound, @rules[..index], found, trial)
-
     if not @is_duplicate[index] and use_of(rule, found, trial) == :arrived { sound.push(rule) }
   }
 

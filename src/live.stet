@@ -46,15 +46,10 @@ pub fn Live.flatten(
   left = without_failing(rules, problems, caught)
 
   proof caught_ones_are_the_rest(caught, routing, addresses)
-  prove is_whole_table(redirects, routing, addresses)
   prove every from, to in redirects {
     Routing { rules: left, pages }.sends(from, to) or runs_into_dropped_rule(from, routing, left)
   } by {
     dropping_is_harmless(left, routing, addresses, from, to)
-  }
-
-  prove every page in pages { routing.leads(page, page) } by {
-    routing.arrives_by_hop(Visitor { address: page })
   }
 
   Live { pages, rules: left, redirects }

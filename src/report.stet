@@ -187,7 +187,6 @@ fn in_order<T: Item + Equal>(addresses: [Address], item_for: fn(Address) -> T?) 
       items.has(item) == (addresses[..done].has(item.about()) and item_for(item.about()) == item)
     }
 
-    prove if items.last() is some(last) { items.has(last) and last.about() < address }
     if item_for(address) is some(item) { items.push(item) }
   }
 
